@@ -1,59 +1,29 @@
-// What the screen shows, and what each key does.
+// The parts of the screen, and the keys, that every page has.
 import extra/term_ui as ui
-import extra/tui { Run }
-import ./app { App }
+import ./app { App, Page }
+import ./box_page
+import ./keys { is_typed }
 import ./look
-import ./paint { Paint, all_paints }
-import ./slice_view
-import ./space { layer_count }
-
-// The keys that choose each of `all_paints`, in order.
-const paint_keys = ['1', '2', '3', '4', '5', '6', '7', '8', '9', '0', 'a']
+import ./paint_page
 
 // This runs again after every key or timer, so change the state only inside a handler, such as
 // `if ui.is_pressed(…)` or `if ui.every(…)`.
 pub fn show(edit app: App) {
-  title = "Layer {app.cursor.layer + 1} of {layer_count}"
-  ui.panel(title, width: :fixed(slice_view.width + 2), height: :fill, () => {
-    ui.canvas((edit frame) => slice_view.draw(edit frame, app))
-  })
+  header(app)
+  match app.page {
+    :paint => paint_page.show(edit app)
+    :box => box_page.show(edit app)
+  }
 
-  palette(edit app)
-  ui.label("arrows move  space paint  x erase  +/- layer  q quit", style: look.muted)
-  paint_commands(edit app)
+  if ui.is_pressed(:tab) { app.turn_page(1) }
+  if ui.is_pressed(:tab, mods: :shift) { app.turn_page(-1) }
   if is_typed('q') { ui.quit() }
 }
 
-// A child may well have Caps Lock on.
-fn is_typed(key: Char) -> Bool {
-  ui.is_pressed(:char(key)) or ui.is_pressed(:char(key.upper_ascii()))
-}
-
-fn paint_commands(edit app: App) {
-  if ui.is_pressed(:left) { app.move_cursor(columns: -1) }
-  if ui.is_pressed(:right) { app.move_cursor(columns: 1) }
-  if ui.is_pressed(:up) { app.move_cursor(rows: -1) }
-  if ui.is_pressed(:down) { app.move_cursor(rows: 1) }
-  if is_typed('+') or is_typed('=') or ui.is_pressed(:page_up) { app.move_cursor(layers: 1) }
-  if is_typed('-') or ui.is_pressed(:page_down) { app.move_cursor(layers: -1) }
-  if is_typed(' ') { app.paint() }
-  if is_typed('x') or ui.is_pressed(:backspace) or ui.is_pressed(:delete) { app.erase() }
-}
-
-fn palette(edit app: App) {
-  var runs = List<Run>()
-  for index, paint in all_paints() {
-    key: Char = paint_keys[index]
-    if is_typed(key) { app.brush = paint }
-    text = if app.brush == paint { "[{key} {paint.name()}]" } else { " {key} " }
-    runs.push(Run { text, style: look.of_paint(paint).swatch() })
-  }
-
-  if is_typed('e') { app.brush = none }
-  runs.push(Run {
-    text: if app.brush is none { "[e eraser]" } else { " e " },
-    style: look.backdrop.swatch(),
+fn header(app: App) {
+  ui.row(() => {
+    for page in Page.all {
+      ui.label(" {page.title} ", style: if page == app.page { look.selected } else { look.muted })
+    }
   })
-
-  ui.styled_text(runs, wraps: false)
 }

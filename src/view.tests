@@ -1,5 +1,6 @@
 // A Session runs the view with no terminal.
 import ./space { Cell }
+import ./toy_box { Piece }
 
 const up = "\x1b[A"
 const down = "\x1b[B"
@@ -46,4 +47,35 @@ test "the cursor stops at the edges" {
 
 test "a small terminal scrolls to keep the cursor in sight" {
   expect screen_after(each("{left}{up}", "{right}{down}").repeat(30), (30, 12)).contains("><")
+}
+
+test "the box is filled in by size and color" {
+  var app = App.new()
+  screen = press(edit app, "\t12\r7{right}30{up}+++-")
+  expect app.box.count(Piece { shape: :one_by_one, color: :red }) == 12
+  expect app.box.count(Piece { shape: :one_by_two, color: :red }) == 7
+  expect app.box.count(Piece { shape: :one_by_two, color: :orange }) == 30
+  expect screen.contains("orange 1x1: 2 in the box") and screen.contains("Toy box: 51 blocks")
+}
+
+test "a count can be corrected, and stays in its range" {
+  (keys, count) = each(
+    ("12{down}{up}5", 5),
+    ("12\t\t5", 5),
+    ("123\x7f4", 124),
+    ("12x", 0),
+    ("-", 0),
+    ("99999+", 9999),
+  )
+  expect screen_after("\t{keys}").contains("red 1x1: {count} in the box")
+}
+
+test "Tab and Shift-Tab turn the pages" {
+  expect screen_after("\t\x1b[Z").contains("Layer 1 of 16")
+}
+
+test "the box scrolls on a small terminal" {
+  screen = screen_after("\t" + "{right}{down}".repeat(20) + "777", (30, 10))
+  expect screen.contains("white")
+    and screen.lines().any(line => line.starts_with("│2x10") and line.contains("777"))
 }

@@ -1,0 +1,62 @@
+// The page on which the supply of blocks is entered: a row for each size, and a column for each
+// color.
+import extra/term_ui as ui
+import extra/tui { Frame }
+import ./app { App }
+import ./keys { is_plus, is_typed }
+import ./look
+import ./paint { Color }
+import ./slice_view { first_in_sight }
+import ./toy_box { Piece, Shape }
+
+const heading_width = 5
+const column_width = 7
+
+pub fn show(edit app: App) {
+  ui.panel("Toy box: {app.box.total().with_noun("block")}", height: :fill, () => {
+    ui.canvas((edit frame) => draw_table(edit frame, app))
+    ui.label("{app.chosen_piece.label()}: {app.box.count(app.chosen_piece)} in the box")
+  })
+
+  ui.label(
+    "arrows choose  0-9 type how many  +/- one more or less  tab next page  q quit",
+    style: look.muted,
+  )
+  commands(edit app)
+}
+
+fn commands(edit app: App) {
+  if ui.is_pressed(:left) { app.choose_piece(colors: -1) }
+  if ui.is_pressed(:right) { app.choose_piece(colors: 1) }
+  if ui.is_pressed(:up) { app.choose_piece(shapes: -1) }
+  if ui.is_pressed(:down) or ui.is_pressed(:enter) { app.choose_piece(shapes: 1) }
+  if is_plus() { app.add_to_count(1) }
+  if is_typed('-') { app.add_to_count(-1) }
+  if ui.is_pressed(:backspace) { app.delete_digit() }
+  if is_typed('x') or ui.is_pressed(:delete) { app.clear_count() }
+  for digit in 0..10 {
+    if ui.is_pressed(:char(Char(u8('0') + u8(digit)))) { app.type_digit(digit) }
+  }
+}
+
+fn draw_table(edit frame: Frame, app: App) {
+  column_room = (frame.columns - heading_width) / column_width
+  first_color = first_in_sight(Int(app.chosen_piece.color), Color.all.size, column_room)
+  first_shape = first_in_sight(Int(app.chosen_piece.shape), Shape.all.size, frame.rows - 1)
+  shapes = Shape.all.last_items(Shape.all.size - first_shape)
+  for row, shape in shapes { frame.put(0, 1 + row, shape.label(), look.plain) }
+  for column, color in Color.all.last_items(Color.all.size - first_color) {
+    x = heading_width + column * column_width
+    frame.put(x, 0, color.name.pad_start(column_width), look.of_paint(:only(color)).swatch())
+    for row, shape in shapes {
+      piece = Piece { shape, color }
+      style = if piece == app.chosen_piece { look.selected } else { look.plain }
+      frame.put(x, 1 + row, count_text(app, piece).pad_start(column_width), style)
+    }
+  }
+}
+
+fn count_text(app: App, piece: Piece) -> Text {
+  count = app.box.count(piece)
+  if count == 0 { "·" } else { "{count}" }
+}

@@ -1,0 +1,52 @@
+// The page on which the model is painted.
+import extra/term_ui as ui
+import extra/tui { Run }
+import ./app { App }
+import ./keys { is_plus, is_typed }
+import ./look
+import ./paint { all_paints }
+import ./slice_view
+import ./space { layer_count }
+
+// The keys that choose each of `all_paints`, in order.
+const paint_keys: [Char; 11] = ['1', '2', '3', '4', '5', '6', '7', '8', '9', '0', 'a']
+
+pub fn show(edit app: App) {
+  title = "Layer {app.cursor.layer + 1} of {layer_count}"
+  ui.panel(title, width: :fixed(slice_view.width + 2), height: :fill, () => {
+    ui.canvas((edit frame) => slice_view.draw(edit frame, app))
+  })
+
+  palette(edit app)
+  ui.label("arrows move  space paint  x erase  +/- layer  tab next page  q quit", style: look.muted)
+  commands(edit app)
+}
+
+fn commands(edit app: App) {
+  if ui.is_pressed(:left) { app.move_cursor(columns: -1) }
+  if ui.is_pressed(:right) { app.move_cursor(columns: 1) }
+  if ui.is_pressed(:up) { app.move_cursor(rows: -1) }
+  if ui.is_pressed(:down) { app.move_cursor(rows: 1) }
+  if is_plus() or ui.is_pressed(:page_up) { app.move_cursor(layers: 1) }
+  if is_typed('-') or ui.is_pressed(:page_down) { app.move_cursor(layers: -1) }
+  if is_typed(' ') { app.paint() }
+  if is_typed('x') or ui.is_pressed(:backspace) or ui.is_pressed(:delete) { app.erase() }
+}
+
+fn palette(edit app: App) {
+  var runs = List<Run>()
+  for index, paint in all_paints() {
+    key = paint_keys[index]
+    if is_typed(key) { app.brush = paint }
+    text = if app.brush == paint { "[{key} {paint.name()}]" } else { " {key} " }
+    runs.push(Run { text, style: look.of_paint(paint).swatch() })
+  }
+
+  if is_typed('e') { app.brush = none }
+  runs.push(Run {
+    text: if app.brush is none { "[e eraser]" } else { " e " },
+    style: look.backdrop.swatch(),
+  })
+
+  ui.styled_text(runs, wraps: false)
+}
