@@ -1,6 +1,6 @@
 // The shape that has been painted.
 import ./paint { Paint }
-import ./space { Cell, column_count, layer_count, row_count }
+import ./space { Cell, all_cells, column_count, layer_count, row_count }
 
 pub type Model { layers: [[[Paint?; column_count]; row_count]; layer_count] }
 
@@ -20,4 +20,11 @@ pub fn Model.set(edit self, cell: Cell, paint: Paint?) {
   }
 
   @layers[cell.layer][cell.row][cell.column] = paint
+}
+
+// Lists the painted cells, from the bottom layer up.
+pub fn Model.painted_cells(self) -> List<Cell> {
+  claim every cell: Cell { result.has(cell) == (@paint_at(cell) is not none) }
+
+  all_cells().filter(cell => @paint_at(cell) is not none)
 }

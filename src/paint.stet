@@ -15,6 +15,13 @@ pub table Color | letter: Char {
 
 pub type Paint = only(Color) | any_color
 
+pub fn Paint.accepts(self, color: Color) -> Bool {
+  match self {
+    :only(wanted) => color == wanted
+    :any_color => true
+  }
+}
+
 pub fn Paint.name(self) -> Str {
   match self {
     :only(color) => color.name

@@ -28,9 +28,35 @@ pub fn row_letter(row: Row) -> Char { Char(u8('A') + u8(row)) }
 
 // Lists a layer's cells in reading order.
 pub fn cells_in(layer: Layer) -> List<Cell> {
+  claim every cell: Cell { result.has(cell) == (cell.layer == layer) }
+
   var cells = List<Cell>()
   for row in 0..row_count {
-    for column in 0..column_count { cells.push(Cell { column, row, layer }) }
+    invariant every cell: Cell { cells.has(cell) == (cell.layer == layer and cell.row < row) }
+
+    for column in 0..column_count {
+      invariant every cell: Cell {
+        cells.has(cell)
+          == (cell.layer == layer
+            and (cell.row < row or (cell.row == row and cell.column < column)))
+      }
+
+      cells.push(Cell { column, row, layer })
+    }
+  }
+
+  cells
+}
+
+// Lists every cell, from the bottom layer up.
+pub fn all_cells() -> List<Cell> {
+  claim every cell: Cell { result.has(cell) }
+
+  var cells = List<Cell>()
+  for layer in 0..layer_count {
+    invariant every cell: Cell { cell.layer >= layer or cells.has(cell) }
+
+    cells.append(cells_in(layer))
   }
 
   cells
