@@ -1,6 +1,7 @@
 // Blocks that have been laid over a model. Whatever chose them, there's no way to make a Plan that
 // breaks the rules below.
 import ./block { Block }
+import ./joins { Group, breaks_no_join, is_group_of, largest_group, moves_with_start }
 import ./model { Model }
 import ./space { Cell }
 import ./toy_box { Piece, ToyBox }
@@ -10,10 +11,13 @@ pub type Plan {
   pub readonly box: ToyBox,
   pub readonly blocks: List<Block>,
   pub readonly unfilled: List<Cell>,
+  // The blocks that are the sculpture. The others would fall off.
+  sculpture: Group?,
 }
   claim covers_only_paint(@blocks, @model)
   claim shares_no_cell(@blocks)
   claim stays_within(@blocks, @box)
+  claim if @sculpture is some(group) { is_group_of(group, @blocks) } else { @blocks.is_empty() }
   // The unfilled cells are just those that are painted and have no block.
   claim every cell: Cell {
     @unfilled.has(cell)
@@ -69,7 +73,43 @@ pub fn Plan.new(model: Model, box: ToyBox, proposed: [Block]) -> Plan {
   }
 
   unfilled = model.painted_cells().filter(cell => not blocks.any(block => block.covers(cell)))
-  Plan { model, box, blocks, unfilled }
+  Plan { model, box, blocks, unfilled, sculpture: largest_group(blocks) }
+}
+
+// Whether the block at this position in `blocks` would fall off.
+pub fn Plan.is_loose(self, index: Size) -> Bool {
+  require index < @blocks.size
+  claim @sculpture is some(group) and result == (group.distances[index] is none)
+
+  group = @sculpture else panic("a plan that has blocks has a sculpture")
+  not group.has(index)
+}
+
+pub fn Plan.loose_blocks(self) -> List<Block> {
+  var loose = List<Block>()
+  for index, block in @blocks {
+    if @is_loose(index) { loose.push(block) }
+  }
+
+  loose
+}
+
+// The harm: a part that falls off without a warning. If any set of blocks could be lifted away from
+// the rest without breaking a join, then the blocks that aren't lit up are all on one side.
+pub proof fn unlit_blocks_cannot_be_parted(plan: Plan, is_lifted: [Bool], a: Size, b: Size) {
+  require is_lifted.size == plan.blocks.size and a < plan.blocks.size and b < plan.blocks.size
+  require breaks_no_join(plan.blocks, is_lifted)
+  claim plan.is_loose(a) or plan.is_loose(b) or is_lifted[a] == is_lifted[b]
+
+  if plan.sculpture is some(group) {
+    if group.distances[a] is some(distance) {
+      moves_with_start(group, plan.blocks, is_lifted, a, distance)
+    }
+
+    if group.distances[b] is some(distance) {
+      moves_with_start(group, plan.blocks, is_lifted, b, distance)
+    }
+  }
 }
 
 pub fn is_on_paint(block: Block, model: Model) -> Bool {
