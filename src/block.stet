@@ -52,6 +52,15 @@ pub fn Block.cells(self) -> List<Cell> {
   cells
 }
 
+// Visits the same cells as `cells` lists, for the planner's inner loops, where a list is too slow.
+pub fn Block.each_cell(self, visit: fn(Cell)) {
+  for row in @corner.row..@end_row() {
+    for column in @corner.column..@end_column() {
+      visit(Cell { column, row, layer: @corner.layer })
+    }
+  }
+}
+
 // Whether the two blocks overlap when they're seen from above.
 fn Block.overlaps(self, other: Block) -> Bool {
   claim result == any cell: Cell { @covers(cell) and other.spans(cell) }

@@ -21,6 +21,13 @@ pub fn Cell.moved(self, columns: Int = 0, rows: Int = 0, layers: Int = 0) -> Cel
   Cell.at(@column + columns, @row + rows, @layer + layers)
 }
 
+// Visits the cells that share a side with this one, in its own layer.
+pub fn Cell.each_neighbor(self, visit: fn(Cell)) {
+  for (columns, rows) in [(-1, 0), (1, 0), (0, -1), (0, 1)] {
+    if @moved(columns, rows) is some(neighbor) { visit(neighbor) }
+  }
+}
+
 // The cell's place in its layer, such as "C7".
 pub fn Cell.name(self) -> Text { "{row_letter(@row)}{@column + 1}" }
 

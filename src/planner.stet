@@ -1,0 +1,18 @@
+// Chooses the blocks for a model.
+import random
+import ./laying { Taste, fill, hardest_first }
+import ./model { Model }
+import ./plan { Plan }
+import ./toy_box { ToyBox }
+import ./workbench { Workbench }
+
+// The same model and box always give the same plan, so a build can be finished another day.
+pub fn make_plan(model: Model, box: ToyBox) -> Plan {
+  claim result.model == model and result.box == box
+
+  var bench = Workbench.new(model, box), rng = random.new(1)
+  fill(edit bench, hardest_first(model, model.painted_cells()), Taste {}, edit rng)
+  blocks =
+    bench.blocks.sorted_by(block => (block.corner.layer, block.corner.row, block.corner.column))
+  Plan.new(model, box, blocks) catch e { panic("the planner broke a rule: {e.name}") }
+}

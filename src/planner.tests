@@ -1,0 +1,51 @@
+import ./block { Block, fits_in_space }
+import ./helpers { Handful, Stroke, box_from, box_of, full_box, model_from, model_of, solid }
+import ./plan { count_of }
+import ./toy_box { all_pieces }
+
+fn is_sound(plan: Plan) -> Bool { plan.unfilled.is_empty() and plan.loose_blocks().is_empty() }
+
+test "a wall's joints are bridged" {
+  box = box_of([(:red, :one_by_four, 20), (:red, :one_by_two, 10)])
+  expect is_sound(make_plan(solid(12, 1, 4), box))
+}
+
+test "a ledge is held by blocks that reach over the body" {
+  expect is_sound(make_plan(model_of(["..RR../..RR..", "RRRRRR/RRRRRR"]), full_box(9)))
+}
+
+test "an empty box leaves every cell unfilled" {
+  plan = make_plan(solid(3, 2, 2), ToyBox.new())
+  expect plan.blocks.is_empty() and plan.unfilled.size == 12
+}
+
+test "an empty model needs nothing" { expect make_plan(Model.new(), full_box(1)).blocks.is_empty() }
+
+test "a part in midair is filled, and loose" {
+  plan = make_plan(model_of(["RRRR", "", "BB"]), full_box(1))
+  expect plan.unfilled.is_empty()
+    and plan.loose_blocks().map(block => block.piece.label()) == ["blue 1x2"]
+}
+
+test "'any color' doesn't take the piece that a colored cell needs" {
+  box = box_of([(:red, :one_by_two, 1), (:blue, :one_by_two, 1)])
+  expect is_sound(make_plan(model_of(["**", each("RR", "BB")]), box))
+}
+
+test "no piece is left in the box if it would fit in a gap" (
+  strokes: [Stroke],
+  handfuls: [Handful],
+) {
+  plan = make_plan(model_from(strokes), box_from(handfuls))
+  gaps = Set.of(plan.unfilled)
+  for piece in all_pieces().filter(piece => count_of(plan.blocks, piece) < plan.box.count(piece)) {
+    for corner in plan.unfilled {
+      for is_turned in [false, true] {
+        if not fits_in_space(piece.shape, corner, is_turned) { continue }
+        expect not Block { piece, corner, is_turned }.cells().all(cell => {
+          gaps.has(cell) and plan.model.paint_at(cell) is some(paint) and paint.accepts(piece.color)
+        })
+      }
+    }
+  }
+}

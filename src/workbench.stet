@@ -1,0 +1,66 @@
+// Where the planner tries blocks out. It keeps track of what's free and what's left in the box, so
+// that a block is quick to put down and to take away.
+import graph { UnionFind }
+import ./block { Block }
+import ./model { Model }
+import ./space { Cell, column_count, layer_count, row_count }
+import ./toy_box { ToyBox }
+
+pub type Workbench {
+  pub readonly model: Model,
+  // The pieces that aren't in use.
+  pub readonly stock: ToyBox,
+  pub readonly blocks: List<Block>,
+  // For each cell, the position in `blocks` of the block that covers it.
+  owners: [[[u16?; column_count]; row_count]; layer_count],
+}
+
+pub fn Workbench.new(model: Model, box: ToyBox) -> Workbench {
+  Workbench {
+    model,
+    stock: box,
+    blocks: [],
+    owners: [[[none; column_count]; row_count]; layer_count],
+  }
+}
+
+pub fn Workbench.owner(self, cell: Cell) -> u16? { @owners[cell.layer][cell.row][cell.column] }
+
+// The owner of the cell that's this many layers higher.
+pub fn Workbench.owner_over(self, cell: Cell, layers: Int) -> u16? {
+  @owner(try cell.moved(layers: layers))
+}
+
+// Whether the cell is painted, and still waits for a block.
+pub fn Workbench.is_open(self, cell: Cell) -> Bool {
+  @owner(cell) is none and @model.paint_at(cell) is not none
+}
+
+pub fn Workbench.place(edit self, block: Block) {
+  @stock.set(block.piece, @stock.count(block.piece) - 1)
+  @mark(block, u16(@blocks.size))
+  @blocks.push(block)
+}
+
+fn Workbench.mark(edit self, block: Block, owner: u16?) {
+  block.each_cell(cell => @owners[cell.layer][cell.row][cell.column] = owner)
+}
+
+// Calls `visit` with the position of each block that's joined to this one, once for each stud.
+pub fn Workbench.each_join(self, block: Block, visit: fn(Size)) {
+  block.each_cell(cell => {
+    if @owner_over(cell, -1) is some(other) { visit(other) }
+    if @owner_over(cell, 1) is some(other) { visit(other) }
+  })
+}
+
+// Sorts the blocks, by their positions, into groups that hold together.
+pub fn Workbench.groups(self) -> UnionFind {
+  var groups = UnionFind.new()
+  for index, block in @blocks { @join(edit groups, index, block) }
+  groups
+}
+
+pub fn Workbench.join(self, edit groups: UnionFind, index: Size, block: Block) {
+  @each_join(block, other => { _ = groups.union(index, other) })
+}
