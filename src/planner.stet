@@ -3,6 +3,7 @@ import random
 import ./laying { Taste, fill, hardest_first }
 import ./model { Model }
 import ./plan { Plan }
+import ./repair { repair }
 import ./toy_box { ToyBox }
 import ./workbench { Workbench }
 
@@ -11,7 +12,12 @@ pub fn make_plan(model: Model, box: ToyBox) -> Plan {
   claim result.model == model and result.box == box
 
   var bench = Workbench.new(model, box), rng = random.new(1)
-  fill(edit bench, hardest_first(model, model.painted_cells()), Taste {}, edit rng)
+  cells = hardest_first(model, model.painted_cells())
+  fill(edit bench, cells, Taste {}, edit rng)
+  repair(edit bench, cells, edit rng)
+
+  // A repair in one place may have freed a piece that fits a gap in another.
+  fill(edit bench, cells, Taste {}, edit rng)
   blocks =
     bench.blocks.sorted_by(block => (block.corner.layer, block.corner.row, block.corner.column))
   Plan.new(model, box, blocks) catch e { panic("the planner broke a rule: {e.name}") }

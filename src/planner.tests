@@ -1,6 +1,7 @@
 import ./block { Block, fits_in_space }
 import ./helpers { Handful, Stroke, box_from, box_of, full_box, model_from, model_of, solid }
 import ./plan { count_of }
+import ./space { all_cells }
 import ./toy_box { all_pieces }
 
 fn is_sound(plan: Plan) -> Bool { plan.unfilled.is_empty() and plan.loose_blocks().is_empty() }
@@ -12,6 +13,36 @@ test "a wall's joints are bridged" {
 
 test "a ledge is held by blocks that reach over the body" {
   expect is_sound(make_plan(model_of(["..RR../..RR..", "RRRRRR/RRRRRR"]), full_box(9)))
+}
+
+test "a box with no piece to spare is enough" {
+  (model, box) = each(
+    (solid(8, 8, 4), box_of([(:red, :two_by_four, 32)])),
+    (solid(6, 6, 2), box_of([(:red, :one_by_two, 36)])),
+    (solid(12, 1, 4), box_of([(:red, :one_by_four, 10), (:red, :one_by_two, 4)])),
+  )
+  expect is_sound(make_plan(model, box))
+}
+
+test "the only long piece is saved for the ledge that needs it" {
+  box = box_of([(:red, :one_by_four, 1), (:red, :one_by_two, 4)])
+  expect is_sound(make_plan(model_of(["RRRR", ".RRRR", "....RRRR"]), box))
+}
+
+test "a hollow ball holds together" {
+  var ball = Model.new()
+  for cell in all_cells() {
+    distance = [cell.column, cell.row, cell.layer].sum(at => (2 * at - 11).pow(2))
+    if 70 < distance < 144 { ball.set(cell, :only(:red)) }
+  }
+
+  box = box_of([
+    (:red, :one_by_one, 99),
+    (:red, :one_by_two, 200),
+    (:red, :two_by_two, 99),
+    (:red, :two_by_four, 99),
+  ])
+  expect is_sound(make_plan(ball, box))
 }
 
 test "an empty box leaves every cell unfilled" {

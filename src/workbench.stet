@@ -42,6 +42,15 @@ pub fn Workbench.place(edit self, block: Block) {
   @blocks.push(block)
 }
 
+// Takes the block away, and moves the last one into its position.
+pub fn Workbench.remove(edit self, index: Size) -> Block {
+  block = @blocks.swap_remove(index)
+  @stock.set(block.piece, @stock.count(block.piece) + 1)
+  @mark(block, none)
+  if @blocks.get(index) is some(moved) { @mark(moved, u16(index)) }
+  block
+}
+
 fn Workbench.mark(edit self, block: Block, owner: u16?) {
   block.each_cell(cell => @owners[cell.layer][cell.row][cell.column] = owner)
 }
