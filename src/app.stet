@@ -2,6 +2,9 @@
 // screen.
 import ./model { Model }
 import ./paint { Color, Paint }
+import ./plan { Plan }
+import ./planner { make_plan }
+import ./scene { Scene }
 import ./space { Cell }
 import ./toy_box { Count, Piece, Shape, ToyBox }
 
@@ -13,6 +16,10 @@ pub table Page | title: Str {
 pub type App {
   pub readonly model: Model,
   pub readonly box: ToyBox,
+  // Planning takes too long to do at every key, so this may be for an earlier model or box.
+  pub readonly plan: Plan,
+  // Goes up at each change to the model or the box.
+  pub readonly revision: Int = 0,
   pub readonly page: Page = :paint,
   pub readonly cursor: Cell = Cell { column: 11, row: 7, layer: 0 },
   // With none, the brush erases.
@@ -22,7 +29,19 @@ pub type App {
   is_typing_count: Bool = false,
 }
 
-pub fn App.new() -> App { App { model: Model.new(), box: ToyBox.new() } }
+pub fn App.new(model: Model = Model.new(), box: ToyBox = ToyBox.new()) -> App {
+  App { model, box, plan: make_plan(model, box) }
+}
+
+pub fn App.is_planned(self) -> Bool { @plan.model == @model and @plan.box == @box }
+
+pub fn App.update_plan(edit self) {
+  claim @plan.model == @model and @plan.box == @box
+
+  if not @is_planned() { @plan = make_plan(@model, @box) }
+}
+
+pub fn App.scene(self) -> Scene { Scene.with_changes(@plan, @model) }
 
 pub fn App.turn_page(edit self, pages: Int) {
   @page = Page.all[(Int(@page) + pages).floor_mod(Page.all.size)]
@@ -34,9 +53,14 @@ pub fn App.move_cursor(edit self, columns: Int = 0, rows: Int = 0, layers: Int =
   @cursor = @cursor.moved(columns, rows, layers) else return
 }
 
-pub fn App.paint(edit self) { @model.set(@cursor, @brush) }
+pub fn App.paint(edit self) { @set_cell(@brush) }
 
-pub fn App.erase(edit self) { @model.set(@cursor, none) }
+pub fn App.erase(edit self) { @set_cell(none) }
+
+fn App.set_cell(edit self, paint: Paint?) {
+  @model.set(@cursor, paint)
+  @revision += 1
+}
 
 pub fn App.choose_piece(edit self, shapes: Int = 0, colors: Int = 0) {
   @is_typing_count = false
@@ -67,5 +91,6 @@ fn App.chosen_count(self) -> Int { @box.count(@chosen_piece) }
 
 // A key that would take the count out of its range does nothing.
 fn App.set_count(edit self, count: Int) {
-  if Count.of(count) is some(valid) { @box.set(@chosen_piece, valid) }
+  @box.set(@chosen_piece, Count.of(count) else return)
+  @revision += 1
 }

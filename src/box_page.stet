@@ -5,7 +5,8 @@ import extra/tui { Frame }
 import ./app { App }
 import ./keys { is_plus, is_typed }
 import ./look
-import ./paint { Color }
+import ./paint { Color, all_paints }
+import ./plan { count_of }
 import ./slice_view { first_in_sight }
 import ./toy_box { Piece, Shape }
 
@@ -15,7 +16,15 @@ const column_width = 7
 pub fn show(edit app: App) {
   ui.panel("Toy box: {app.box.total().with_noun("block")}", height: :fill, () => {
     ui.canvas((edit frame) => draw_table(edit frame, app))
-    ui.label("{app.chosen_piece.label()}: {app.box.count(app.chosen_piece)} in the box")
+    piece = app.chosen_piece
+    used = if app.is_planned() {
+      ", and the plan uses {count_of(app.plan.blocks, piece)}"
+    } else {
+      ""
+    }
+
+    ui.label("{piece.label()}: {app.box.count(piece)} in the box{used}")
+    ui.label(shortage(app), style: look.warning)
   })
 
   ui.label(
@@ -56,7 +65,21 @@ fn draw_table(edit frame: Frame, app: App) {
   }
 }
 
+// Shows how many are used as well as how many there are, as in "3/12", where there's room.
 fn count_text(app: App, piece: Piece) -> Text {
   count = app.box.count(piece)
-  if count == 0 { "·" } else { "{count}" }
+  if count == 0 { return "·" }
+  used = count_of(app.plan.blocks, piece)
+  both = "{used}/{count}"
+  if 0 < used <= count and both.size < column_width { both } else { "{count}" }
+}
+
+// Says which colors to look for under the sofa.
+fn shortage(app: App) -> Text {
+  gaps = all_paints().filter_map(paint => {
+    count = app.plan.unfilled.count(cell => app.plan.model.paint_at(cell) == paint)
+    if count > 0 { "{count} {paint.name()}" } else { none }
+  })
+
+  if gaps.is_empty() { "" } else { "Unfilled cells: {gaps.join(", ")}" }
 }

@@ -9,11 +9,14 @@ pub fn Rgb.new(red: u8, green: u8, blue: u8) -> Rgb { Rgb { red, green, blue } }
 
 pub const backdrop = Rgb(52, 60, 76)
 pub const grid_dot = Rgb(92, 102, 122)
+pub const alarm = Rgb(255, 40, 220)
 pub const white = Rgb(255, 255, 255)
 pub const black = Rgb(0, 0, 0)
 
 pub const plain = Style {}
 pub const muted = Style { dim: true }
+pub const good = Style { color: :green, bold: true }
+pub const warning = Style { color: :yellow, bold: true }
 pub const selected = Style { reverse: true, bold: true }
 
 pub table of_paint(paint: Paint) -> Rgb {

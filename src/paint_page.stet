@@ -5,21 +5,35 @@ import ./app { App }
 import ./keys { is_plus, is_typed }
 import ./look
 import ./paint { all_paints }
+import ./scene { Spot }
 import ./slice_view
 import ./space { layer_count }
 
 // The keys that choose each of `all_paints`, in order.
 const paint_keys: [Char; 11] = ['1', '2', '3', '4', '5', '6', '7', '8', '9', '0', 'a']
 
-pub fn show(edit app: App) {
+pub fn show(edit app: App, is_lit: Bool) {
+  scene = app.scene()
   title = "Layer {app.cursor.layer + 1} of {layer_count}"
   ui.panel(title, width: :fixed(slice_view.width + 2), height: :fill, () => {
-    ui.canvas((edit frame) => slice_view.draw(edit frame, app))
+    ui.canvas((edit frame) => slice_view.draw(edit frame, scene, app.cursor, is_lit))
+    ui.label("{app.cursor.name()}: {describe(app, scene.at(app.cursor))}")
   })
 
   palette(edit app)
   ui.label("arrows move  space paint  x erase  +/- layer  tab next page  q quit", style: look.muted)
   commands(edit app)
+}
+
+fn describe(app: App, spot: Spot) -> Text {
+  note = if app.model.paint_at(app.cursor) == :any_color { " (any color)" } else { "" }
+  match spot {
+    :empty => "not painted"
+    :fresh(paint) => paint.name()
+    :unfilled(paint) => "{paint.name()}, and no block is left that fits"
+    :held(block) => "{block.piece.label()}{note}"
+    :loose(block) => "{block.piece.label()}{note}, which would fall off"
+  }
 }
 
 fn commands(edit app: App) {

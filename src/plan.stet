@@ -94,6 +94,18 @@ pub fn Plan.loose_blocks(self) -> List<Block> {
   loose
 }
 
+// Whether the whole model gets built, in one piece.
+pub fn Plan.is_sound(self) -> Bool { @unfilled.is_empty() and @loose_blocks().is_empty() }
+
+pub fn Plan.summary(self) -> Text {
+  var summary = @blocks.size.with_noun("block")
+  loose = @loose_blocks().size
+  if @is_sound() { summary.add(", and it holds together!") }
+  if loose > 0 { summary.add(", {loose.with_commas()} would fall off") }
+  if not @unfilled.is_empty() { summary.add(", {@unfilled.size.with_noun("cell")} unfilled") }
+  summary
+}
+
 // The harm: a part that falls off without a warning. If any set of blocks could be lifted away from
 // the rest without breaking a join, then the blocks that aren't lit up are all on one side.
 pub proof fn unlit_blocks_cannot_be_parted(plan: Plan, is_lifted: [Bool], a: Size, b: Size) {

@@ -4,15 +4,13 @@ import ./plan { count_of }
 import ./space { all_cells }
 import ./toy_box { all_pieces }
 
-fn is_sound(plan: Plan) -> Bool { plan.unfilled.is_empty() and plan.loose_blocks().is_empty() }
-
 test "a wall's joints are bridged" {
   box = box_of([(:red, :one_by_four, 20), (:red, :one_by_two, 10)])
-  expect is_sound(make_plan(solid(12, 1, 4), box))
+  expect make_plan(solid(12, 1, 4), box).is_sound()
 }
 
 test "a ledge is held by blocks that reach over the body" {
-  expect is_sound(make_plan(model_of(["..RR../..RR..", "RRRRRR/RRRRRR"]), full_box(9)))
+  expect make_plan(model_of(["..RR../..RR..", "RRRRRR/RRRRRR"]), full_box(9)).is_sound()
 }
 
 test "a box with no piece to spare is enough" {
@@ -21,12 +19,12 @@ test "a box with no piece to spare is enough" {
     (solid(6, 6, 2), box_of([(:red, :one_by_two, 36)])),
     (solid(12, 1, 4), box_of([(:red, :one_by_four, 10), (:red, :one_by_two, 4)])),
   )
-  expect is_sound(make_plan(model, box))
+  expect make_plan(model, box).is_sound()
 }
 
 test "the only long piece is saved for the ledge that needs it" {
   box = box_of([(:red, :one_by_four, 1), (:red, :one_by_two, 4)])
-  expect is_sound(make_plan(model_of(["RRRR", ".RRRR", "....RRRR"]), box))
+  expect make_plan(model_of(["RRRR", ".RRRR", "....RRRR"]), box).is_sound()
 }
 
 test "a hollow ball holds together" {
@@ -42,7 +40,7 @@ test "a hollow ball holds together" {
     (:red, :two_by_two, 99),
     (:red, :two_by_four, 99),
   ])
-  expect is_sound(make_plan(ball, box))
+  expect make_plan(ball, box).is_sound()
 }
 
 test "an empty box leaves every cell unfilled" {
@@ -60,7 +58,7 @@ test "a part in midair is filled, and loose" {
 
 test "'any color' doesn't take the piece that a colored cell needs" {
   box = box_of([(:red, :one_by_two, 1), (:blue, :one_by_two, 1)])
-  expect is_sound(make_plan(model_of(["**", each("RR", "BB")]), box))
+  expect make_plan(model_of(["**", each("RR", "BB")]), box).is_sound()
 }
 
 test "no piece is left in the box if it would fit in a gap" (

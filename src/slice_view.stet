@@ -1,8 +1,10 @@
 // Draws one layer from above, with rulers. A cell is two characters wide, which makes it about
 // square.
 import extra/tui { Frame, Style }
-import ./app { App }
-import ./look
+import ./block { Block }
+import ./look { Rgb }
+import ./outline { edges_at }
+import ./scene { Scene }
 import ./space { Cell, cells_in, column_count, row_count, row_letter }
 
 const cell_width = 2
@@ -16,19 +18,20 @@ data Tile { text: Text, style: Style }
 // The first column and row that are in sight.
 type Window { first_column: Int, first_row: Int }
 
-pub fn draw(edit frame: Frame, app: App) {
+// Loose blocks flash, and `is_lit` says which half of the flash this is.
+pub fn draw(edit frame: Frame, scene: Scene, cursor: Cell, is_lit: Bool) {
   window = Window {
     first_column: first_in_sight(
-      app.cursor.column,
+      cursor.column,
       column_count,
       (frame.columns - ruler_width) / cell_width,
     ),
-    first_row: first_in_sight(app.cursor.row, row_count, frame.rows - 1),
+    first_row: first_in_sight(cursor.row, row_count, frame.rows - 1),
   }
 
-  for cell in cells_in(app.cursor.layer) { window.put(edit frame, cell, paint_tile(app, cell)) }
-  window.put(edit frame, app.cursor, cursor_tile(app))
-  window.draw_rulers(edit frame, app.cursor)
+  for cell in cells_in(cursor.layer) { window.put(edit frame, cell, tile_at(scene, cell, is_lit)) }
+  window.put(edit frame, cursor, cursor_tile(scene, cursor))
+  window.draw_rulers(edit frame, cursor)
 }
 
 // On a small terminal, a view scrolls to keep the cursor near its middle.
@@ -62,26 +65,44 @@ fn ruler_style(is_at_cursor: Bool) -> Style {
   if is_at_cursor { look.selected } else { look.muted }
 }
 
-fn paint_tile(app: App, cell: Cell) -> Tile {
-  if app.model.paint_at(cell) is some(paint) {
-    return Tile { text: "{paint.letter()} ", style: look.of_paint(paint).swatch() }
+fn tile_at(scene: Scene, cell: Cell, is_lit: Bool) -> Tile {
+  match scene.at(cell) {
+    :empty => empty_tile(scene, cell)
+    :fresh(paint) => Tile { text: "  ", style: look.of_paint(paint).swatch() }
+    :unfilled(paint) => {
+      color = look.of_paint(paint)
+      Tile {
+        text: "{paint.letter()}?",
+        style: color.toward(look.white, 40).on(look.backdrop.toward(color, 45)),
+      }
+    }
+    :loose(_) if is_lit => Tile {
+      text: "!!",
+      style: Style { ..look.white.on(look.alarm), bold: true },
+    }
+    :loose(block) => block_tile(block, cell, look.alarm)
+    :held(block) => block_tile(block, cell, color_of(block).toward(color_of(block).ink(), 65))
   }
+}
 
-  // The layer below shows through, as a guide to paint over.
-  if cell.moved(layers: -1) is some(below) and app.model.paint_at(below) is some(paint) {
+fn color_of(block: Block) -> Rgb { look.of_paint(:only(block.piece.color)) }
+
+fn block_tile(block: Block, cell: Cell, line_color: Rgb) -> Tile {
+  edges = edges_at(block, cell)
+  Tile { text: "{edges.left}{edges.right}", style: line_color.on(color_of(block)) }
+}
+
+// The layer below shows through, as a guide to paint over.
+fn empty_tile(scene: Scene, cell: Cell) -> Tile {
+  if cell.moved(layers: -1) is some(below) and scene.at(below).paint() is some(paint) {
     color = look.of_paint(paint)
-    return Tile { text: "o ", style: color.on(look.backdrop.toward(color, 20)) }
+    return Tile { text: "o ", style: look.backdrop.toward(color, 70).on(look.backdrop) }
   }
 
   Tile { text: "· ", style: look.grid_dot.on(look.backdrop) }
 }
 
-fn cursor_tile(app: App) -> Tile {
-  color = if app.model.paint_at(app.cursor) is some(paint) {
-    look.of_paint(paint)
-  } else {
-    look.backdrop
-  }
-
+fn cursor_tile(scene: Scene, cursor: Cell) -> Tile {
+  color = if scene.at(cursor).paint() is some(paint) { look.of_paint(paint) } else { look.backdrop }
   Tile { text: "><", style: Style { ..color.swatch(), bold: true, reverse: true } }
 }

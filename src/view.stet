@@ -6,12 +6,20 @@ import ./keys { is_typed }
 import ./look
 import ./paint_page
 
+const pause_before_planning = 250ms
+const flash_time = 600ms
+
 // This runs again after every key or timer, so change the state only inside a handler, such as
 // `if ui.is_pressed(…)` or `if ui.every(…)`.
 pub fn show(edit app: App) {
+  // The timer is named after the revision, so it starts again at each change.
+  if not app.is_planned() and ui.after("plan {app.revision}", pause_before_planning) {
+    app.update_plan()
+  }
+
   header(app)
   match app.page {
-    :paint => paint_page.show(edit app)
+    :paint => paint_page.show(edit app, is_lit(app))
     :box => box_page.show(edit app)
   }
 
@@ -20,10 +28,32 @@ pub fn show(edit app: App) {
   if is_typed('q') { ui.quit() }
 }
 
+fn is_lit(app: App) -> Bool {
+  if app.plan.loose_blocks().is_empty() { return false }
+
+  // The timer's only job is to make the view run again.
+  _ = ui.every("flash", flash_time / 4)
+  ui.elapsed().ms() / flash_time.ms() % 2 == 0
+}
+
 fn header(app: App) {
   ui.row(() => {
     for page in Page.all {
       ui.label(" {page.title} ", style: if page == app.page { look.selected } else { look.muted })
     }
+
+    ui.spacer()
+    verdict(app)
   })
+}
+
+fn verdict(app: App) {
+  if not app.is_planned() { return ui.label("Planning…", style: look.muted) }
+  plan = app.plan
+  if plan.blocks.is_empty() and plan.unfilled.is_empty() { return ui.label("Press Space to paint") }
+  if app.box.total() == 0 {
+    return ui.label("The toy box is empty. Press Tab to fill it.", style: look.warning)
+  }
+
+  ui.label(plan.summary(), style: if plan.is_sound() { look.good } else { look.warning })
 }

@@ -1,4 +1,6 @@
 // A Session runs the view with no terminal.
+import extra/tui { Frame }
+import ./helpers { box_of, full_box, model_of }
 import ./space { Cell }
 import ./toy_box { Piece }
 
@@ -7,11 +9,17 @@ const down = "\x1b[B"
 const right = "\x1b[C"
 const left = "\x1b[D"
 
-// Types the keys, and returns the text on the screen.
+fn render(edit session: ui.Session, edit app: App) -> Frame {
+  session.render((edit provider) => with ui.View = edit provider { show(edit app) })
+}
+
+// Types the keys, waits for the plan, and returns the text on the screen.
 fn press(edit app: App, keys: Str, size: (Int, Int) = (80, 24)) -> Text {
   var session = ui.Session.new(size)
   session.send_keys(keys)
-  session.render((edit provider) => with ui.View = edit provider { show(edit app) }).text()
+  _ = render(edit session, edit app)
+  session.advance(pause_before_planning)
+  render(edit session, edit app).text()
 }
 
 fn screen_after(keys: Str, size: (Int, Int) = (80, 24)) -> Text {
@@ -23,7 +31,7 @@ test "space paints with the chosen color, and x erases" {
   var app = App.new()
   screen = press(edit app, " {right}1 {right} x{right}A {down}")
   expect app.model.paint_at(Cell { column: 11, row: 7, layer: 0 }) == :only(:blue)
-  expect screen.contains("· B R · * ·") and screen.contains("[a any color]")
+  expect screen.contains("· B?R?· *?·") and screen.contains("[a any color]")
 }
 
 test "the eraser is a brush too" {
@@ -78,4 +86,46 @@ test "the box scrolls on a small terminal" {
   screen = screen_after("\t" + "{right}{down}".repeat(20) + "777", (30, 10))
   expect screen.contains("white")
     and screen.lines().any(line => line.starts_with("│2x10") and line.contains("777"))
+}
+
+test "blocks are outlined, and a cell that's left over is marked" {
+  box = box_of([(:red, :two_by_three, 1), (:blue, :one_by_two, 1), (:green, :one_by_two, 1)])
+  var app = App.new(model_of(["RRRBBY/RRRG/...G"]), box), session = ui.Session.new((80, 24))
+  session.advance(flash_time)  // Loose blocks show their outlines between flashes.
+  screen = render(edit session, edit app).text()
+  expect screen.contains("A ┌────┐[──]Y?·")
+  expect screen.contains("B └────┘┌┐·")
+  expect screen.contains("C · · · └┘·")
+  expect screen.contains("3 blocks, 2 would fall off, 1 cell unfilled")
+}
+
+test "a loose part is lit up until it's bridged" {
+  var app =
+    App.new(model_of(["RRRRBB"]), box_of([(:red, :one_by_four, 1), (:blue, :one_by_two, 2)]))
+  screen = press(edit app, up.repeat(7) + left.repeat(7))
+  expect screen.contains("A [──────]><!!·")
+    and screen.contains("A5: blue 1x2, which would fall off")
+
+  bridged = press(edit app, "+ {left} -{down}")
+  expect bridged.contains("A [──────][──]·")
+    and bridged.contains("3 blocks, and it holds together!")
+}
+
+test "the plan waits for a pause in the painting" {
+  var app = App.new(box: full_box(1)), session = ui.Session.new((80, 24))
+  for _ in 0..4 {
+    session.send_keys(" {right}")
+    session.advance(200ms)
+    expect render(edit session, edit app).text().contains("Planning…")
+  }
+
+  session.advance(250ms)
+  expect render(edit session, edit app).text().contains("1 block, and it holds together!")
+}
+
+test "the box shows what's used, and what's short" {
+  var app = App.new(model_of(["RR", "BB", "BY"]), box_of([(:red, :one_by_two, 12)]))
+  screen = press(edit app, "\t{down}")
+  expect screen.contains("1/12") and screen.contains("red 1x2: 12 in the box, and the plan uses 1")
+  expect screen.contains("Unfilled cells: 1 yellow, 3 blue")
 }
