@@ -33,6 +33,9 @@ pub table of_paint(paint: Paint) -> Rgb {
   :any_color     => Rgb(110, 200, 190)
 }
 
+// An unfilled cell is a faded version of its paint.
+pub fn of_gap(paint: Paint) -> Rgb { backdrop.toward(of_paint(paint), 45) }
+
 type Percent = Int where 0 <= it <= 100
 
 pub fn Rgb.toward(self, other: Rgb, share: Percent) -> Rgb {

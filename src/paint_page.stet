@@ -6,6 +6,7 @@ import ./keys { is_plus, is_typed }
 import ./look
 import ./paint { all_paints }
 import ./scene { Spot }
+import ./side_view { Side }
 import ./slice_view
 import ./space { layer_count }
 
@@ -14,11 +15,22 @@ const paint_keys: [Char; 11] = ['1', '2', '3', '4', '5', '6', '7', '8', '9', '0'
 
 pub fn show(edit app: App, is_lit: Bool) {
   scene = app.scene()
-  title = "Layer {app.cursor.layer + 1} of {layer_count}"
-  ui.panel(title, width: :fixed(slice_view.width + 2), height: :fill, () => {
-    ui.canvas((edit frame) => slice_view.draw(edit frame, scene, app.cursor, is_lit))
-    ui.label("{app.cursor.name()}: {describe(app, scene.at(app.cursor))}")
-  })
+  ui.with_size((columns, _) => ui.row(height: :fill, () => {
+    // The slice gives up some of its room to the side views on a narrow terminal.
+    slice_width = min(slice_view.width + 2, columns * 2 / 3)
+    ui.panel("Layer {app.cursor.layer + 1} of {layer_count}", width: :fixed(slice_width), () => {
+      ui.canvas((edit frame) => slice_view.draw(edit frame, scene, app.cursor, is_lit))
+      ui.label("{app.cursor.name()}: {describe(app, scene.at(app.cursor))}")
+    })
+
+    ui.column(width: :fill, () => {
+      for side in Side.all {
+        ui.panel(side.title, () => {
+          ui.canvas((edit frame) => side_view.draw(edit frame, side, scene, app.cursor, is_lit))
+        })
+      }
+    })
+  }))
 
   palette(edit app)
   ui.label("arrows move  space paint  x erase  +/- layer  tab next page  q quit", style: look.muted)

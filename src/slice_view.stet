@@ -69,13 +69,7 @@ fn tile_at(scene: Scene, cell: Cell, is_lit: Bool) -> Tile {
   match scene.at(cell) {
     :empty => empty_tile(scene, cell)
     :fresh(paint) => Tile { text: "  ", style: look.of_paint(paint).swatch() }
-    :unfilled(paint) => {
-      color = look.of_paint(paint)
-      Tile {
-        text: "{paint.letter()}?",
-        style: color.toward(look.white, 40).on(look.backdrop.toward(color, 45)),
-      }
-    }
+    :unfilled(paint) => Tile { text: "{paint.letter()}?", style: look.of_gap(paint).swatch() }
     :loose(_) if is_lit => Tile {
       text: "!!",
       style: Style { ..look.white.on(look.alarm), bold: true },

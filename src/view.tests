@@ -129,3 +129,15 @@ test "the box shows what's used, and what's short" {
   expect screen.contains("1/12") and screen.contains("red 1x2: 12 in the box, and the plan uses 1")
   expect screen.contains("Unfilled cells: 1 yellow, 3 blue")
 }
+
+test "the slice and both side views fit on a standard terminal" {
+  screen = screen_after(" ")
+  expect screen.contains("Front")
+    and screen.contains("Side")
+    and screen.contains("P " + "· ".repeat(24))
+}
+
+test "each page can be drawn at any size" (columns: u8, rows: u8) {
+  var app = App.new(model_of(["RRB", "R"]), full_box(1))
+  for _ in Page.all { _ = press(edit app, "\t", (columns, rows / 4)) }
+}

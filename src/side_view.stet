@@ -1,0 +1,101 @@
+// Draws the model from the front or from the left. Each character is two square pixels, one above
+// the other.
+import extra/tui { Frame }
+import ./look { Rgb }
+import ./scene { Scene }
+import ./slice_view { first_in_sight }
+import ./space { Cell, Layer, column_count, layer_count, row_count }
+
+// `width` is how many cells there are across the picture, and `depth` how many lie behind each
+// pixel.
+pub table Side | title: Str | width: Size  | depth: Size {
+  front        | "Front"    | column_count | row_count
+  left         | "Side"     | row_count    | column_count
+}
+
+// Room for the mark that points at the cursor's layer.
+const gutter = 1
+
+fn Side.cell(self, across: Int, depth: Int, layer: Layer) -> Cell {
+  match self {
+    :front => Cell { column: across, row: row_count - 1 - depth, layer }
+    :left => Cell { column: depth, row: across, layer }
+  }
+}
+
+fn Side.across(self, cell: Cell) -> Int {
+  match self {
+    :front => cell.column
+    :left => cell.row
+  }
+}
+
+// `is_solid` is false where the backdrop shows.
+type Pixel { color: Rgb, is_solid: Bool }
+
+pub fn draw(edit frame: Frame, side: Side, scene: Scene, cursor: Cell, is_lit: Bool) {
+  scale = if frame.columns >= gutter + 2 * column_count and frame.rows >= layer_count {
+    2
+  } else {
+    1
+  }
+
+  first_across = first_in_sight(side.across(cursor), side.width, (frame.columns - gutter) / scale)
+  layers_in_sight = min(layer_count, 2 * frame.rows / scale)
+  top_layer = first_in_sight(cursor.layer, layer_count, layers_in_sight) + layers_in_sight - 1
+  for y in 0..layers_in_sight * scale / 2 {
+    (upper, lower) = (top_layer - 2 * y / scale, top_layer - (2 * y + 1) / scale)
+    if cursor.layer == upper or cursor.layer == lower { frame.put(0, y, ">", look.plain) }
+    for x in 0..(side.width - first_across) * scale {
+      across = first_across + x / scale
+      top = pixel_at(side, scene, across, upper, cursor, is_lit)
+      bottom = pixel_at(side, scene, across, lower, cursor, is_lit)
+      put_pair(edit frame, gutter + x, y, top, bottom)
+    }
+  }
+}
+
+// Solid pixels are drawn in the foreground, so that a terminal with no colors still shows the
+// shape.
+fn put_pair(edit frame: Frame, x: Int, y: Int, top: Pixel, bottom: Pixel) {
+  if bottom.is_solid and not top.is_solid {
+    return frame.put(x, y, "▄", bottom.color.on(top.color))
+  }
+
+  text = if top.color != bottom.color { "▀" } else if top.is_solid { "█" } else { " " }
+  frame.put(x, y, text, top.color.on(bottom.color))
+}
+
+fn pixel_at(
+  side: Side,
+  scene: Scene,
+  across: Int,
+  layer: Layer,
+  cursor: Cell,
+  is_lit: Bool,
+) -> Pixel {
+  seen = color_seen(side, scene, across, layer, is_lit)
+  color = seen else look.backdrop
+  if layer != cursor.layer { return Pixel { color, is_solid: seen is not none } }
+  if across == side.across(cursor) {
+    return Pixel { color: color.toward(color.ink(), 70), is_solid: true }
+  }
+
+  Pixel { color: color.toward(look.white, 14), is_solid: seen is not none }
+}
+
+// The nearest thing along this line of sight, which is darker if it's farther away. A loose block
+// flashes through whatever is in front of it.
+fn color_seen(side: Side, scene: Scene, across: Int, layer: Layer, is_lit: Bool) -> Rgb? {
+  var nearest: Rgb? = none
+  for depth in 0..side.depth {
+    spot = scene.at(side.cell(across, depth, layer))
+    if is_lit and spot is :loose(_) { return look.alarm }
+    if nearest is none and spot.paint() is some(paint) {
+      color = if spot is :unfilled(_) { look.of_gap(paint) } else { look.of_paint(paint) }
+      nearest = color.toward(look.black, 50 * depth / side.depth)
+    }
+  }
+
+  nearest
+}
