@@ -1,0 +1,78 @@
+// Splits a plan into building steps, one for each layer.
+import ./block { Block }
+import ./plan { Plan, count_of }
+import ./space { Cell, Layer, layer_count }
+import ./toy_box { Piece }
+
+pub data Step {
+  layer: Layer,
+  blocks: List<Block>,
+  // The blocks that would fall off the finished model.
+  loose: List<Block>,
+  // The blocks that have nothing under them, and are only held once a later layer is on.
+  hanging: List<Block>,
+  unfilled: List<Cell>,
+}
+
+// The steps go from the bottom up, and skip the layers that aren't painted.
+pub fn steps_of(plan: Plan) -> List<Step> {
+  // Each block is in one step.
+  claim every block in plan.blocks { result.count(step => step.blocks.has(block)) == 1 }
+  claim every step in result {
+    step.blocks == plan.blocks.filter(block => block.corner.layer == step.layer)
+  }
+
+  var steps = List<Step>()
+  loose = plan.loose_blocks()
+  for layer in 0..layer_count {
+    invariant every block in plan.blocks {
+      steps.count(step => step.blocks.has(block)) == if block.corner.layer < layer { 1 } else { 0 }
+    }
+
+    blocks = plan.blocks.filter(block => block.corner.layer == layer)
+    unfilled = plan.unfilled.filter(cell => cell.layer == layer)
+    if blocks.is_empty() and unfilled.is_empty() { continue }
+    steps.push(Step {
+      layer,
+      blocks,
+      loose: loose.filter(block => block.corner.layer == layer),
+      hanging: blocks.filter(block => is_hanging(block, plan.blocks) and not loose.has(block)),
+      unfilled,
+    })
+  }
+
+  steps
+}
+
+// The lowest blocks rest on the table.
+fn is_hanging(block: Block, blocks: [Block]) -> Bool {
+  blocks.any(other => other.corner.layer < block.corner.layer)
+    and not blocks.any(
+      other => other.corner.layer < block.corner.layer and other.is_joined_to(block)
+    )
+}
+
+pub data Need { piece: Piece, count: Size }
+
+// The pieces to take out of the box for these blocks.
+pub fn pieces_for(blocks: [Block]) -> List<Need> {
+  claim every need in result {
+    need.count == blocks.count(block => block.piece == need.piece) and need.count > 0
+  }
+
+  claim every block in blocks { result.count(need => need.piece == block.piece) == 1 }
+
+  var needs = List<Need>()
+  for at, block in blocks {
+    invariant every piece: Piece {
+      needs.count(need => need.piece == piece)
+        == if blocks[..at].any(each => each.piece == piece) { 1 } else { 0 }
+    }
+
+    if not needs.any(need => need.piece == block.piece) {
+      needs.push(Need { piece: block.piece, count: count_of(blocks, block.piece) })
+    }
+  }
+
+  needs.sorted_by(need => (Int(need.piece.color), Int(need.piece.shape)))
+}
