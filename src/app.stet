@@ -11,6 +11,7 @@ import ./toy_box { Count, Piece, Shape, ToyBox }
 pub table Page | title: Str {
   paint        | "Paint"
   box          | "Toy box"
+  steps        | "Steps"
 }
 
 pub type App {
@@ -27,6 +28,9 @@ pub type App {
   pub readonly chosen_piece: Piece = Piece { shape: :one_by_one, color: :red },
   // The first digit that's typed replaces the chosen piece's count, and the rest add to it.
   is_typing_count: Bool = false,
+  // The position of the building step that's open.
+  pub step: Size = 0,
+  pub wants_printout: Bool = false,
 }
 
 pub fn App.new(model: Model = Model.new(), box: ToyBox = ToyBox.new()) -> App {
@@ -46,6 +50,9 @@ pub fn App.scene(self) -> Scene { Scene.with_changes(@plan, @model) }
 pub fn App.turn_page(edit self, pages: Int) {
   @page = Page.all[(Int(@page) + pages).floor_mod(Page.all.size)]
   @is_typing_count = false
+
+  // Nobody should build from steps that are out of date.
+  if @page is :steps { @update_plan() }
 }
 
 // The cursor stops at the edges.

@@ -7,6 +7,7 @@ import screen_io { ScreenIo }
 import terminal
 import extra/term_ui as ui
 import ./app { App }
+import ./booklet { booklet }
 import ./view
 
 // Paint a model in slices, and have it built from the blocks in your toy box.
@@ -35,7 +36,13 @@ fn main() -> u8 {
     return io.report(1, "sculpture: can't use the terminal: {e}")
   }
 
-  // Save the user's work however it ended, but act on what they chose only after a quit.
+  if app.wants_printout {
+    app.update_plan()
+    io.write_stdout(booklet(app.plan)) catch e {
+      return io.report(1, "sculpture: can't print the steps: {e}")
+    }
+  }
+
   match ending {
     :quit => 0
     :interrupted => 130  // as a shell reports Ctrl-C

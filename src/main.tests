@@ -36,3 +36,10 @@ test "it says so if there's no terminal" {
   Terminal.attached = false
   expect main() == 1 and Log.lines.any(line => line.contains("can't use the terminal"))
 }
+
+test "p prints the steps for what was just entered" {
+  run_as_written()
+  Stdin.after(1s, " \t" + "\x1b[C".repeat(4) + "1p")
+  expect main() == 0 and Terminal.mode is :normal
+  expect Stdout.out.ends_with("  H [B]\n  1 × blue 1x1 (B): H12\n")
+}

@@ -16,9 +16,8 @@ const paint_keys: [Char; 11] = ['1', '2', '3', '4', '5', '6', '7', '8', '9', '0'
 pub fn show(edit app: App, is_lit: Bool) {
   scene = app.scene()
   ui.with_size((columns, _) => ui.row(height: :fill, () => {
-    // The slice gives up some of its room to the side views on a narrow terminal.
-    slice_width = min(slice_view.width + 2, columns * 2 / 3)
-    ui.panel("Layer {app.cursor.layer + 1} of {layer_count}", width: :fixed(slice_width), () => {
+    title = "Layer {app.cursor.layer + 1} of {layer_count}"
+    ui.panel(title, width: :fixed(slice_view.panel_width(columns)), () => {
       ui.canvas((edit frame) => slice_view.draw(edit frame, scene, app.cursor, is_lit))
       ui.label("{app.cursor.name()}: {describe(app, scene.at(app.cursor))}")
     })

@@ -10,7 +10,11 @@ import ./space { Cell, cells_in, column_count, row_count, row_letter }
 const cell_width = 2
 const ruler_width = 2
 
-pub const width = ruler_width + cell_width * column_count
+// The width of a panel around the slice. On a narrow terminal it leaves a third for what's beside
+// it.
+pub fn panel_width(screen_columns: Size) -> Size {
+  min(ruler_width + cell_width * column_count + 2, screen_columns * 2 / 3)
+}
 
 // How one cell is drawn.
 data Tile { text: Text, style: Style }
@@ -19,7 +23,13 @@ data Tile { text: Text, style: Style }
 type Window { first_column: Int, first_row: Int }
 
 // Loose blocks flash, and `is_lit` says which half of the flash this is.
-pub fn draw(edit frame: Frame, scene: Scene, cursor: Cell, is_lit: Bool) {
+pub fn draw(
+  edit frame: Frame,
+  scene: Scene,
+  cursor: Cell,
+  is_lit: Bool,
+  shows_cursor: Bool = true,
+) {
   window = Window {
     first_column: first_in_sight(
       cursor.column,
@@ -30,7 +40,7 @@ pub fn draw(edit frame: Frame, scene: Scene, cursor: Cell, is_lit: Bool) {
   }
 
   for cell in cells_in(cursor.layer) { window.put(edit frame, cell, tile_at(scene, cell, is_lit)) }
-  window.put(edit frame, cursor, cursor_tile(scene, cursor))
+  if shows_cursor { window.put(edit frame, cursor, cursor_tile(scene, cursor)) }
   window.draw_rulers(edit frame, cursor)
 }
 

@@ -14,6 +14,10 @@ pub data Step {
   unfilled: List<Cell>,
 }
 
+pub fn Step.first_cell(self) -> Cell {
+  @blocks.first()?.corner else @unfilled.first() else panic("a step has a block or a gap")
+}
+
 // The steps go from the bottom up, and skip the layers that aren't painted.
 pub fn steps_of(plan: Plan) -> List<Step> {
   // Each block is in one step.

@@ -5,6 +5,7 @@ import ./box_page
 import ./keys { is_typed }
 import ./look
 import ./paint_page
+import ./steps_page
 
 const pause_before_planning = 250ms
 const flash_time = 600ms
@@ -21,11 +22,16 @@ pub fn show(edit app: App) {
   match app.page {
     :paint => paint_page.show(edit app, is_lit(app))
     :box => box_page.show(edit app)
+    :steps => steps_page.show(edit app, is_lit(app))
   }
 
   if ui.is_pressed(:tab) { app.turn_page(1) }
   if ui.is_pressed(:tab, mods: :shift) { app.turn_page(-1) }
   if is_typed('q') { ui.quit() }
+  if is_typed('p') {
+    app.wants_printout = true
+    ui.quit()
+  }
 }
 
 fn is_lit(app: App) -> Bool {

@@ -69,7 +69,7 @@ test "the box is filled in by size and color" {
 test "a count can be corrected, and stays in its range" {
   (keys, count) = each(
     ("12{down}{up}5", 5),
-    ("12\t\t5", 5),
+    ("12\t\t\t5", 5),
     ("123\x7f4", 124),
     ("12x", 0),
     ("-", 0),
@@ -141,3 +141,28 @@ test "each page can be drawn at any size" (columns: u8, rows: u8) {
   var app = App.new(model_of(["RRB", "R"]), full_box(1))
   for _ in Page.all { _ = press(edit app, "\t", (columns, rows / 4)) }
 }
+
+test "the steps are turned one at a time, and stop at the ends" {
+  var app =
+    App.new(model_of(["RRRR", "BB"]), box_of([(:red, :one_by_four, 1), (:blue, :one_by_one, 2)]))
+  first = press(edit app, "\t\t{left}")
+  expect first.contains("Step 1 of 2") and first.contains("1 × red 1x4") and first.contains("A1-A4")
+  last = press(edit app, "{right}  ")
+  expect last.contains("Step 2 of 2")
+    and last.contains("2 × blue 1x1")
+    and last.contains("A [][]o o ·")
+}
+
+test "the steps follow the latest painting, with no wait" {
+  var app = App.new(box: full_box(1)), session = ui.Session.new((80, 24))
+  session.send_keys(" + \t\t{right}\tx\t\t")
+  expect render(edit session, edit app).text().contains("Step 1 of 1")
+}
+
+test "a long list of pieces scrolls" {
+  var app = App.new(model_of(["R.O.Y.G.B.P.N.K.E.W"]), full_box(1))
+  expect not press(edit app, "\t\t").contains("Would fall off")
+  expect press(edit app, down.repeat(9)).contains("Would fall off")
+}
+
+expect screen_after("\t\t").contains("Paint something")

@@ -1,0 +1,61 @@
+// The page that shows the building steps one at a time, to build along with.
+import extra/term_ui as ui
+import extra/tui { Run }
+import ./app { App }
+import ./booklet { places, warnings }
+import ./keys { is_typed }
+import ./look
+import ./slice_view
+import ./steps { Step, pieces_for, steps_of }
+
+pub fn show(edit app: App, is_lit: Bool) {
+  steps = steps_of(app.plan)
+  if steps.is_empty() {
+    return ui.text("Paint something, and its building steps will appear here.")
+  }
+
+  // The plan may have got shorter since this page was last open.
+  index = min(app.step, steps.size - 1)
+  step = steps[index]
+  ui.with_size((columns, _) => ui.row(height: :fill, () => {
+    title = "Step {index + 1} of {steps.size} (layer {step.layer + 1})"
+    ui.panel(title, width: :fixed(slice_view.panel_width(columns)), () => {
+      ui.canvas(
+        (edit frame) => slice_view.draw(
+          edit frame,
+          app.scene(),
+          step.first_cell(),
+          is_lit,
+          shows_cursor: false,
+        )
+      )
+    })
+
+    ui.panel(
+      "You need",
+      width: :fill,
+      () => ui.scroll("step {index}", takes_focus: false, () => instructions(step)),
+    )
+  }))
+
+  ui.label(
+    "left/right change step  up/down scroll  p print and quit  tab next page  q quit",
+    style: look.muted,
+  )
+  if ui.is_pressed(:up) { ui.scroll_by("step {index}", -1) }
+  if ui.is_pressed(:down) { ui.scroll_by("step {index}", 1) }
+  if ui.is_pressed(:left) and index > 0 { app.step = index - 1 }
+  if (ui.is_pressed(:right) or ui.is_pressed(:enter) or is_typed(' ')) and index + 1 < steps.size {
+    app.step = index + 1
+  }
+}
+
+fn instructions(step: Step) {
+  for need in pieces_for(step.blocks) {
+    swatch = Run { text: "  ", style: look.of_paint(:only(need.piece.color)).swatch() }
+    ui.styled_text([swatch, Run { text: " {need.count} × {need.piece.label()}" }])
+    ui.text(places(step.blocks.filter(block => block.piece == need.piece)), style: look.muted)
+  }
+
+  for warning in warnings(step) { ui.text("\n{warning}", style: look.warning) }
+}
