@@ -4,6 +4,7 @@ import ./model { Model }
 import ./paint { Color, Paint }
 import ./plan { Plan }
 import ./planner { make_plan }
+import ./project { Project }
 import ./scene { Scene }
 import ./space { Cell }
 import ./toy_box { Count, Piece, Shape, ToyBox }
@@ -31,11 +32,15 @@ pub type App {
   // The position of the building step that's open.
   pub step: Size = 0,
   pub wants_printout: Bool = false,
+  // Why the last save failed, if it did.
+  pub save_failure: Text? = none,
 }
 
 pub fn App.new(model: Model = Model.new(), box: ToyBox = ToyBox.new()) -> App {
   App { model, box, plan: make_plan(model, box) }
 }
+
+pub fn App.project(self) -> Project { Project { model: @model, box: @box } }
 
 pub fn App.is_planned(self) -> Bool { @plan.model == @model and @plan.box == @box }
 

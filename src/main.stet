@@ -1,50 +1,93 @@
-// sculpture
+// sculpture FILE
 //
-// Paints a model in slices on the terminal, until the user quits.
+// Paints a model in slices on the terminal, and plans how to build it. The model and the toy box
+// are saved in FILE as they change.
 import cli
 import io
 import screen_io { ScreenIo }
+import system
 import terminal
 import extra/term_ui as ui
 import ./app { App }
 import ./booklet { booklet }
+import ./planner { make_plan }
+import ./project { Project }
+import ./project_file { Failure, ProjectFile }
 import ./view
 
 // Paint a model in slices, and have it built from the blocks in your toy box.
-data Options is cli.Cli {}
+data Options {
+  file: cli.File,  // where the model and the toy box are kept
+  steps: Bool,     // just print the building steps
+}
+
+Options is cli.Cli { file as "FILE" }
 
 // How long the program has to finish after a signal such as SIGTERM.
 const time_to_stop = 5s
+const save_interval = 1s
+
+type State { app: App, file: ProjectFile }
+
+// Painting goes on after a failure, and the save is tried again.
+fn autosave(path: Path, edit state: State) {
+  if state.file.project != state.app.project() and ui.every("save", save_interval) {
+    state.app.save_failure = none
+    state.file.save(path, state.app.project()) catch e { state.app.save_failure = e.message }
+  }
+}
 
 // Takes over the terminal, runs the view until it ends, and then puts the terminal back.
-fn run_on_screen(edit app: App) -> ui.Ending {
+fn run_on_screen(path: Path, edit state: State) -> ui.Ending {
   (ending, received) = terminal.full_screen(time_to_stop, screen => with ScreenIo = screen.io() {
-    ui.run(edit app, (edit draft, edit provider) => with ui.View = edit provider {
-      view.show(edit draft)
+    ui.run(edit state, (edit draft, edit provider) => with ui.View = edit provider {
+      view.show(edit draft.app)
+      autosave(path, edit draft)
     })
-  })
+  }) catch e {
+    fail Failure { message: "can't use the terminal: {e}" }
+  }
 
   // If a signal stopped the program, it exits by that signal once main has returned.
   if received is some(signal) { Signals.exit_with_signal(signal) }
   ending
 }
 
-fn main() -> u8 {
-  _ = cli.read<Options>("sculpture") catch e { return cli.report(e) }
-  var app = App.new()
-  ending = run_on_screen(edit app) catch e {
-    return io.report(1, "sculpture: can't use the terminal: {e}")
+fn print(text: Str) {
+  io.write_stdout(text) catch e { fail Failure { message: "can't print: {e}" } }
+}
+
+fn run(options: Options) -> u8 {
+  path = options.file.path()
+  file = ProjectFile.open(path)
+  if options.steps {
+    project = file.project else fail Failure { message: "there's no file called {path.display()}" }
+    print(booklet(make_plan(project.model, project.box)))
+    return 0
   }
 
-  if app.wants_printout {
-    app.update_plan()
-    io.write_stdout(booklet(app.plan)) catch e {
-      return io.report(1, "sculpture: can't print the steps: {e}")
-    }
+  project = file.project else Project {}
+  var state = State { app: App.new(project.model, project.box), file }
+  ending = run_on_screen(path, edit state)
+
+  // The work is saved however the program ended.
+  state.file.save(path, state.app.project()) catch e {
+    print(state.app.project().to_json())
+    fail Failure { message: "can't save, so copy what's printed above into a file: {e.message}" }
+  }
+
+  if state.app.wants_printout {
+    state.app.update_plan()
+    print(booklet(state.app.plan))
   }
 
   match ending {
     :quit => 0
     :interrupted => 130  // as a shell reports Ctrl-C
   }
+}
+
+fn main() -> u8 {
+  options = cli.read<Options>("sculpture") catch e { return cli.report(e) }
+  run(options) catch e { io.report(1, "sculpture: {system.unquoted_line(e.message)}") }
 }

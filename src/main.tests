@@ -1,9 +1,10 @@
 // These tests run the real main on a fake terminal. Time is simulated, so waiting takes no time.
 import sockets { FakeSignals }
-import system { FakeEnv, FakeLog, FakeStdin, FakeStdout }
+import system { FakeDisk, FakeEnv, FakeLog, FakeStdin, FakeStdout }
 import unix { FakeTerminal }
 
-with Env = FakeEnv.new(),
+with Env = FakeEnv { vars: Map(), arguments: ["model.json"] },
+  Fs, Disk, FileInfo, FileControl = FakeDisk.new(),
   Log = FakeLog.new(),
   Signals = FakeSignals.new(),
   Stdin = FakeStdin { input: [], stays_open: true },
@@ -42,4 +43,46 @@ test "p prints the steps for what was just entered" {
   Stdin.after(1s, " \t" + "\x1b[C".repeat(4) + "1p")
   expect main() == 0 and Terminal.mode is :normal
   expect Stdout.out.ends_with("  H [B]\n  1 × blue 1x1 (B): H12\n")
+}
+
+fn painted_cells_in_file() -> Size? {
+  ProjectFile.open("model.json").project?.model.painted_cells().size
+}
+
+test "the work is saved however the program ends, and is there next time" {
+  run_as_written()
+  Stdin.after(100ms, " \t7")
+  ending = each("q", "\x03", "")
+  if ending.is_empty() { Signals.after(200ms, :hup) } else { Stdin.after(200ms, ending) }
+  _ = main()
+
+  Stdin.after(1s, "+ q")
+  expect main() == 0 and painted_cells_in_file() == 2
+  expect Fs.files["model.json"].contains(`"red 1x1": 7`)
+}
+
+test "work that can't be saved is printed at the end" {
+  run_as_written()
+  Fs.free_bytes = 0
+  Stdin.after(1s, " ")
+  Stdin.after(5s, "q")
+  expect main() == 1
+  expect Stdout.out.contains("Not saved") and Stdout.out.contains(`"...........B"`)
+}
+
+test "a file that isn't a sculpture is left alone" {
+  run_as_written()
+  Fs.files["model.json"] = copy "shopping list".bytes
+  expect main() == 1 and Fs.files["model.json"] == "shopping list"
+  expect Log.lines.any(line => line.contains("isn't a sculpture"))
+}
+
+test "--steps prints without a terminal" {
+  run_as_written()
+  Terminal.attached = false
+  Env.arguments = ["model.json", "--steps"]
+  expect main() == 1 and Log.lines.any(line => line.contains("there's no file called"))
+
+  Fs.files["model.json"] = copy `{"box": {"red 1x2": 1}, "layers": [["RR"]]}`.bytes
+  expect main() == 0 and Stdout.out.starts_with("BUILDING STEPS\n1 block, and it holds together!")
 }

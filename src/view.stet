@@ -19,6 +19,7 @@ pub fn show(edit app: App) {
   }
 
   header(app)
+  if app.save_failure is some(reason) { ui.label("Not saved: {reason}", style: look.warning) }
   match app.page {
     :paint => paint_page.show(edit app, is_lit(app))
     :box => box_page.show(edit app)
