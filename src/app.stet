@@ -7,6 +7,7 @@ import ./planner { make_plan }
 import ./project { Project }
 import ./scene { Scene }
 import ./space { Cell }
+import ./tools { Dab, History, copy_from_below, flood, mirrored }
 import ./toy_box { Count, Piece, Shape, ToyBox }
 
 pub table Page | title: Str {
@@ -26,6 +27,10 @@ pub type App {
   pub readonly cursor: Cell = Cell { column: 11, row: 7, layer: 0 },
   // With none, the brush erases.
   pub brush: Paint? = Paint.only(:blue),
+  // While the pen is down, the cursor paints as it moves.
+  pub readonly is_pen_down: Bool = false,
+  pub is_mirrored: Bool = false,
+  history: History = History.new(),
   pub readonly chosen_piece: Piece = Piece { shape: :one_by_one, color: :red },
   // The first digit that's typed replaces the chosen piece's count, and the rest add to it.
   is_typing_count: Bool = false,
@@ -61,16 +66,47 @@ pub fn App.turn_page(edit self, pages: Int) {
 }
 
 // The cursor stops at the edges.
-pub fn App.move_cursor(edit self, columns: Int = 0, rows: Int = 0, layers: Int = 0) {
-  @cursor = @cursor.moved(columns, rows, layers) else return
+pub fn App.move_cursor(edit self, columns: Int = 0, rows: Int = 0) {
+  @cursor = @cursor.moved(columns, rows) else return
+  if @is_pen_down { @paint() }
 }
 
-pub fn App.paint(edit self) { @set_cell(@brush) }
+pub fn App.change_layer(edit self, layers: Int) {
+  @jump_to(@cursor.moved(layers: layers) else return)
+}
 
-pub fn App.erase(edit self) { @set_cell(none) }
+// The pen is lifted, so that looking around doesn't paint.
+fn App.jump_to(edit self, cell: Cell) { (@cursor, @is_pen_down) = (cell, false) }
 
-fn App.set_cell(edit self, paint: Paint?) {
-  @model.set(@cursor, paint)
+pub fn App.toggle_pen(edit self) {
+  @is_pen_down = not @is_pen_down
+  if @is_pen_down { @paint() }
+}
+
+pub fn App.paint(edit self) { @apply([Dab { cell: @cursor, paint: @brush }]) }
+
+pub fn App.erase(edit self) { @apply([Dab { cell: @cursor, paint: none }]) }
+
+pub fn App.fill(edit self) { @apply(flood(@model, @cursor, @brush)) }
+
+pub fn App.copy_layer_below(edit self) { @record(copy_from_below(@model, @cursor)) }
+
+fn App.apply(edit self, dabs: [Dab]) {
+  if @is_mirrored { @record(mirrored(dabs)) } else { @record(dabs) }
+}
+
+fn App.record(edit self, dabs: [Dab]) {
+  @history.apply(edit @model, dabs, @cursor)
+  @revision += 1
+}
+
+pub fn App.undo(edit self) {
+  @jump_to(@history.undo(edit @model) else return)
+  @revision += 1
+}
+
+pub fn App.redo(edit self) {
+  @jump_to(@history.redo(edit @model) else return)
   @revision += 1
 }
 

@@ -52,10 +52,16 @@ fn commands(edit app: App) {
   if ui.is_pressed(:right) { app.move_cursor(columns: 1) }
   if ui.is_pressed(:up) { app.move_cursor(rows: -1) }
   if ui.is_pressed(:down) { app.move_cursor(rows: 1) }
-  if is_plus() or ui.is_pressed(:page_up) { app.move_cursor(layers: 1) }
-  if is_typed('-') or ui.is_pressed(:page_down) { app.move_cursor(layers: -1) }
+  if is_plus() or ui.is_pressed(:page_up) { app.change_layer(1) }
+  if is_typed('-') or ui.is_pressed(:page_down) { app.change_layer(-1) }
   if is_typed(' ') { app.paint() }
   if is_typed('x') or ui.is_pressed(:backspace) or ui.is_pressed(:delete) { app.erase() }
+  if is_typed('d') { app.toggle_pen() }
+  if is_typed('f') { app.fill() }
+  if is_typed('c') { app.copy_layer_below() }
+  if is_typed('m') { app.is_mirrored = not app.is_mirrored }
+  if is_typed('u') { app.undo() }
+  if is_typed('r') { app.redo() }
 }
 
 fn palette(edit app: App) {
@@ -73,5 +79,7 @@ fn palette(edit app: App) {
     style: look.backdrop.swatch(),
   })
 
+  if app.is_pen_down { runs.push(Run { text: "  pen down", style: look.warning }) }
+  if app.is_mirrored { runs.push(Run { text: "  mirror on", style: look.warning }) }
   ui.styled_text(runs, wraps: false)
 }

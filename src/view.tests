@@ -1,6 +1,7 @@
 // A Session runs the view with no terminal.
 import extra/tui { Frame }
 import ./helpers { box_of, full_box, model_of }
+import ./model { Model }
 import ./space { Cell }
 import ./toy_box { Piece }
 
@@ -166,3 +167,24 @@ test "a long list of pieces scrolls" {
 }
 
 expect screen_after("\t\t").contains("Paint something")
+
+test "the pen draws as it moves, until it's lifted or the layer changes" {
+  var app = App.new()
+  _ = press(edit app, "d{right}{right}d{down}d+{left}")
+  expect app.model.painted_cells().map(cell => cell.name()) == ["H12", "H13", "H14", "I14"]
+}
+
+test "the mirror paints both sides, and one undo takes both back" {
+  var app = App.new()
+  expect press(edit app, "m{up} ").contains("mirror on")
+  expect app.model.painted_cells().map(cell => cell.name()) == ["G12", "J12"]
+  expect press(edit app, "+u").contains("Layer 1 of") and app.model == Model.new()
+}
+
+test "a fill and a copy can be undone and redone, until something else is painted" {
+  var app = App.new()
+  for (keys, painted) in [("f", 384), ("+c", 768), ("uu", 0), ("r", 384), ("xr", 383)] {
+    _ = press(edit app, keys)
+    expect app.model.painted_cells().size == painted
+  }
+}

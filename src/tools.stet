@@ -1,0 +1,72 @@
+// What each painting tool would change, and the history that lets a change be undone.
+import ./model { Model }
+import ./paint { Paint }
+import ./space { Cell, cells_in, row_count }
+
+// With none, the cell is erased.
+pub data Dab { cell: Cell, paint: Paint? }
+
+// Paints the patch around `start` that's all one paint, or all empty.
+pub fn flood(model: Model, start: Cell, paint: Paint?) -> List<Dab> {
+  var reached = Set.of([start]), to_visit: List<Cell> = [start]
+  while to_visit.pop() is some(cell) {
+    cell.each_neighbor(next => {
+      if model.paint_at(next) == model.paint_at(start) and reached.add(next) { to_visit.push(next) }
+    })
+  }
+
+  reached.map(cell => Dab { cell, paint })
+}
+
+// Paints the layer wherever the one below it is painted, and leaves the rest as it is.
+pub fn copy_from_below(model: Model, cursor: Cell) -> List<Dab> {
+  cells_in(cursor.layer)
+    .filter_map(cell => Dab { cell, paint: try model.paint_at(try cell.moved(layers: -1)) })
+}
+
+// Adds the same dabs on the other side of the middle, from back to front.
+pub fn mirrored(dabs: [Dab]) -> List<Dab> {
+  dabs
+    + dabs.map(dab => Dab { ..dab, cell: Cell { ..dab.cell, row: row_count - 1 - dab.cell.row } })
+}
+
+// The dabs that would take a change back, and where the cursor was when it was made.
+type Reversal { dabs: Frozen<List<Dab>>, cursor: Cell }
+
+pub type History { past: List<Reversal> = [], future: List<Reversal> = [] }
+
+pub fn History.new() -> History { History {} }
+
+pub fn History.apply(edit self, edit model: Model, dabs: [Dab], cursor: Cell) {
+  reversal = apply_dabs(edit model, dabs, cursor)
+  if reversal.dabs.is_empty() { return }
+  @past.push(reversal)
+  @future.clear()
+}
+
+// Returns where the change was made, or none if there's nothing to undo.
+pub fn History.undo(edit self, edit model: Model) -> Cell? {
+  last = try @past.pop()
+  @future.push(apply_dabs(edit model, last.dabs, last.cursor))
+  last.cursor
+}
+
+pub fn History.redo(edit self, edit model: Model) -> Cell? {
+  next = try @future.pop()
+  @past.push(apply_dabs(edit model, next.dabs, next.cursor))
+  next.cursor
+}
+
+fn apply_dabs(edit model: Model, dabs: [Dab], cursor: Cell) -> Reversal {
+  var replaced = List<Dab>()
+  for dab in dabs {
+    before = model.paint_at(dab.cell)
+    if before == dab.paint { continue }
+    replaced.push(Dab { cell: dab.cell, paint: before })
+    model.set(dab.cell, dab.paint)
+  }
+
+  // A cell may have been painted twice.
+  replaced.reverse()
+  Reversal { dabs: Frozen.of(replaced), cursor }
+}
