@@ -36,6 +36,7 @@ pub type App {
   is_typing_count: Bool = false,
   // The position of the building step that's open.
   pub step: Size = 0,
+  pub shows_help: Bool = false,
   pub wants_printout: Bool = false,
   // Why the last save failed, if it did.
   pub save_failure: Text? = none,
@@ -77,6 +78,17 @@ pub fn App.change_layer(edit self, layers: Int) {
 
 // The pen is lifted, so that looking around doesn't paint.
 fn App.jump_to(edit self, cell: Cell) { (@cursor, @is_pen_down) = (cell, false) }
+
+// Moves to the next unfilled cell or loose block, going up the layers and then round again.
+pub fn App.go_to_problem(edit self) {
+  @update_plan()
+  problems = (@plan.unfilled + @plan.loose_blocks().map(block => block.corner)).sorted_by(
+    cell => cell.order()
+  )
+  next =
+    problems.first_where(cell => cell.order() > @cursor.order()) else problems.first() else return
+  @jump_to(next)
+}
 
 pub fn App.toggle_pen(edit self) {
   @is_pen_down = not @is_pen_down

@@ -32,7 +32,10 @@ pub fn show(edit app: App, is_lit: Bool) {
   }))
 
   palette(edit app)
-  ui.label("arrows move  space paint  x erase  +/- layer  tab next page  q quit", style: look.muted)
+  ui.label(
+    "arrows move  space paint  x erase  +/- layer  tab next page  ? more  q quit",
+    style: look.muted,
+  )
   commands(edit app)
 }
 
@@ -62,6 +65,7 @@ fn commands(edit app: App) {
   if is_typed('m') { app.is_mirrored = not app.is_mirrored }
   if is_typed('u') { app.undo() }
   if is_typed('r') { app.redo() }
+  if is_typed('n') { app.go_to_problem() }
 }
 
 fn palette(edit app: App) {

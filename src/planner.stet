@@ -18,7 +18,6 @@ pub fn make_plan(model: Model, box: ToyBox) -> Plan {
 
   // A repair in one place may have freed a piece that fits a gap in another.
   fill(edit bench, cells, Taste {}, edit rng)
-  blocks =
-    bench.blocks.sorted_by(block => (block.corner.layer, block.corner.row, block.corner.column))
+  blocks = bench.blocks.sorted_by(block => block.corner.order())
   Plan.new(model, box, blocks) catch e { panic("the planner broke a rule: {e.name}") }
 }

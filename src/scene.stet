@@ -22,8 +22,6 @@ pub fn Spot.paint(self) -> Paint? {
   }
 }
 
-pub fn Spot.is_problem(self) -> Bool { self is :unfilled(_) | :loose(_) }
-
 pub type Scene { spots: [[[Spot; column_count]; row_count]; layer_count] }
 
 pub fn Scene.at(self, cell: Cell) -> Spot { @spots[cell.layer][cell.row][cell.column] }

@@ -28,6 +28,9 @@ pub fn Cell.each_neighbor(self, visit: fn(Cell)) {
   }
 }
 
+// Sorts cells from the bottom layer up, and in reading order within a layer.
+pub fn Cell.order(self) -> (Int, Int, Int) { (@layer, @row, @column) }
+
 // The cell's place in its layer, such as "C7".
 pub fn Cell.name(self) -> Text { "{row_letter(@row)}{@column + 1}" }
 

@@ -2,6 +2,7 @@
 import extra/term_ui as ui
 import ./app { App, Page }
 import ./box_page
+import ./help
 import ./keys { is_typed }
 import ./look
 import ./paint_page
@@ -33,6 +34,9 @@ pub fn show(edit app: App) {
     app.wants_printout = true
     ui.quit()
   }
+
+  if is_typed('?') { app.shows_help = true }
+  if app.shows_help { help.show(edit app) }
 }
 
 fn is_lit(app: App) -> Bool {

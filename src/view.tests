@@ -188,3 +188,36 @@ test "a fill and a copy can be undone and redone, until something else is painte
     expect app.model.painted_cells().size == painted
   }
 }
+
+test "n visits each problem in turn" {
+  var app = App.new(
+    model_of(["RRRR", "Y", "..B"]),
+    box_of([(:red, :one_by_four, 1), (:blue, :one_by_one, 1)]),
+  )
+  gap = "A1: yellow, and no block is left that fits"
+  for status in [gap, "A3: blue 1x1, which would fall off", gap] {
+    expect press(edit app, "n").contains(status)
+  }
+}
+
+test "nothing is painted while the help is open" {
+  var app = App.new()
+  expect press(edit app, "?f").contains("copy the layer below")
+  expect not press(edit app, " ").contains("copy the layer below") and app.model == Model.new()
+}
+
+test "no run of keys breaks the screen, and the plan always catches up" (choices: List<u8>) {
+  var app = App.new(box: box_of([(:blue, :two_by_four, 3), (:blue, :one_by_two, 3)]))
+  var session = ui.Session.new((80, 24))
+  _ = render(edit session, edit app)
+  for choice in choices.first_items(40) {
+    events = session.active_events()
+    session.send_event(events[choice % events.size])
+    _ = render(edit session, edit app)
+    if session.has_quit() { return }
+  }
+
+  session.advance(pause_before_planning)
+  _ = render(edit session, edit app)
+  expect app.is_planned()
+}
