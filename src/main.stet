@@ -17,11 +17,13 @@ import ./view
 
 // Paint a model in slices, and have it built from the blocks in your toy box.
 data Options {
-  file: cli.File,  // where the model and the toy box are kept
-  steps: Bool,     // just print the building steps
+  file: cli.File,       // where the model and the toy box are kept
+  whale: Bool,          // start a new FILE with a sample whale and its toy box
+  box_from: cli.File?,  // start a new FILE with the toy box of another sculpture
+  steps: Bool,          // just print the building steps
 }
 
-Options is cli.Cli { file as "FILE" }
+Options is cli.Cli { file as "FILE", box_from as "--box-from OTHER" }
 
 // How long the program has to finish after a signal such as SIGTERM.
 const time_to_stop = 5s
@@ -57,16 +59,42 @@ fn print(text: Str) {
   io.write_stdout(text) catch e { fail Failure { message: "can't print: {e}" } }
 }
 
+fn missing(path: Path) -> Failure {
+  Failure { message: "there's no file called {path.display()}" }
+}
+
+// What's in the file, or else what the options say to start with.
+fn starting_project(options: Options, file: ProjectFile) -> Project {
+  path = options.file.path()
+  is_new = options.whale or options.box_from is not none
+  if file.project is some(saved) {
+    if is_new {
+      fail Failure {
+        message: "{path.display()} already exists, and --whale and --box-from start a new file",
+      }
+    }
+
+    return saved
+  }
+
+  if options.steps and not is_new { fail missing(path) }
+  var project = if options.whale { Project.whale() } else { Project {} }
+  if options.box_from is some(other) {
+    project.box = ProjectFile.open(other.path()).project?.box else fail missing(other.path())
+  }
+
+  project
+}
+
 fn run(options: Options) -> u8 {
   path = options.file.path()
   file = ProjectFile.open(path)
+  project = starting_project(options, file)
   if options.steps {
-    project = file.project else fail Failure { message: "there's no file called {path.display()}" }
     print(booklet(make_plan(project.model, project.box)))
     return 0
   }
 
-  project = file.project else Project {}
   var state = State { app: App.new(project.model, project.box), file }
   ending = run_on_screen(path, edit state)
 

@@ -86,3 +86,24 @@ test "--steps prints without a terminal" {
   Fs.files["model.json"] = copy `{"box": {"red 1x2": 1}, "layers": [["RR"]]}`.bytes
   expect main() == 0 and Stdout.out.starts_with("BUILDING STEPS\n1 block, and it holds together!")
 }
+
+test "--whale starts a new file, and never replaces one" {
+  run_as_written()
+  Env.arguments = ["model.json", "--whale"]
+  Stdin.after(1s, "fq")
+  expect main() == 0 and Stdout.out.contains("it holds together!")
+
+  painted_over = copy Fs.files["model.json"]
+  expect main() == 1 and Fs.files["model.json"] == painted_over
+}
+
+test "--box-from brings the toy box, and not the model" {
+  run_as_written()
+  Env.arguments = ["model.json", "--box-from", "whale.json"]
+  expect main() == 1 and not Fs.files.has("model.json")
+
+  Fs.files["whale.json"] = Project.whale().to_json().into_bytes()
+  Stdin.after(1s, "q")
+  expect main() == 0
+    and ProjectFile.open("model.json").project == Project { box: Project.whale().box }
+}

@@ -1,6 +1,7 @@
 import ./block { Block, fits_in_space }
 import ./helpers { Handful, Stroke, box_from, box_of, full_box, model_from, model_of, solid }
 import ./plan { count_of }
+import ./project { Project }
 import ./space { all_cells }
 import ./toy_box { all_pieces }
 
@@ -41,6 +42,12 @@ test "a hollow ball holds together" {
     (:red, :two_by_four, 99),
   ])
   expect make_plan(ball, box).is_sound()
+}
+
+test "the whale holds together, and its plan is the same each time" {
+  whale = Project.whale()
+  plan = make_plan(whale.model, whale.box)
+  expect plan.is_sound() and plan.blocks == make_plan(whale.model, whale.box).blocks
 }
 
 test "an empty box leaves every cell unfilled" {

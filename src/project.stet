@@ -49,6 +49,13 @@ pub fn Project.from_json(bytes: [u8]) -> Project {
   Project { model: read_model(saved.layers), box: read_box(saved.box) }
 }
 
+const whale_json: [u8] = embed "whale.json"
+
+// A sample, with a box that's enough to build it.
+pub fn Project.whale() -> Project {
+  Project.from_json(whale_json) catch e { panic("the whale is damaged: {e.reason}") }
+}
+
 fn read_model(layers: [List<Text>]) -> Model {
   var model = Model.new()
   paints = all_paints()
