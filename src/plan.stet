@@ -76,18 +76,27 @@ pub fn Plan.new(model: Model, box: ToyBox, proposed: [Block]) -> Plan {
   Plan { model, box, blocks, unfilled, sculpture: largest_group(blocks) }
 }
 
+// A chain of joins leads to this block from the rest of the sculpture.
+pub spec fn Plan.holds(self, index: Int) -> Bool {
+  @sculpture is some(group) and group.distances.get(index) is some(some(_))
+}
+
 // Whether the block at this position in `blocks` would fall off.
 pub fn Plan.is_loose(self, index: Size) -> Bool {
   require index < @blocks.size
-  claim @sculpture is some(group) and result == (group.distances[index] is none)
+  claim result == not @holds(index)
 
   group = @sculpture else panic("a plan that has blocks has a sculpture")
   not group.has(index)
 }
 
 pub fn Plan.loose_blocks(self) -> List<Block> {
+  claim result.is_empty() == every index in 0..@blocks.size { @holds(index) }
+
   var loose = List<Block>()
   for index, block in @blocks {
+    invariant loose.is_empty() == every earlier in 0..index { @holds(earlier) }
+
     if @is_loose(index) { loose.push(block) }
   }
 
@@ -95,7 +104,11 @@ pub fn Plan.loose_blocks(self) -> List<Block> {
 }
 
 // Whether the whole model gets built, in one piece.
-pub fn Plan.is_sound(self) -> Bool { @unfilled.is_empty() and @loose_blocks().is_empty() }
+pub fn Plan.is_sound(self) -> Bool {
+  claim result == (@unfilled.is_empty() and every index in 0..@blocks.size { @holds(index) })
+
+  @unfilled.is_empty() and @loose_blocks().is_empty()
+}
 
 pub fn Plan.summary(self) -> Text {
   var summary = @blocks.size.with_noun("block")

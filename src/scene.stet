@@ -29,17 +29,55 @@ pub fn Scene.at(self, cell: Cell) -> Spot { @spots[cell.layer][cell.row][cell.co
 fn Scene.set(edit self, cell: Cell, spot: Spot) { @spots[cell.layer][cell.row][cell.column] = spot }
 
 pub fn Scene.of(plan: Plan) -> Scene {
+  // A cell is shown as unfilled just when it's painted and has no block.
+  claim every cell: Cell { (result.at(cell) is :unfilled(_)) == plan.unfilled.has(cell) }
+  claim every index in 0..plan.blocks.size { shows_block(result, plan, index) }
+
   var scene = Scene { spots: [[[:empty; column_count]; row_count]; layer_count] }
-  for cell in plan.unfilled {
-    scene.set(cell, :unfilled(plan.model.paint_at(cell) else panic("an unfilled cell is painted")))
+  for at, gap in plan.unfilled {
+    invariant every cell: Cell {
+      (scene.at(cell) is :unfilled(_)) == plan.unfilled[..at].has(cell)
+    }
+
+    scene.set(gap, :unfilled(plan.model.paint_at(gap) else panic("an unfilled cell is painted")))
   }
 
   for index, block in plan.blocks {
-    spot: Spot = if plan.is_loose(index) { :loose(block) } else { :held(block) }
-    for cell in block.cells() { scene.set(cell, spot) }
+    invariant every cell: Cell { (scene.at(cell) is :unfilled(_)) == plan.unfilled.has(cell) }
+    invariant every earlier in 0..index { shows_block(scene, plan, earlier) }
+
+    scene.cover(block, if plan.is_loose(index) { :loose(block) } else { :held(block) })
   }
 
   scene
+}
+
+// Each of the block's cells shows it, and as loose just when it's outside the sculpture.
+spec fn shows_block(scene: Scene, plan: Plan, index: Int) -> Bool {
+  plan.blocks.get(index) is some(block) and every cell: Cell {
+    if block.covers(cell) {
+      if plan.holds(index) {
+        scene.at(cell) == :held(block)
+      } else {
+        scene.at(cell) == :loose(block)
+      }
+    }
+  }
+}
+
+fn Scene.cover(edit self, block: Block, spot: Spot) {
+  claim every cell: Cell {
+    @at(cell) == if block.covers(cell) { spot } else { (old self).at(cell) }
+  }
+
+  cells = block.cells()
+  for at, covered in cells {
+    invariant every cell: Cell {
+      @at(cell) == if cells[..at].has(cell) { spot } else { (old self).at(cell) }
+    }
+
+    @set(covered, spot)
+  }
 }
 
 // Shows the painting that has been done since the plan was made.
