@@ -24,7 +24,7 @@ pub fn show(edit app: App) {
     }
 
     ui.label("{piece.label()}: {app.box.count(piece)} in the box{used}")
-    ui.label(shortage(app), style: look.warning)
+    ui.text(shortage(app), style: look.warning)
   })
 
   ui.label(

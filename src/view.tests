@@ -221,3 +221,8 @@ test "no run of keys breaks the screen, and the plan always catches up" (choices
   _ = render(edit session, edit app)
   expect app.is_planned()
 }
+
+test "a shortage of every color is listed in full" {
+  var app = App.new(model_of(["ROYGBPNKEW*"]))
+  expect press(edit app, "\t").contains("1 any color")
+}
