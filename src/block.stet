@@ -37,8 +37,6 @@ pub fn Block.cells(self) -> List<Cell> {
 
   var cells = List<Cell>()
   for row in @corner.row..@end_row() {
-    invariant every cell: Cell { cells.has(cell) == (@covers(cell) and cell.row < row) }
-
     for column in @corner.column..@end_column() {
       invariant every cell: Cell {
         cells.has(cell)

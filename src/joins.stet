@@ -53,8 +53,6 @@ fn group_of(blocks: [Block], start: Size) -> Group {
   group.distances[start] = 0
   var to_visit: List<Size> = [start]
   while to_visit.pop() is some(member) {
-    invariant is_growing(group, blocks) and group.start == start
-    invariant every i in to_visit { i < blocks.size and group.has(i) }
     invariant every i in 0..blocks.size {
       to_visit.has(i) or brings_its_neighbors(group, blocks, i)
     }
@@ -64,7 +62,6 @@ fn group_of(blocks: [Block], start: Size) -> Group {
       invariant is_growing(group, blocks)
         and group.start == start
         and group.distances[member] == distance
-      invariant every i in to_visit { i < blocks.size and group.has(i) }
       invariant every i in 0..blocks.size {
         i == member or to_visit.has(i) or brings_its_neighbors(group, blocks, i)
       }
@@ -134,7 +131,6 @@ pub proof fn moves_with_start(
   decreases distance
 
   if member != group.start {
-    prove leads_back(group, blocks, member)
     prove every j in 0..blocks.size {
       if group.distances[j] == distance - 1 { is_lifted[j] == is_lifted[group.start] }
     } by {

@@ -95,8 +95,6 @@ pub fn Plan.loose_blocks(self) -> List<Block> {
 
   var loose = List<Block>()
   for index, block in @blocks {
-    invariant loose.is_empty() == every earlier in 0..index { @holds(earlier) }
-
     if @is_loose(index) { loose.push(block) }
   }
 

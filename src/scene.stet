@@ -43,7 +43,6 @@ pub fn Scene.of(plan: Plan) -> Scene {
   }
 
   for index, block in plan.blocks {
-    invariant every cell: Cell { (scene.at(cell) is :unfilled(_)) == plan.unfilled.has(cell) }
     invariant every earlier in 0..index { shows_block(scene, plan, earlier) }
 
     scene.cover(block, if plan.is_loose(index) { :loose(block) } else { :held(block) })

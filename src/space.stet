@@ -42,8 +42,6 @@ pub fn cells_in(layer: Layer) -> List<Cell> {
 
   var cells = List<Cell>()
   for row in 0..row_count {
-    invariant every cell: Cell { cells.has(cell) == (cell.layer == layer and cell.row < row) }
-
     for column in 0..column_count {
       invariant every cell: Cell {
         cells.has(cell)
