@@ -19,3 +19,24 @@
    the sculpture. Blocks that only stand side by side aren't joined.
 6. The steps name every block once, and ask for just the pieces that they use.
 7. We don't lose our painting or our box, and a file that isn't ours is never written over.
+
+## Other rules
+- The sizes are 1 by 1, 2, 3, 4, 6, 8 and 10, and 2 by 2, 3, 4, 6, 8 and 10. All are one layer tall,
+  and can be turned. There are ten colors, and a count goes up to 9,999.
+- The same model and box always give the same plan. A small change to either may rearrange blocks
+  far from it, so finish painting before you build.
+- The plan is made again after a pause of a quarter of a second, and at once for the steps or for `n`.
+- A gap counts as worse than a loose block of the same size, so a part that's painted in midair gets
+  blocks, and flashes.
+- If two groups tie for the most studs, the sculpture is the one that starts lowest, and then
+  farthest back and left.
+- There's a step for each painted layer. A block that hangs from a later layer is listed in its own
+  layer, with a note to hold it in place.
+- The side view is from the left. Both views show a loose block through whatever is in front of it.
+- Undo covers painting and not the box, and lasts until the program ends.
+- Changing the layer lifts the pen. The mirror's line is between rows H and I, and copying a layer
+  ignores it.
+- Changes are saved each second, and at the end. If another program has changed the file, it's left
+  alone and the screen says so. Work that can't be saved at the end is printed, and the exit code is 1.
+- `--whale` and `--box-from` refuse a file that exists. Each file has its own copy of the box.
+  `--steps` never writes a file.
