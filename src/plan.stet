@@ -59,6 +59,13 @@ pub fn Plan.new(model: Model, box: ToyBox, proposed: [Block]) -> Plan {
     result.model == model and result.box == box and result.blocks == proposed
   }
 
+  // It refuses nothing else.
+  claim if fails {
+    not (covers_only_paint(proposed, model)
+      and shares_no_cell(proposed)
+      and stays_within(proposed, box))
+  }
+
   var blocks = List<Block>()
   for at, block in proposed {
     invariant blocks == proposed[..at]
@@ -90,11 +97,21 @@ pub fn Plan.is_loose(self, index: Size) -> Bool {
   not group.has(index)
 }
 
+// The block is one of the plan's, and is outside the sculpture.
+pub spec fn Plan.drops(self, block: Block) -> Bool {
+  any index in 0..@blocks.size { @blocks[index] == block and not @holds(index) }
+}
+
 pub fn Plan.loose_blocks(self) -> List<Block> {
   claim result.is_empty() == every index in 0..@blocks.size { @holds(index) }
+  claim result == @blocks.filter(block => @drops(block))
 
   var loose = List<Block>()
   for index, block in @blocks {
+    invariant loose == @blocks[..index].filter(each => @drops(each))
+
+    prove block.covers(block.corner)
+    prove @drops(block) == not @holds(index)
     if @is_loose(index) { loose.push(block) }
   }
 
