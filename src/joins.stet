@@ -47,7 +47,7 @@ spec fn brings_its_neighbors(group: Group, blocks: [Block], i: Int) -> Bool {
 
 fn group_of(blocks: [Block], start: Size) -> Group {
   require start < blocks.size
-  claim is_group_of(result, blocks)
+  claim is_group_of(result, blocks) and result.start == start
 
   var group = Group { start, distances: List.filled(blocks.size, none) }
   group.distances[start] = 0
@@ -80,10 +80,37 @@ fn group_of(blocks: [Block], start: Size) -> Group {
   group
 }
 
+pub spec fn studs_in(group: Group, blocks: [Block]) -> Int {
+  range_list(0, blocks.size).sum(i => studs_from(group, blocks, i))
+}
+
+// What the block at this position adds to the group's studs.
+spec fn studs_from(group: Group, blocks: [Block], i: Int) -> Int {
+  if group.distances.get(i) is some(some(_)) and blocks.get(i) is some(block) {
+    block.piece.shape.width * block.piece.shape.length
+  } else {
+    0
+  }
+}
+
+// No group has more studs. Any block of a group can be its start, so this group's start also comes
+// before every block of a group that ties with it.
+pub spec fn is_largest(group: Group, blocks: [Block]) -> Bool {
+  every rival: Group {
+    if is_group_of(rival, blocks) { beats(group, rival, blocks) }
+  }
+}
+
+spec fn beats(group: Group, rival: Group, blocks: [Block]) -> Bool {
+  studs_in(group, blocks) > studs_in(rival, blocks)
+    or (studs_in(group, blocks) == studs_in(rival, blocks) and group.start <= rival.start)
+}
+
 // Returns the group that has the most studs, or none if there are no blocks. A tie goes to the
 // group whose first block comes first.
 pub fn largest_group(blocks: [Block]) -> Group? {
   claim if result is some(group) { is_group_of(group, blocks) } else { blocks.is_empty() }
+  claim if result is some(group) { is_largest(group, blocks) }
 
   var largest: Group? = none, most_studs = 0, is_seen = List.filled(blocks.size, false)
   for start in 0..blocks.size {
@@ -93,13 +120,34 @@ pub fn largest_group(blocks: [Block]) -> Group? {
       start == 0 and not is_seen.has(true)
     }
 
+    invariant is_seen.size == blocks.size and every i in 0..start { is_seen[i] }
+    invariant if largest is some(best) {
+      best.start < start and most_studs == studs_in(best, blocks) and every rival: Group {
+        if is_group_of(rival, blocks) and is_seen[rival.start] { beats(best, rival, blocks) }
+      }
+    }
+
     if is_seen[start] { continue }
     group = group_of(blocks, start)
+    spec was_seen = is_seen
     var studs = 0
     for index, block in blocks {
+      invariant studs == range_list(0, index).sum(i => studs_from(group, blocks, i))
+      invariant is_seen.size == blocks.size and every i in 0..blocks.size {
+        is_seen[i] == (was_seen[i] or (i < index and group.has(i)))
+      }
+
       if group.has(index) {
         is_seen[index] = true
         studs += block.piece.shape.area()
+      }
+    }
+
+    prove every rival: Group {
+      if is_group_of(rival, blocks) and group.has(rival.start) { studs_in(rival, blocks) == studs }
+    } by {
+      if is_group_of(rival, blocks) and group.has(rival.start) {
+        has_same_studs(group, rival, blocks)
       }
     }
 
@@ -137,6 +185,38 @@ pub proof fn moves_with_start(
       if group.distances[j] == distance - 1 {
         moves_with_start(group, blocks, is_lifted, j, distance - 1)
       }
+    }
+  }
+}
+
+// A group is the same, whichever of its blocks it's picked up by.
+proof fn has_same_studs(group: Group, rival: Group, blocks: [Block]) {
+  require is_group_of(group, blocks) and is_group_of(rival, blocks) and group.has(rival.start)
+  claim studs_in(rival, blocks) == studs_in(group, blocks)
+
+  is_lifted_whole(group, rival, blocks)
+  is_lifted_whole(rival, group, blocks)
+  sum_same(
+    range_list(0, blocks.size),
+    i => studs_from(rival, blocks, i),
+    i => studs_from(group, blocks, i),
+  )
+}
+
+// Lifting one group takes all of another, or none of it.
+proof fn is_lifted_whole(group: Group, lifted: Group, blocks: [Block]) {
+  require is_group_of(group, blocks) and is_group_of(lifted, blocks)
+  claim every i in 0..blocks.size {
+    if group.has(i) { lifted.has(i) == lifted.has(group.start) }
+  }
+
+  is_lifted = lifted.distances.map(distance => distance is not none)
+  prove breaks_no_join(blocks, is_lifted)
+  prove every i in 0..blocks.size {
+    if group.has(i) { is_lifted[i] == is_lifted[group.start] }
+  } by {
+    if group.distances[i] is some(distance) {
+      moves_with_start(group, blocks, is_lifted, i, distance)
     }
   }
 }

@@ -1,7 +1,9 @@
 // Blocks that have been laid over a model. Whatever chose them, there's no way to make a Plan that
 // breaks the rules below.
 import ./block { Block }
-import ./joins { Group, breaks_no_join, is_group_of, largest_group, moves_with_start }
+import ./joins {
+  Group, breaks_no_join, is_group_of, is_largest, largest_group, moves_with_start, studs_in,
+}
 import ./model { Model }
 import ./space { Cell }
 import ./toy_box { Piece, ToyBox }
@@ -18,6 +20,7 @@ pub type Plan {
   claim shares_no_cell(@blocks)
   claim stays_within(@blocks, @box)
   claim if @sculpture is some(group) { is_group_of(group, @blocks) } else { @blocks.is_empty() }
+  claim if @sculpture is some(group) { is_largest(group, @blocks) }
   // The unfilled cells are just those that are painted and have no block.
   claim every cell: Cell {
     @unfilled.has(cell)
@@ -86,6 +89,18 @@ pub fn Plan.new(model: Model, box: ToyBox, proposed: [Block]) -> Plan {
 // A chain of joins leads to this block from the rest of the sculpture.
 pub spec fn Plan.holds(self, index: Int) -> Bool {
   @sculpture is some(group) and group.distances.get(index) is some(some(_))
+}
+
+// The sculpture has more studs than this group. Or it has as many, and it has a block that's no
+// higher than the group's start, and then no farther forward, and then no farther right.
+pub spec fn Plan.outranks(self, rival: Group) -> Bool {
+  @sculpture is some(group)
+    and @blocks.get(group.start) is some(ours)
+    and @blocks.get(rival.start) is some(theirs)
+    and (studs_in(group, @blocks) > studs_in(rival, @blocks)
+      or (studs_in(group, @blocks) == studs_in(rival, @blocks)
+        and (ours.corner.layer, ours.corner.row, ours.corner.column)
+          <= (theirs.corner.layer, theirs.corner.row, theirs.corner.column)))
 }
 
 // Whether the block at this position in `blocks` would fall off.

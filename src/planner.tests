@@ -85,3 +85,11 @@ test "no piece is left in the box if it would fit in a gap" (
     }
   }
 }
+
+test "a tie goes to the group that starts lowest, and then farthest back and left" {
+  // The blue group always wins. In the last case it also ends higher than the red one.
+  layers: List<Str> =
+    each(["/..BB", "RR"], ["...BB/RR"], ["BB.RR"], ["", "...B/RR.B"], ["...B", "RRRB", "...B"])
+  loose = make_plan(model_of(layers), full_box(9)).loose_blocks()
+  expect loose.map(block => block.piece.color) == [:red]
+}
