@@ -157,3 +157,9 @@ test "following the printed steps builds the model from the box" (
     expect build.warned_of.has(block) == (numbers[index] != sculpture)
   }
 }
+
+test "nobody is told to hold a block that no later step joins on" {
+  // The blue block is the whole sculpture, though it's painted above the red one.
+  text = booklet(make_plan(model_of(["R", "", "BBBB"]), full_box(1)))
+  expect text.ends_with("1 × blue 1x4 (B): A1-A4\n")
+}

@@ -48,12 +48,13 @@ pub fn steps_of(plan: Plan) -> List<Step> {
   steps
 }
 
-// The lowest blocks rest on the table.
+// The lowest blocks rest on the table, and a sculpture of one block has nothing to hang from.
 fn is_hanging(block: Block, blocks: [Block]) -> Bool {
   blocks.any(other => other.corner.layer < block.corner.layer)
     and not blocks.any(
       other => other.corner.layer < block.corner.layer and other.is_joined_to(block)
     )
+    and blocks.any(other => other.corner.layer > block.corner.layer and other.is_joined_to(block))
 }
 
 pub data Need { piece: Piece, count: Size }
