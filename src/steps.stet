@@ -26,11 +26,30 @@ pub fn steps_of(plan: Plan) -> List<Step> {
     step.blocks == plan.blocks.filter(block => block.corner.layer == step.layer)
   }
 
+  claim every step in result { has_right_warnings(step, plan) }
+  claim every i in 0..result.size {
+    every j in 0..i { result[j].layer < result[i].layer }
+  }
+
+  // So every gap is in a step, even in a layer that has no blocks.
+  claim every cell: Cell {
+    if plan.model.paint_at(cell) is not none { result.any(step => step.layer == cell.layer) }
+  }
+
+  claim every step in result { not (step.blocks.is_empty() and step.unfilled.is_empty()) }
+
   var steps = List<Step>()
   loose = plan.loose_blocks()
   for layer in 0..layer_count {
     invariant every block in plan.blocks {
       steps.count(step => step.blocks.has(block)) == if block.corner.layer < layer { 1 } else { 0 }
+    }
+
+    invariant every step in steps { step.layer < layer and has_right_warnings(step, plan) }
+    invariant every cell: Cell {
+      if cell.layer < layer and plan.model.paint_at(cell) is not none {
+        steps.any(step => step.layer == cell.layer)
+      }
     }
 
     blocks = plan.blocks.filter(block => block.corner.layer == layer)
@@ -48,8 +67,35 @@ pub fn steps_of(plan: Plan) -> List<Step> {
   steps
 }
 
+// The step warns of just what's wrong in its own layer.
+spec fn has_right_warnings(step: Step, plan: Plan) -> Bool {
+  (every block: Block {
+    step.loose.has(block) == (step.blocks.has(block) and plan.drops(block))
+  })
+    and (every block: Block {
+      step.hanging.has(block)
+        == (step.blocks.has(block) and not plan.drops(block) and hangs(block, plan.blocks))
+    })
+    and every cell: Cell {
+      step.unfilled.has(cell) == (cell.layer == step.layer and plan.unfilled.has(cell))
+    }
+}
+
+// The block is off the table, with a block directly over it and none directly under it.
+spec fn hangs(block: Block, blocks: [Block]) -> Bool {
+  (any other in blocks { other.corner.layer < block.corner.layer })
+    and (any other in blocks { rests_on(other, block) })
+    and every other in blocks { not rests_on(block, other) }
+}
+
+spec fn rests_on(upper: Block, lower: Block) -> Bool {
+  upper.corner.layer == lower.corner.layer + 1 and upper.is_joined_to(lower)
+}
+
 // The lowest blocks rest on the table, and a sculpture of one block has nothing to hang from.
 fn is_hanging(block: Block, blocks: [Block]) -> Bool {
+  claim result == hangs(block, blocks)
+
   blocks.any(other => other.corner.layer < block.corner.layer)
     and not blocks.any(
       other => other.corner.layer < block.corner.layer and other.is_joined_to(block)
