@@ -1,6 +1,11 @@
-import ./helpers { Handful, Stroke, box_from, box_of, full_box, model_from, model_of }
+import ./helpers {
+  Drop, Flip, Handful, Stroke, box_from, box_of, full_box, model_from, model_of, outline_at,
+  plan_from,
+}
 import ./model { Model }
+import ./paint { Color }
 import ./planner { make_plan }
+import ./project { Project }
 import ./toy_box { ToyBox, all_pieces }
 
 test "the steps show each layer, its pieces and its problems" {
@@ -67,6 +72,12 @@ test "a long list of places is wrapped to fit the paper" {
   expect text.lines().all(line => line.char_count() <= page_width) and text.contains("A23, A24\n")
 }
 
+test "nobody is told to hold a block that no later step joins on" {
+  // The blue block is the whole sculpture, though it's painted above the red one.
+  text = booklet(make_plan(model_of(["R", "", "BBBB"]), full_box(1)))
+  expect text.ends_with("1 × blue 1x4 (B): A1-A4\n")
+}
+
 // Reads a place such as "C3-D6" or "E3" as a builder would.
 fn cells_named(place: Str, layer: Int) -> List<Cell> {
   corners = place.split('-')
@@ -98,38 +109,175 @@ fn group_numbers(blocks: [List<Cell>]) -> List<Int> {
   numbers
 }
 
-// What somebody would have on the table after following the printed words.
+// A block as the words describe it.
+type Laid { color: Color, size: Text, cells: List<Cell> }
+
+// What somebody would have on the table after following the printed steps.
 type Build {
   taken_out: Map<Text, Int> = Map(),
   used: Map<Text, Int> = Map(),
-  blocks: List<List<Cell>> = [],
+  // Each step's heading, and its layer.
+  steps: List<(Text, Int)> = [],
+  blocks: List<Laid> = [],
   warned_of: List<List<Cell>> = [],
+  held_in_place: List<List<Cell>> = [],
   gaps: List<Cell> = [],
+  // The three characters that the pictures have for each cell, going by their rulers.
+  drawn: Map<Cell, Text> = Map(),
 }
 
+fn number(word: Str) -> Int { word.to_int() else panic("{word} isn't a number") }
+
 fn follow(text: Str) -> Build {
-  var build = Build {}, layer = -1
+  var build = Build {}, layer = -1, ruler = List<(Int, Int)>()
   for line in text.replace(",\n      ", ", ").lines() {
     (head, tail) = line.trim().cut(':')
     listed = (tail else "").words().map(word => "{word.trim_suffix(",")}")
     match head.words().list() {
-      ["STEP", _, _, _, _, number] =>
-        layer = (number.trim_suffix(")").to_int() else panic("no layer")) - 1
-      [count, "×", color, size, _] if layer < 0 =>
-        build.taken_out["{color} {size}"] = count.to_int() else panic("no count")
-      [count, "×", color, size, _] => {
-        expect count.to_int() == listed.size
-        build.used.get_or_insert("{color} {size}", 0) += listed.size
-        build.blocks.append(listed.map(place => cells_named(place, layer)))
+      ["STEP", step, "OF", last, "(layer", height] => {
+        layer = number(height.trim_suffix(")")) - 1
+        build.steps.push(("{step} of {last}", layer))
+      }
+      [count, "×", name, size, letter] => {
+        color = Color.from_name(name) else panic("there's no such color")
+        expect letter == "({color.letter})"
+        if layer < 0 {
+          build.taken_out.get_or_insert("{name} {size}", 0) += number(count)
+          continue
+        }
+
+        expect number(count) == listed.size
+        build.used.get_or_insert("{name} {size}", 0) += listed.size
+        build.blocks.append(listed.map(place => Laid {
+          color,
+          size,
+          cells: cells_named(place, layer),
+        }))
       }
       ["Would", "fall", "off"] =>
         build.warned_of.append(listed.map(place => cells_named(place, layer)))
+      ["Hold", "in", "place", ..] =>
+        build.held_in_place.append(listed.map(place => cells_named(place, layer)))
       ["Left", "unfilled"] => build.gaps.append(listed.flat_map(place => cells_named(place, layer)))
-      else => {}
+      [] => {}
+      _ if layer < 0 => {}
+      [first, ..] if first[0].is_digit() => ruler = read_ruler(line)
+      [letter, ..] => {
+        chars = "{line}  ".char_list()
+        for (column, at) in ruler {
+          var three = ""
+          for char in chars[at - 1..at + 2] { three.push_char(char) }
+          build.drawn[cells_named("{letter}{column}", layer)[0]] = three
+        }
+      }
     }
   }
 
   build
+}
+
+// Each column's number, and where its last digit is in the line.
+fn read_ruler(line: Str) -> List<(Int, Int)> {
+  var ruler = List<(Int, Int)>()
+  for at in 1..line.size {
+    if line[at] != ' ' and (line.get(at + 1) else ' ') == ' ' {
+      ruler.push((number(line[at - 1..at + 1].trim()), at))
+    }
+  }
+
+  ruler
+}
+
+// Judges the text by the model and the box alone.
+fn expect_to_build(text: Str, model: Model, box: ToyBox) {
+  build = follow(text)
+  expect text.lines().all(line => line.char_count() <= page_width)
+  expect_right_pieces(build, model, box)
+  expect_right_warnings(build)
+  expect_right_pictures(build, model)
+
+  var layers = model.painted_cells().map(cell => Int(cell.layer))
+  layers.dedup()
+  expect build.steps == List.filled_by(layers.size, at => ("{at + 1} of {layers.size}", layers[at]))
+  if not layers.is_empty() { expect text.lines()[1] == summary_of(build) }
+}
+
+fn expect_right_pieces(build: Build, model: Model, box: ToyBox) {
+  cells = build.blocks.flat_map(block => block.cells) + build.gaps
+  expect cells.sorted_by(cell => cell.order()) == model.painted_cells()
+  expect build.used == build.taken_out
+  for piece in all_pieces() {
+    expect (build.used.get(piece.label()) else 0) <= box.count(piece)
+  }
+
+  for block in build.blocks {
+    columns = Set.of(block.cells.map(cell => cell.column)).size
+    rows = Set.of(block.cells.map(cell => cell.row)).size
+    expect block.size == "{min(columns, rows)}x{max(columns, rows)}"
+    for cell in block.cells {
+      expect model.paint_at(cell) == :only(block.color) or model.paint_at(cell) == :any_color
+    }
+  }
+}
+
+fn expect_right_warnings(build: Build) {
+  // In this order, the first block of the most studs is the one that wins a tie.
+  blocks = build.blocks.map(block => block.cells).sorted_by(cells => cells[0].order())
+  numbers = group_numbers(blocks)
+  var studs = Map<Int, Int>()
+  for index, block in blocks { studs.get_or_insert(numbers[index], 0) += block.size }
+  sculpture = numbers.first_where(group => studs[group] == studs.values().max())
+
+  filled = Set.of(blocks.join([]))
+  var loose = List<List<Cell>>(), hanging = List<List<Cell>>()
+  for index, block in blocks {
+    is_on_table = block[0].layer == blocks[0][0].layer
+    if numbers[index] != sculpture {
+      loose.push(block)
+    } else if not is_on_table and not touches(block, filled, -1) and touches(block, filled, 1) {
+      hanging.push(block)
+    }
+  }
+
+  expect build.warned_of == loose
+  expect build.held_in_place == hanging
+}
+
+fn touches(cells: [Cell], filled: Set<Cell>, layers: Int) -> Bool {
+  cells.any(cell => cell.moved(layers: layers) is some(next) and filled.has(next))
+}
+
+fn expect_right_pictures(build: Build, model: Model) {
+  expect model.painted_cells().all(cell => build.drawn.has(cell))
+  filled = Set.of(build.blocks.flat_map(block => block.cells))
+  for cell, drawn in build.drawn {
+    expect drawn
+      == if build.blocks.first_where(block => block.cells.has(cell)) is some(block) {
+        drawing_of(block, cell, is_loose: build.warned_of.has(block.cells))
+      } else if build.gaps.has(cell) {
+        " ? "
+      } else if touches([cell], filled, -1) {
+        " o "
+      } else {
+        " · "
+      }
+  }
+}
+
+// A block has its letter in its first cell, and a line on each side where it ends.
+fn drawing_of(block: Laid, cell: Cell, is_loose: Bool) -> Text {
+  (left, line, right) = outline_at(block.cells, cell)
+  if cell != block.cells[0] { return "{left}{line}{right}" }
+  "{if is_loose { '!' } else { left }}{block.color.letter}{right}"
+}
+
+fn summary_of(build: Build) -> Text {
+  (loose, gaps) = (build.warned_of.size, build.gaps.size)
+  var parts: List<Text> = [build.blocks.size.with_noun("block")]
+  if loose > 0 { parts.push("{loose} would fall off") }
+  if gaps > 0 { parts.push("{gaps.with_noun("cell")} unfilled") }
+  if parts.size == 1 { parts.push("and it holds together!") }
+  parts.join(", ")
 }
 
 test "following the printed steps builds the model from the box" (
@@ -137,29 +285,15 @@ test "following the printed steps builds the model from the box" (
   handfuls: [Handful],
 ) {
   (model, box) = (model_from(strokes), box_from(handfuls))
-  build = follow(booklet(make_plan(model, box)))
-  cells = build.blocks.join([]) + build.gaps
-  expect cells.sorted_by(cell => cell.order()) == model.painted_cells()
-  expect build.used == build.taken_out
-  for piece in all_pieces() {
-    expect (build.used.get(piece.label()) else 0) <= box.count(piece)
-  }
-
-  // The blocks that have no warning are one whole group, and no other group has more studs.
-  numbers = group_numbers(build.blocks)
-  var studs = Map<Int, Int>()
-  for index, block in build.blocks { studs.get_or_insert(numbers[index], 0) += block.size }
-  kept = build.blocks.find_where(block => not build.warned_of.has(block))
-  expect (kept is none) == build.blocks.is_empty()
-  sculpture = numbers[kept else return]
-  expect studs[sculpture] == studs.values().max()
-  for index, block in build.blocks {
-    expect build.warned_of.has(block) == (numbers[index] != sculpture)
-  }
+  expect_to_build(booklet(make_plan(model, box)), model, box)
 }
 
-test "nobody is told to hold a block that no later step joins on" {
-  // The blue block is the whole sculpture, though it's painted above the red one.
-  text = booklet(make_plan(model_of(["R", "", "BBBB"]), full_box(1)))
-  expect text.ends_with("1 × blue 1x4 (B): A1-A4\n")
+test "the steps are right for any plan, in any corner of the space" (drops: [Drop], flip: Flip) {
+  plan = plan_from(drops, flip)
+  expect_to_build(booklet(plan), plan.model, plan.box)
+}
+
+test "following the printed steps builds the whale" {
+  whale = Project.whale()
+  expect_to_build(booklet(make_plan(whale.model, whale.box)), whale.model, whale.box)
 }

@@ -1,8 +1,9 @@
 // Short ways to write models, boxes and blocks in tests.
-import ./block { Block, columns_of, rows_of }
+import ./block { Block, columns_of, fits_in_space, rows_of }
 import ./model { Model }
 import ./paint { Color, Paint, all_paints }
-import ./space { Cell }
+import ./plan { Plan }
+import ./space { Cell, column_count, layer_count, row_count }
 import ./toy_box { Count, Piece, Shape, ToyBox, all_pieces }
 
 // Each layer is its rows of paint letters, with a slash between rows.
@@ -96,4 +97,65 @@ pub fn box_from(handfuls: [Handful]) -> ToyBox {
   box_of(
     handfuls.map(each => (if each.is_red { Color.red } else { Color.blue }, each.shape, each.count))
   )
+}
+
+// A block that's dropped near the others, or just the paint for one. These make plans with every
+// color and every kind of problem, much faster than the planner does.
+pub data Drop {
+  piece: Piece,
+  column: Small,
+  row: Small,
+  layer: Few,
+  is_turned: Bool,
+  kind: DropKind,
+}
+
+pub type DropKind = block | block_on_any_color | higher_block | gap | gap_of_any_color
+
+// Which way round the drops go on each axis, so that they reach every corner of the space.
+pub data Flip { columns: Bool, rows: Bool, layers: Bool }
+
+// A drop is skipped if it would leave the space, or land on another.
+pub fn plan_from(drops: [Drop], flip: Flip) -> Plan {
+  var model = Model.new(), blocks = List<Block>()
+  for drop in drops {
+    (piece, is_turned) = (drop.piece, drop.is_turned)
+    layer = drop.layer + if drop.kind is :higher_block { 2 } else { 0 }
+    corner = Cell.at(
+      if flip.columns {
+        column_count - drop.column - columns_of(piece.shape, is_turned)
+      } else {
+        drop.column
+      },
+      if flip.rows { row_count - drop.row - rows_of(piece.shape, is_turned) } else { drop.row },
+      if flip.layers { layer_count - 1 - layer } else { layer },
+    ) else continue
+    if not fits_in_space(piece.shape, corner, is_turned) { continue }
+    block = Block { piece, corner, is_turned }
+    if block.cells().any(cell => model.paint_at(cell) is not none) { continue }
+
+    takes_any = drop.kind is :block_on_any_color | :gap_of_any_color
+    for cell in block.cells() {
+      model.set(cell, if takes_any { Paint.any_color } else { Paint.only(piece.color) })
+    }
+
+    if not (drop.kind is :gap | :gap_of_any_color) { blocks.push(block) }
+  }
+
+  Plan.new(model, full_box(999), blocks.sorted_by(block => block.corner.order()))
+}
+
+// The left, middle and right of a cell's share of the outline around these cells.
+pub fn outline_at(cells: [Cell], cell: Cell) -> (Char, Char, Char) {
+  [ends_left, ends_right, ends_back, ends_front] = [(-1, 0), (1, 0), (0, -1), (0, 1)].map(
+    ((columns, rows)) => not (cell.moved(columns, rows) is some(next) and cells.has(next))
+  ) else panic("a cell has four sides")
+  (left, line, right) = match (ends_back, ends_front) {
+    (true, true) => ('[', '─', ']')
+    (true, false) => ('┌', '─', '┐')
+    (false, true) => ('└', '─', '┘')
+    (false, false) => ('│', ' ', '│')
+  }
+
+  (if ends_left { left } else { line }, line, if ends_right { right } else { line })
 }
