@@ -32,6 +32,7 @@ pub fn Scene.of(plan: Plan) -> Scene {
   // A cell is shown as unfilled just when it's painted and has no block.
   claim every cell: Cell { (result.at(cell) is :unfilled(_)) == plan.unfilled.has(cell) }
   claim every index in 0..plan.blocks.size { shows_block(result, plan, index) }
+  claim every cell: Cell { shows_paint(result, plan, cell) }
 
   var scene = Scene { spots: [[[:empty; column_count]; row_count]; layer_count] }
   for at, gap in plan.unfilled {
@@ -39,11 +40,14 @@ pub fn Scene.of(plan: Plan) -> Scene {
       (scene.at(cell) is :unfilled(_)) == plan.unfilled[..at].has(cell)
     }
 
+    invariant every cell: Cell { shows_paint(scene, plan, cell) }
+
     scene.set(gap, :unfilled(plan.model.paint_at(gap) else panic("an unfilled cell is painted")))
   }
 
   for index, block in plan.blocks {
     invariant every earlier in 0..index { shows_block(scene, plan, earlier) }
+    invariant every cell: Cell { shows_paint(scene, plan, cell) }
 
     scene.cover(block, if plan.is_loose(index) { :loose(block) } else { :held(block) })
   }
@@ -64,6 +68,15 @@ spec fn shows_block(scene: Scene, plan: Plan, index: Int) -> Bool {
   }
 }
 
+// A cell that isn't painted shows nothing, and a gap shows the paint that it asks for.
+spec fn shows_paint(scene: Scene, plan: Plan, cell: Cell) -> Bool {
+  match scene.at(cell) {
+    :empty => true
+    :unfilled(paint) => plan.model.paint_at(cell) == paint
+    else => plan.model.paint_at(cell) is not none
+  }
+}
+
 fn Scene.cover(edit self, block: Block, spot: Spot) {
   claim every cell: Cell {
     @at(cell) == if block.covers(cell) { spot } else { (old self).at(cell) }
@@ -81,8 +94,23 @@ fn Scene.cover(edit self, block: Block, spot: Spot) {
 
 // Shows the painting that has been done since the plan was made.
 pub fn Scene.with_changes(plan: Plan, model: Model) -> Scene {
+  claim every cell: Cell {
+    result.at(cell) == spot_now(Scene.of(plan), plan, model, cell)
+  }
+
   var scene = Scene.of(plan)
-  for cell in all_cells() {
+  spec planned = scene
+  cells = all_cells()
+  for at, cell in cells {
+    invariant every other: Cell {
+      scene.at(other)
+        == if cells[..at].has(other) {
+          spot_now(planned, plan, model, other)
+        } else {
+          planned.at(other)
+        }
+    }
+
     now = model.paint_at(cell)
     if now != plan.model.paint_at(cell) {
       scene.set(cell, if now is some(paint) { :fresh(paint) } else { :empty })
@@ -90,4 +118,10 @@ pub fn Scene.with_changes(plan: Plan, model: Model) -> Scene {
   }
 
   scene
+}
+
+// A cell keeps its block or its mark, unless its own paint has changed.
+spec fn spot_now(planned: Scene, plan: Plan, model: Model, cell: Cell) -> Spot {
+  if model.paint_at(cell) == plan.model.paint_at(cell) { return planned.at(cell) }
+  if model.paint_at(cell) is some(paint) { :fresh(paint) } else { :empty }
 }

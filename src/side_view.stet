@@ -2,7 +2,7 @@
 // the other.
 import extra/tui { Frame }
 import ./look { Rgb }
-import ./scene { Scene }
+import ./scene { Scene, Spot }
 import ./slice_view { first_in_sight }
 import ./space { Cell, Layer, column_count, layer_count, row_count }
 
@@ -87,8 +87,17 @@ fn pixel_at(
 // The nearest thing along this line of sight, which is darker if it's farther away. A loose block
 // flashes through whatever is in front of it.
 fn color_seen(side: Side, scene: Scene, across: Int, layer: Layer, is_lit: Bool) -> Rgb? {
+  claim if is_lit and has_loose(side, scene, across, layer, side.depth) {
+    result == look.alarm
+  } else {
+    shows_nearest(result, side, scene, across, layer, side.depth)
+  }
+
   var nearest: Rgb? = none
   for depth in 0..side.depth {
+    invariant not (is_lit and has_loose(side, scene, across, layer, depth))
+    invariant shows_nearest(nearest, side, scene, across, layer, depth)
+
     spot = scene.at(side.cell(across, depth, layer))
     if is_lit and spot is :loose(_) { return look.alarm }
     if nearest is none and spot.paint() is some(paint) {
@@ -98,4 +107,58 @@ fn color_seen(side: Side, scene: Scene, across: Int, layer: Layer, is_lit: Bool)
   }
 
   nearest
+}
+
+// How many cells are between the viewer and this one.
+spec fn distance(side: Side, cell: Cell) -> Int {
+  if side is :front { row_count - 1 - cell.row } else { cell.column }
+}
+
+// The cell is one of the first `reach` along this line of sight.
+spec fn is_in_sight(side: Side, cell: Cell, across: Int, layer: Layer, reach: Int) -> Bool {
+  cell.layer == layer
+    and across == (if side is :front { cell.column } else { cell.row })
+    and distance(side, cell) < reach
+}
+
+spec fn has_loose(side: Side, scene: Scene, across: Int, layer: Layer, reach: Int) -> Bool {
+  any cell: Cell {
+    is_in_sight(side, cell, across, layer, reach) and scene.at(cell) is :loose(_)
+  }
+}
+
+// `seen` is the color of the nearest cell that isn't empty, or none if they all are.
+spec fn shows_nearest(
+  seen: Rgb?,
+  side: Side,
+  scene: Scene,
+  across: Int,
+  layer: Layer,
+  reach: Int,
+) -> Bool {
+  if seen is some(color) {
+    any cell: Cell {
+      is_in_sight(side, cell, across, layer, reach)
+        and is_clear(side, scene, across, layer, distance(side, cell))
+        and color_of(scene.at(cell)) is some(own)
+        and color == own.toward(look.black, 50 * distance(side, cell) / side.depth)
+    }
+  } else {
+    is_clear(side, scene, across, layer, reach)
+  }
+}
+
+spec fn is_clear(side: Side, scene: Scene, across: Int, layer: Layer, reach: Int) -> Bool {
+  every cell: Cell {
+    if is_in_sight(side, cell, across, layer, reach) { scene.at(cell) is :empty }
+  }
+}
+
+spec fn color_of(spot: Spot) -> Rgb? {
+  match spot {
+    :empty => none
+    :unfilled(paint) => look.of_gap(paint)
+    :fresh(paint) => look.of_paint(paint)
+    :held(block) | :loose(block) => look.of_paint(:only(block.piece.color))
+  }
 }

@@ -1,4 +1,5 @@
-import ./helpers { full_box, model_of }
+import ./helpers { box_of, full_box, model_of }
+import ./paint { all_paints }
 import ./planner { make_plan }
 
 fn picture(side: Side, layers: [Str], size: (Int, Int) = (25, 8)) -> Frame {
@@ -26,4 +27,15 @@ test "the nearest block is seen, unless a loose one flashes through it" {
   scene = Scene.of(make_plan(model_of(["B/./R/R"]), full_box(1)))
   expect color_seen(:front, scene, 0, 0, is_lit: false) is some(color) and color.red > color.blue
   expect color_seen(:front, scene, 0, 0, is_lit: true) == look.alarm
+}
+
+test "an unfilled cell is seen from both sides, and can't be taken for a block or a flash" {
+  side = each(Side.all)
+  for paint in all_paints() {
+    model = model_of(["{paint.letter()}"])
+    gap = color_seen(side, Scene.of(make_plan(model, box_of([]))), 0, 0, is_lit: true)
+    block = color_seen(side, Scene.of(make_plan(model, full_box(1))), 0, 0, is_lit: true)
+    expect gap is not none and block is not none
+    expect Set.of([gap, block, look.alarm, look.backdrop]).size == 4
+  }
 }
