@@ -1,4 +1,5 @@
 // Short ways to write models, boxes and blocks in tests.
+import extra/tui { Frame, Style }
 import ./block { Block, columns_of, fits_in_space, rows_of }
 import ./model { Model }
 import ./paint { Color, Paint, all_paints }
@@ -158,4 +159,16 @@ pub fn outline_at(cells: [Cell], cell: Cell) -> (Char, Char, Char) {
   }
 
   (if ends_left { left } else { line }, line, if ends_right { right } else { line })
+}
+
+pub data Glyph { char: Char, style: Style }
+
+// What's on the screen, by row and then by column.
+pub fn glyphs_of(frame: Frame) -> List<List<Glyph>> {
+  frame.runs().map(runs => {
+    var row =
+      runs.flat_map(run => run.text.char_list().map(char => Glyph { char, style: run.style }))
+    row.grow_to(frame.columns, Glyph { char: ' ', style: Style {} })
+    row
+  })
 }

@@ -1,0 +1,53 @@
+import ./helpers { Drop, Flip, glyphs_of, outline_at, plan_from }
+import ./plan { Plan }
+
+// The text and the background that a cell should have, going by the plan and not by the scene.
+fn expected_tile(plan: Plan, cell: Cell, is_lit: Bool) -> (Text, Rgb) {
+  if plan.blocks.find_where(block => block.covers(cell)) is some(index) {
+    if is_lit and plan.is_loose(index) { return ("!!", look.alarm) }
+    (left, _, right) = outline_at(plan.blocks[index].cells(), cell)
+    return ("{left}{right}", look.of_paint(:only(plan.blocks[index].piece.color)))
+  }
+
+  if plan.model.paint_at(cell) is some(paint) { return ("{paint.letter()}?", look.of_gap(paint)) }
+  is_over_paint = cell.moved(layers: -1) is some(below) and plan.model.paint_at(below) is not none
+  (if is_over_paint { "o " } else { "· " }, look.backdrop)
+}
+
+test "each cell shows its block, its flash or its gap" (drops: [Drop], flip: Flip, is_lit: Bool) {
+  plan = plan_from(drops, flip)
+  scene = Scene.of(plan)
+  for layer in Set.of(plan.model.painted_cells().map(cell => cell.layer)) {
+    var frame = Frame.new((50, 17))
+    draw(edit frame, scene, Cell { column: 0, row: 0, layer }, is_lit, shows_cursor: false)
+    glyphs = glyphs_of(frame)
+    for cell in cells_in(layer) {
+      (text, background) = expected_tile(plan, cell, is_lit)
+      left = glyphs[1 + cell.row][2 + 2 * cell.column]
+      right = glyphs[1 + cell.row][3 + 2 * cell.column]
+      expect "{left.char}{right.char}" == text
+      expect left.style.background == :rgb(background.red, background.green, background.blue)
+    }
+  }
+}
+
+type SliceColumns = Int where 4 <= it <= 52
+type SliceRows = Int where 2 <= it <= 19
+
+test "the rulers name the cursor's cell, however far the slice has scrolled" (
+  cursor: Cell,
+  columns: SliceColumns,
+  rows: SliceRows,
+) {
+  var frame = Frame.new((columns, rows))
+  draw(
+    edit frame,
+    Scene.of(plan_from([], Flip { columns: false, rows: false, layers: false })),
+    cursor,
+    is_lit: false,
+  )
+  glyphs = glyphs_of(frame)
+  y = glyphs.find_where(row => row.any(glyph => glyph.char == '>')) else panic("no cursor")
+  x = glyphs[y].find_where(glyph => glyph.char == '>') else panic("no cursor")
+  expect "{glyphs[y][0].char}{glyphs[0][x].char}{glyphs[0][x + 1].char}".trim() == cursor.name()
+}
