@@ -1,9 +1,10 @@
 // A Session runs the view with no terminal.
 import extra/tui { Frame }
-import ./helpers { box_of, full_box, model_of }
+import ./helpers { Glyph, box_of, full_box, glyphs_of, model_of }
 import ./model { Model }
+import ./paint { Color }
 import ./space { Cell }
-import ./toy_box { Piece }
+import ./toy_box { Count, Piece, Shape, ToyBox }
 
 const up = "\x1b[A"
 const down = "\x1b[B"
@@ -214,6 +215,7 @@ test "no run of keys breaks the screen, and the plan always catches up" (choices
     events = session.active_events()
     session.send_event(events[choice % events.size])
     _ = render(edit session, edit app)
+    expect app.page != :steps or app.is_planned()
     if session.has_quit() { return }
   }
 
@@ -225,4 +227,94 @@ test "no run of keys breaks the screen, and the plan always catches up" (choices
 test "a shortage of every color is listed in full" {
   var app = App.new(model_of(["ROYGBPNKEW*"]))
   expect press(edit app, "\t").contains("1 any color")
+}
+
+fn is_drawn_in(glyph: Glyph, color: look.Rgb) -> Bool {
+  [glyph.style.color, glyph.style.background].has(:rgb(color.red, color.green, color.blue))
+}
+
+// The titles of the panels beside the slice that have this color in them.
+fn side_views_with(frame: Frame, color: look.Rgb) -> List<Text> {
+  var titles = List<Text>(), title = ""
+  glyphs = glyphs_of(frame)
+  for y, line in frame.text().lines() {
+    for name in ["Front", "Side"] {
+      if line.contains(name) { title = name }
+    }
+
+    if glyphs[y][52..].any(glyph => is_drawn_in(glyph, color)) { _ = titles.push_unique(title) }
+  }
+
+  titles
+}
+
+test "a loose block keeps flashing on the Paint and Steps pages, with no key pressed" {
+  (keys, side_views): (Str, List<Text>) = each(("+", ["Front", "Side"]), ("\t\t{right}", []))
+  var app = App.new(model_of(["RRRR/RRRR", "/.....B", "/.....B"]), full_box(2))
+  var session = ui.Session.new((80, 24)), flashes = List<Bool>()
+  session.send_keys(keys)
+  _ = render(edit session, edit app)
+  var waited = 0s
+  while waited < flash_time * 4 {
+    frame = render(edit session, edit app)
+    is_flashing = frame.text().contains("B o o o o · !!·")
+    expect is_flashing or frame.text().contains("B o o o o · []·")
+    expect side_views_with(frame, look.alarm) == if is_flashing { side_views } else { [] }
+    flashes.push(is_flashing)
+
+    pause = session.next_timeout() else panic("nothing will draw the screen again")
+    session.advance(pause)
+    waited += pause
+  }
+
+  flashes.dedup()
+  expect flashes == [true, false, true, false]
+}
+
+test "a gap shows in the slice and in both side views" {
+  var app = App.new(model_of(["", "/".repeat(15) + "Y"]), box_of([(:red, :one_by_one, 1)]))
+  var session = ui.Session.new((80, 24))
+  frame = render(edit session, edit app)
+  expect side_views_with(frame, look.of_gap(:only(:yellow))) == ["Front", "Side"]
+  expect press(edit app, "+").contains("P Y?·") and press(edit app, "\t\t").contains("P Y?·")
+}
+
+// The words in the panel that's beside the slice.
+fn instructions_in(screen: Str) -> Text {
+  screen.lines().flat_map(line => (line.split_text("│").get(3) else "").words().list()).join(" ")
+}
+
+test "each step on the screen has its own pieces, places and warnings" {
+  box = box_of([
+    (:red, :one_by_two, 1),
+    (:blue, :one_by_one, 3),
+    (:yellow, :one_by_one, 1),
+    (:green, :one_by_four, 1),
+  ])
+
+  var app = App.new(model_of(["RR", "BB.Y.B.K", "GGGG"]), box)
+  second = "1 × yellow 1x1 A4 3 × blue 1x1 A1, A2, A6 "
+    + "Hold in place until a later step joins them on: A4 Would fall off: A6 Left unfilled: A8"
+  expect instructions_in(press(edit app, "\t\t")) == "1 × red 1x2 A1-A2"
+  expect instructions_in(press(edit app, right)) == second
+  expect instructions_in(press(edit app, "\r")) == "1 × green 1x4 A1-A4"
+  expect instructions_in(press(edit app, left)) == second
+}
+
+test "the box's table has each count under its color, and beside its size" (
+  counts: [(Piece, Count)],
+) {
+  var box = ToyBox.new()
+  for (piece, count) in counts { box.set(piece, count) }
+  var app = App.new(box: box)
+  rows = press(edit app, "\t")
+    .replace("│", " ")
+    .lines()[2..]
+    .map(line => line.words().map(word => "{word}"))
+  expect rows[0] == Color.all.map(color => "{color.name}")
+  for at, shape in Shape.all {
+    numbers = Color.all.map(color => box.count(Piece { shape, color }))
+    expect rows[1 + at]
+      == [shape.label()] + numbers.map(count => if count == 0 { "·" } else { "{count}" })
+  }
 }
