@@ -1,5 +1,7 @@
 import ./block { Block, fits_in_space }
-import ./helpers { Handful, Stroke, box_from, box_of, full_box, model_from, model_of, solid }
+import ./helpers {
+  Drop, Flip, Handful, Stroke, box_from, box_of, full_box, model_from, model_of, plan_from, solid,
+}
 import ./plan { count_of }
 import ./project { Project }
 import ./space { all_cells }
@@ -84,6 +86,19 @@ test "no piece is left in the box if it would fit in a gap" (
       }
     }
   }
+}
+
+type FewDrops = List<Drop> where it.size <= 8
+
+// `make_plan` panics if the planner breaks a rule, and then the file couldn't be opened again.
+test "the planner keeps to the rules with every color, and at the edges of the space" (
+  drops: FewDrops,
+  flip: Flip,
+) {
+  known = plan_from(drops, flip)
+  var box = ToyBox.new()
+  for block in known.blocks { box.set(block.piece, box.count(block.piece) + 1) }
+  expect make_plan(known.model, box).blocks.is_empty() == known.blocks.is_empty()
 }
 
 test "a tie goes to the group that starts lowest, and then farthest back and left" {

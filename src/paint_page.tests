@@ -1,0 +1,150 @@
+// Types at the real screen, and does the same to a plain canvas that keeps a whole copy for each
+// undo.
+import ./paint { Paint }
+import ./space { Cell, cells_in }
+import ./view
+
+table Command | keys: Str {
+  left        | "\x1b[D"
+  right       | "\x1b[C"
+  back        | "\x1b[A"
+  forward     | "\x1b[B"
+  higher      | "\x1b[5~"
+  lower       | "\x1b[6~"
+  blue        | "5"
+  green       | "4"
+  eraser      | "e"
+  paint       | " "
+  erase       | "x"
+  pen         | "d"
+  fill        | "f"
+  copy_below  | "c"
+  mirror      | "m"
+  undo        | "u"
+  redo        | "r"
+  add_to_box  | "\t+\x1b[Z"
+}
+
+type Commands = List<Command> where it.size <= 40
+type Version { painted: Map<Cell, Paint>, cursor: Cell }
+
+type Canvas {
+  cursor: Cell,
+  brush: Paint?,
+  painted: Map<Cell, Paint> = Map(),
+  is_pen_down: Bool = false,
+  is_mirrored: Bool = false,
+  past: List<Version> = [],
+  future: List<Version> = [],
+}
+
+fn Canvas.obey(edit self, command: Command) {
+  match command {
+    :left => @step(-1, 0)
+    :right => @step(1, 0)
+    :back => @step(0, -1)
+    :forward => @step(0, 1)
+    :higher | :lower => {
+      @cursor = @cursor.moved(layers: if command is :higher { 1 } else { -1 }) else return
+      @is_pen_down = false
+    }
+    :blue => @brush = Paint.only(:blue)
+    :green => @brush = Paint.only(:green)
+    :eraser => @brush = none
+    :paint => @dab([@cursor], @brush)
+    :erase => @dab([@cursor], none)
+    :pen => {
+      @is_pen_down = not @is_pen_down
+      if @is_pen_down { @dab([@cursor], @brush) }
+    }
+    :fill => @dab(@patch(), @brush)
+    :copy_below => {
+      var next = copy @painted
+      for cell, paint in @painted {
+        if cell.layer + 1 == @cursor.layer { next[Cell { ..cell, layer: @cursor.layer }] = paint }
+      }
+
+      @change_to(next)
+    }
+    :mirror => @is_mirrored = not @is_mirrored
+    :undo => {
+      version = @past.pop() else return
+      @future.push(Version { painted: @painted, cursor: version.cursor })
+      (@painted, @cursor, @is_pen_down) = (version.painted, version.cursor, false)
+    }
+    :redo => {
+      version = @future.pop() else return
+      @past.push(Version { painted: @painted, cursor: version.cursor })
+      (@painted, @cursor, @is_pen_down) = (version.painted, version.cursor, false)
+    }
+    :add_to_box => {}
+  }
+}
+
+fn Canvas.step(edit self, columns: Int, rows: Int) {
+  @cursor = @cursor.moved(columns, rows) else return
+  if @is_pen_down { @dab([@cursor], @brush) }
+}
+
+fn Canvas.patch(self) -> List<Cell> {
+  var outside =
+    Set.of(cells_in(@cursor.layer).filter(cell => @painted.get(cell) == @painted.get(@cursor)))
+  var patch: List<Cell> = [@cursor], at = 0
+  while at < patch.size {
+    for (columns, rows) in [(0, 1), (0, -1), (1, 0), (-1, 0)] {
+      next = patch[at].moved(columns, rows) else continue
+      if outside.swap_remove(next) { patch.push(next) }
+    }
+
+    at += 1
+  }
+
+  patch
+}
+
+fn Canvas.dab(edit self, cells: [Cell], paint: Paint?) {
+  var next = copy @painted
+  for cell in cells {
+    for row in [cell.row, if @is_mirrored { 15 - cell.row } else { cell.row }] {
+      target = Cell { ..cell, row }
+      if paint is some(color) { next[target] = color } else { _ = next.swap_remove(target) }
+    }
+  }
+
+  @change_to(next)
+}
+
+fn Canvas.change_to(edit self, next: Map<Cell, Paint>) {
+  if next == @painted { return }
+  @past.push(Version { painted: @painted, cursor: @cursor })
+  (@painted, @future) = (next, [])
+}
+
+fn expect_to_agree(commands: [Command]) {
+  var app = App.new(), session = ui.Session.new((30, 10)), added = 0
+  var canvas = Canvas { cursor: app.cursor, brush: app.brush }
+  for command in commands {
+    session.send_keys(command.keys)
+    _ = session.render((edit provider) => with ui.View = edit provider { view.show(edit app) })
+    canvas.obey(command)
+    if command is :add_to_box { added += 1 }
+
+    expect app.cursor == canvas.cursor and app.box.total() == added
+    expect app.model.painted_cells().size == canvas.painted.size
+    expect canvas.painted.all((cell, paint) => app.model.paint_at(cell) == paint)
+  }
+}
+
+test "the keys paint just what a plain canvas would" (commands: Commands) {
+  expect_to_agree(commands)
+}
+
+test "a copy ignores the mirror" { expect_to_agree([:paint, :mirror, :higher, :copy_below]) }
+
+test "undo leaves the box alone, and lifts the pen" {
+  expect_to_agree([:pen, :add_to_box, :undo, :left, :undo, :redo])
+}
+
+test "a fill is mirrored" {
+  expect_to_agree([:paint, :back, :paint, :mirror, :green, :fill, :undo])
+}
