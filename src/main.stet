@@ -29,6 +29,9 @@ Options is cli.Cli { file as "FILE", box_from as "--box-from OTHER" }
 const time_to_stop = 5s
 const save_interval = 1s
 
+// A file is only ever changed by `ProjectFile.save`.
+claim never uses files except [files.read, ProjectFile.save]
+
 type State { app: App, file: ProjectFile }
 
 // Painting goes on after a failure, and the save is tried again.
@@ -87,6 +90,9 @@ fn starting_project(options: Options, file: ProjectFile) -> Project {
 }
 
 fn run(options: Options) -> u8 {
+  claim if options.steps { ProjectFile.save never called }
+  claim after ui.run(_, _, _) returned _ { ProjectFile.save called }
+
   path = options.file.path()
   file = ProjectFile.open(path)
   project = starting_project(options, file)

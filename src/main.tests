@@ -1,7 +1,9 @@
 // These tests run the real main on a fake terminal. Time is simulated, so waiting takes no time.
 import sockets { FakeSignals }
 import system { FakeDisk, FakeEnv, FakeLog, FakeStdin, FakeStdout }
+import tasks
 import unix { FakeTerminal }
+import ./helpers { model_of }
 
 with Env = FakeEnv { vars: Map(), arguments: ["model.json"] },
   Fs, Disk, FileInfo, FileControl = FakeDisk.new(),
@@ -72,8 +74,9 @@ test "work that can't be saved is printed at the end" {
 
 test "a file that isn't a sculpture is left alone" {
   run_as_written()
-  Fs.files["model.json"] = copy "shopping list".bytes
-  expect main() == 1 and Fs.files["model.json"] == "shopping list"
+  theirs = each("shopping list", "", `{}`, `{"layers": []}`)
+  Fs.files["model.json"] = copy theirs.bytes
+  expect main() == 1 and Fs.files["model.json"] == theirs
   expect Log.lines.any(line => line.contains("isn't a sculpture"))
 }
 
@@ -106,4 +109,73 @@ test "--box-from brings the toy box, and not the model" {
   Stdin.after(1s, "q")
   expect main() == 0
     and ProjectFile.open("model.json").project == Project { box: Project.whale().box }
+}
+
+test "the work is saved even if the terminal breaks" {
+  run_as_written()
+  Stdin.after(100ms, " ")
+  Stdin.after(300ms, "q")
+  _ = run_beside(200ms, () => {
+    if each(true, false) { Stdout.lost = true } else { Terminal.attached = false }
+  })
+
+  expect painted_cells_in_file() == 1
+}
+
+// Runs main, and calls `meanwhile` after this long.
+fn run_beside(delay: Duration, meanwhile: concurrent fn()) -> u8 {
+  tasks.map([true, false], is_program => {
+    if is_program { return main() }
+    _ = tasks.sleep(delay)
+    meanwhile()
+    0
+  })[0]
+}
+
+fn expect_in_file(text: Str) { expect (Fs.files.get("model.json") else []).contains(text) }
+
+test "the work is saved within a second, while the painting goes on" {
+  run_as_written()
+  Stdin.after(2s, "\t7\x1b[Z?")
+  Stdin.after(2100ms, " d")
+  for tenth in 22..50 { Stdin.after(100ms * tenth, "\x1b[D") }
+  Stdin.after(5s, "q")
+  expect run_beside(3200ms, () => {
+    expect_in_file("BBBB")
+    expect_in_file(`"red 1x1": 7`)
+  }) == 0
+}
+
+test "a file that's changed while the program runs is left alone" {
+  run_as_written()
+  Stdin.after(1s, " ")
+  Stdin.after(4s, "+ ")
+  Stdin.after(7s, "q")
+  theirs = each("shopping list", "", `{"box": {}, "layers": [["R"]]}`)
+  expect run_beside(3s, () => Fs.files["model.json"] = copy theirs.bytes) == 1
+  expect Fs.files["model.json"] == theirs and Stdout.out.contains("Not saved")
+  expect Stdout.out.ends_with(
+    Project { model: model_of(List.filled(2, "///////...........B")) }.to_json()
+  )
+}
+
+test "saving starts again once the disk has room" {
+  run_as_written()
+  Fs.free_bytes = 0
+  Stdin.after(1s, " ")
+  Stdin.after(9s, "q")
+  expect run_beside(4s, () => {
+    Fs.free_bytes = 1_000_000
+    _ = tasks.sleep(2s)
+    expect_in_file("B")
+  }) == 0
+}
+
+test "a file that can't be read isn't taken for a new one" {
+  run_as_written()
+  Fs.files["model.json"] = Project.whale().to_json().into_bytes()
+  Fs.denied = ["model.json"]
+  Stdin.after(1s, " q")
+  expect main() == 1 and Stdout.out.is_empty()
+  expect Log.lines.any(line => line.contains("can't read"))
 }
