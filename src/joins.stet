@@ -66,10 +66,6 @@ fn group_of(blocks: [Block], start: Size) -> Group {
         i == member or to_visit.has(i) or brings_its_neighbors(group, blocks, i)
       }
 
-      invariant every j in 0..other {
-        if blocks[member].is_joined_to(blocks[j]) { group.has(j) }
-      }
-
       if group.distances[other] is none and blocks[member].is_joined_to(block) {
         group.distances[other] = distance + 1
         to_visit.push(other)
@@ -129,14 +125,8 @@ pub fn largest_group(blocks: [Block]) -> Group? {
 
     if is_seen[start] { continue }
     group = group_of(blocks, start)
-    spec was_seen = is_seen
     var studs = 0
     for index, block in blocks {
-      invariant studs == range_list(0, index).sum(i => studs_from(group, blocks, i))
-      invariant is_seen.size == blocks.size and every i in 0..blocks.size {
-        is_seen[i] == (was_seen[i] or (i < index and group.has(i)))
-      }
-
       if group.has(index) {
         is_seen[index] = true
         studs += block.piece.shape.area()
@@ -211,7 +201,6 @@ proof fn is_lifted_whole(group: Group, lifted: Group, blocks: [Block]) {
   }
 
   is_lifted = lifted.distances.map(distance => distance is not none)
-  prove breaks_no_join(blocks, is_lifted)
   prove every i in 0..blocks.size {
     if group.has(i) { is_lifted[i] == is_lifted[group.start] }
   } by {

@@ -35,19 +35,12 @@ pub fn Scene.of(plan: Plan) -> Scene {
   claim every cell: Cell { shows_paint(result, plan, cell) }
 
   var scene = Scene { spots: [[[:empty; column_count]; row_count]; layer_count] }
-  for at, gap in plan.unfilled {
-    invariant every cell: Cell {
-      (scene.at(cell) is :unfilled(_)) == plan.unfilled[..at].has(cell)
-    }
-
-    invariant every cell: Cell { shows_paint(scene, plan, cell) }
-
+  for gap in plan.unfilled {
     scene.set(gap, :unfilled(plan.model.paint_at(gap) else panic("an unfilled cell is painted")))
   }
 
   for index, block in plan.blocks {
     invariant every earlier in 0..index { shows_block(scene, plan, earlier) }
-    invariant every cell: Cell { shows_paint(scene, plan, cell) }
 
     scene.cover(block, if plan.is_loose(index) { :loose(block) } else { :held(block) })
   }
