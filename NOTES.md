@@ -31,12 +31,15 @@
 - If two groups tie for the most studs, the sculpture is the one that starts lowest, and then
   farthest back and left.
 - There's a step for each painted layer. A block that hangs from a later layer is listed in its own
-  layer, with a note to hold it in place.
+  layer, with a note to hold it in place. That's a block of the sculpture that has a block directly
+  over it and none directly under it, unless it's in the lowest layer that has any blocks.
 - The side view is from the left. Both views show a loose block through whatever is in front of it.
+  They show an unfilled cell in a faded color, and only if nothing is in front of it.
 - Undo covers painting and not the box, and lasts until the program ends.
 - Changing the layer lifts the pen. The mirror's line is between rows H and I, and copying a layer
   ignores it.
 - Changes are saved each second, and at the end. If another program has changed the file, it's left
-  alone and the screen says so. Work that can't be saved at the end is printed, and the exit code is 1.
+  alone, and the screen says so when there's next a change to save. Work that can't be saved at the
+  end is printed, and the exit code is 1.
 - `--whale` and `--box-from` refuse a file that exists. Each file has its own copy of the box.
   `--steps` never writes a file.

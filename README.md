@@ -29,21 +29,41 @@ on, paint across its joint in the next layer, in one color. The planner makes a 
 so with a tight box it can leave a gap or a loose block that a patient person could avoid.
 
 ## How sure it is
-**Checked on every plan,** by a check that's proved to let no bad plan through:
+**Checked on every plan,** by a check that's proved to refuse every bad plan and no good one:
 - Blocks cover only painted cells, in the paint's color, and no two take up the same space.
 - No piece is used more often than the box holds it.
 
+The planner isn't proved to pass that check. If it ever failed, you'd get an error and no plan.
+
 **Proved:**
-- The cells that are marked as unfilled are exactly the painted ones that have no block.
+- The cells that are marked as unfilled are exactly the painted ones that have no block. While the
+  plan catches up with your painting, only the cells that you've changed lose their marks.
 - Two blocks count as joined exactly when one overlaps the other in the next layer.
 - The blocks that aren't marked as loose are one whole group. They can't be parted without breaking
   a join, and no loose block is joined to them.
-- Each block is in exactly one step, and a list of pieces counts its blocks correctly.
+- No other group has more studs than that one. A tie goes to the group that starts lowest, and then
+  farthest back and left.
+- The steps go from the bottom up, with one for every painted layer. Each block is in exactly one,
+  and a list of pieces counts its blocks correctly.
+- A step's lists of loose blocks, blocks to hold in place and unfilled cells are exactly those of its
+  layer.
+- From the front or the side, each line of sight gets the color of the nearest block or painted cell,
+  unfilled ones included. During a flash, it gets the flash's color if it has a loose block at any
+  depth.
+- Only the code that saves a sculpture can change a file, and `--steps` never runs it. A save is
+  tried whenever the screen closes, unless the program crashes or is killed.
+
+The proofs stop at those marks, lists and colors, and before any characters are drawn or printed. They
+take the table of sizes and the table of colors as given.
 
 **Only tested:**
-- That the planner finds good plans, and leaves no piece in the box that would fit a gap.
-- That the group that counts as the sculpture is the largest.
-- Turning the marks and the steps into the screen and the printed text. One test follows the printed
-  words as a builder would, on generated models and boxes.
-- The keys, the painting tools, undo, and that the plan catches up with your painting.
-- Saving, including a power cut, a full disk and two copies of the program on one file.
+- That the planner finds good plans, gives the same one each time, and leaves no piece in the box
+  that would fit a gap.
+- The printed text. A test follows it as a builder would, on generated plans, and checks each piece's
+  size and color, the pictures, the warnings and the totals against the model and the box.
+- The screen. Each cell of the slice and each pixel of the side views is checked on generated plans.
+  Examples check that the Paint and Steps pages flash, and that a step shows its pieces and warnings.
+- The keys, the painting tools and undo, which are compared with a plain canvas.
+- That the plan catches up with your painting, and that the steps are never for an older one.
+- What a save does: that it happens each second, reads back the same, and leaves somebody else's file
+  alone. That includes a power cut, a full disk and two copies of the program on one file.
