@@ -159,6 +159,24 @@ test "a file that's changed while the program runs is left alone" {
   )
 }
 
+test "work is saved again if its file is deleted, even with no more painting" {
+  run_as_written()
+  Stdin.after(1s, " ")
+  Stdin.after(7s, "q")
+  expect run_beside(4s, () => io.remove("model.json")) == 0
+  expect painted_cells_in_file() == 1
+}
+
+test "work is printed if its file is replaced, even with no more painting" {
+  run_as_written()
+  Stdin.after(1s, " ")
+  Stdin.after(7s, "q")
+  theirs = Project {}.to_json()
+  expect run_beside(4s, () => io.save("model.json", theirs)) == 1
+  expect Fs.files["model.json"] == theirs and Stdout.out.contains("Not saved")
+  expect Stdout.out.ends_with(Project { model: model_of(["///////...........B"]) }.to_json())
+}
+
 test "saving starts again once the disk has room" {
   run_as_written()
   Fs.free_bytes = 0
