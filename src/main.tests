@@ -3,6 +3,7 @@ import sockets { FakeSignals }
 import system { FakeDisk, FakeEnv, FakeLog, FakeStdin, FakeStdout }
 import tasks
 import unix { FakeTerminal }
+import extra/tui
 import ./helpers { model_of }
 
 with Env = FakeEnv { vars: Map(), arguments: ["model.json"] },
@@ -196,4 +197,98 @@ test "a file that can't be read isn't taken for a new one" {
   Stdin.after(1s, " q")
   expect main() == 1 and Stdout.out.is_empty()
   expect Log.lines.any(line => line.contains("can't read"))
+}
+
+// What can happen while the program is open.
+type Happening = paint | delete | replace(is_sculpture: Bool) | fill_disk | free_disk
+
+// A pause is long enough for a save, or else much too short.
+type Event { happening: Happening, pauses_after: Bool }
+type Events = List<Event> where it.size <= 8
+
+fn Event.pause(self) -> Duration {
+  if @pauses_after { 1100ms } else { 100ms }
+}
+
+// The keys are typed by Stdin, so painting needs nothing here.
+fn act_out(happening: Happening) {
+  match happening {
+    :paint => {}
+    :delete => _ = Fs.files.swap_remove("model.json")
+    :replace(is_sculpture) => Fs.files["model.json"] = copy their_file(is_sculpture).bytes
+    :fill_disk => Fs.free_bytes = 0
+    :free_disk => Fs.free_bytes = 1_000_000
+  }
+}
+
+fn their_file(is_sculpture: Bool) -> Str {
+  if is_sculpture { `{"box": {}, "layers": [["R"]]}` } else { "shopping list" }
+}
+
+fn work_after(events: [Event]) -> Text {
+  painted = events.count(event => event.happening is :paint)
+  Project { model: model_of(["///////..........." + "B".repeat(painted)]) }.to_json()
+}
+
+// Whether this run has made something that isn't in the file. That needs a reason, and somebody
+// else's file has to be intact.
+fn has_unsaved_work(is_new: Bool, events: [Event]) -> Bool {
+  contents = Fs.files.get("model.json") else []
+  var has_work = is_new, theirs: Str? = none, is_disk_full = false
+  for event in events {
+    match event.happening {
+      :paint => has_work = true
+      :delete => theirs = none
+      :replace(is_sculpture) => theirs = their_file(is_sculpture)
+      :fill_disk => is_disk_full = true
+      :free_disk => is_disk_full = false
+    }
+  }
+
+  if theirs is some(text) { expect contents == text }
+  if not has_work or contents == work_after(events) { return false }
+  expect theirs is not none or is_disk_full
+  true
+}
+
+fn screen_says(text: Str) -> Bool {
+  var screen = tui.Pane.new(80, 24, 0)
+  _ = screen.push(Stdout.out)
+  screen.frame(0).text().contains(text)
+}
+
+test "whatever happens to the file, the work is in it, or you're told and it's printed" (
+  is_new: Bool,
+  events: Events,
+  is_interrupted: Bool,
+) {
+  run_as_written()
+  if not is_new { Fs.files["model.json"] = work_after([]).into_bytes() }
+
+  // Nothing happens at the very moment of a save.
+  start = 50ms
+  var time = start
+  for event in events {
+    if event.happening is :paint { Stdin.after(time, " \x1b[C") }
+    time += event.pause()
+  }
+
+  Stdin.after(time, if is_interrupted { "\x03" } else { "q" })
+  exit_code = run_beside(start, () => {
+    for at, event in events {
+      act_out(event.happening)
+      _ = tasks.sleep(event.pause() - 10ms)
+      if event.pauses_after {
+        expect screen_says("Not saved") == has_unsaved_work(is_new, events[..at + 1])
+      }
+
+      _ = tasks.sleep(10ms)
+    }
+  })
+
+  if has_unsaved_work(is_new, events) {
+    expect exit_code == 1 and Stdout.out.ends_with(work_after(events))
+  } else {
+    expect exit_code == if is_interrupted { 130 } else { 0 }
+  }
 }
