@@ -38,8 +38,9 @@
 - Undo covers painting and not the box, and lasts until the program ends.
 - Changing the layer lifts the pen. The mirror's line is between rows H and I, and copying a layer
   ignores it.
-- Changes are saved each second, and at the end. If another program has changed the file, it's left
-  alone, and the screen says so when there's next a change to save. Work that can't be saved at the
-  end is printed, and the exit code is 1.
+- Changes are saved each second, and at the end. From its first save on, a run also looks at the file
+  at those times. If it's gone, it's saved again. If another program has changed it, it's left alone,
+  and the screen says so. A run that has changed nothing never writes, and never complains.
+- Work that can't be saved at the end is printed, in place of any steps, and the exit code is 1.
 - `--whale` and `--box-from` refuse a file that exists. Each file has its own copy of the box.
   `--steps` never writes a file.

@@ -34,9 +34,10 @@ claim never uses files except [files.read, ProjectFile.save]
 
 type State { app: App, file: ProjectFile }
 
-// Painting goes on after a failure, and the save is tried again.
+// This runs even with nothing new to save, since the file may have gone. Painting goes on after a
+// failure, and the save is tried again.
 fn autosave(path: Path, edit state: State) {
-  if state.file.project != state.app.project() and ui.every("save", save_interval) {
+  if ui.every("save", save_interval) {
     state.app.save_failure = none
     state.file.save(path, state.app.project()) catch e { state.app.save_failure = e.message }
   }

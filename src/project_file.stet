@@ -3,11 +3,13 @@ import io
 import ./project { Project }
 
 pub type ProjectFile {
-  // What the file holds, or none if it's missing or the last save failed.
+  // What the file held when it was opened or saved, or none if it was missing or the save failed.
   pub readonly project: Project?,
   // The contents that are known to be ours. A save that fails may still have happened, so there can
   // be several.
   known_contents: List<List<u8>>,
+  // Until it has saved, a run is only looking at the file, and has no work of its own to lose.
+  has_saved: Bool = false,
 }
 
 // A message for the user.
@@ -28,8 +30,16 @@ pub fn ProjectFile.open(path: Path) -> ProjectFile {
 
 type ChangedElsewhere {}
 
+// The file may have been deleted or replaced since the last save. If it can't be read, saving it
+// again will say why.
+fn ProjectFile.is_intact(self, path: Path) -> Bool {
+  contents = io.read(path) catch _ { return false }
+  @known_contents.has(contents)
+}
+
+// Makes sure that this run's work is in the file. It only writes if it has to.
 pub fn ProjectFile.save(edit self, path: Path, project: Project) {
-  if @project == project { return }
+  if @project == project and (not @has_saved or @is_intact(path)) { return }
   bytes = project.to_json().into_bytes()
   @project = none
   _ = @known_contents.push_unique(bytes)
@@ -48,5 +58,5 @@ pub fn ProjectFile.save(edit self, path: Path, project: Project) {
     }
   }
 
-  self = ProjectFile { project, known_contents: [bytes] }
+  self = ProjectFile { project, known_contents: [bytes], has_saved: true }
 }

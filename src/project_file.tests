@@ -42,3 +42,13 @@ test "of two copies that save at once, one is told that it can't" {
   expect results[0] != results[1]
   expect saved() == painted(if results[0] { "R" } else { "B" })
 }
+
+test "the disk is left alone if the work is there already, or the run has only looked" {
+  var painter = ProjectFile.open("model.json")
+  expect tries_to_save(edit painter, "R")
+  var looker = ProjectFile.open("model.json")
+  changes = Fs.changes_tried
+  expect tries_to_save(edit painter, "R")
+  _ = Fs.files.swap_remove("model.json")
+  expect tries_to_save(edit looker, "R") and Fs.changes_tried == changes
+}
