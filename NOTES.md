@@ -9,6 +9,9 @@
   "any color", for the inside of a model, or for a family that only cares about the shape.
 - **How small is a small model?** It's taken as up to 24 by 16 studs and 16 layers, which shows whole
   on a terminal of 80 by 24.
+- **Where should work go if its file can't be written?** It's printed at the end, so it's lost if the
+  terminal's window is closed instead. A second file would keep it, but the program may only write
+  the one that it's given. REVIEWS.md has this and some smaller questions.
 
 ## Rules that must always hold
 1. A block covers only cells that we painted, in its color or in "any color".

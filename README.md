@@ -6,7 +6,8 @@ joints below. It marks the cells that it couldn't fill, flashes any part that wo
 prints building steps with the pieces for each.
 
 ## Running it
-Build it with `stet build`. It's best on a color terminal of 80 by 24 or more.
+Build it with `stet build`. Use a color terminal of 80 by 24 or more. Without color the front and side
+views are wrong, and on a smaller screen a step's picture is cut off.
 
     tmp/main whale.json --whale                # start from a sample whale and its toy box
     tmp/main whale.json                        # carry on with a file, or start an empty one
@@ -26,7 +27,8 @@ The model and the box are saved in the file as you go. Tab turns between three p
 
 A block that flashes `!!` would fall off, and `B?` is a blue cell with no block. To hold a loose part
 on, paint across its joint in the next layer, in one color. The planner makes a limited number of tries,
-so with a tight box it can leave a gap or a loose block that a patient person could avoid.
+so it can leave a gap or a loose block that a patient person could avoid. That's common if the box has
+no pieces to spare, and rare if it has plenty.
 
 ## How sure it is
 **Checked on every plan,** by a check that's proved to refuse every bad plan and no good one:
@@ -50,11 +52,12 @@ The planner isn't proved to pass that check. If it ever failed, you'd get an err
 - From the front or the side, each line of sight gets the color of the nearest block or painted cell,
   unfilled ones included. During a flash, it gets the flash's color if it has a loose block at any
   depth.
-- Only the code that saves a sculpture can change a file, and `--steps` never runs it. A save is
-  tried whenever the screen closes, unless the program crashes or is killed.
+- Only the code that saves a sculpture can change a file, and `--steps` never runs it. That code is
+  run whenever the screen closes, unless the program crashes or is killed. That your work then gets
+  into the file is only tested.
 
 The proofs stop at those marks, lists and colors, and before any characters are drawn or printed. They
-take the table of sizes and the table of colors as given.
+take the colors, the sizes and the cells that a block of each size covers as given.
 
 **Only tested:**
 - That the planner finds good plans, gives the same one each time, and leaves no piece in the box
@@ -66,4 +69,5 @@ take the table of sizes and the table of colors as given.
 - The keys, the painting tools and undo, which are compared with a plain canvas.
 - That the plan catches up with your painting, and that the steps are never for an older one.
 - What a save does: that it happens each second, reads back the same, and leaves somebody else's file
-  alone. That includes a power cut, a full disk and two copies of the program on one file.
+  alone. That includes a power cut, a full disk, two copies of the program on one file, and a file
+  that's deleted or replaced while you work.

@@ -55,8 +55,8 @@ pub fn draw(edit frame: Frame, side: Side, scene: Scene, cursor: Cell, is_lit: B
   }
 }
 
-// Solid pixels are drawn in the foreground, so that a terminal with no colors still shows the
-// shape.
+// A solid pixel is drawn in the foreground where it can be. Two pixels of different colors need the
+// background too, so a terminal with no colors doesn't show the true shape.
 fn put_pair(edit frame: Frame, x: Int, y: Int, top: Pixel, bottom: Pixel) {
   if bottom.is_solid and not top.is_solid {
     return frame.put(x, y, "▄", bottom.color.on(top.color))
