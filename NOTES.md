@@ -1,17 +1,8 @@
 # Notes
 
 ## Open questions about the spec
-- **What does a part fall off from?** The spec joins blocks only by overlap, so there's no baseplate,
-  and the table holds nothing. The largest group of joined blocks, counted in studs, is taken to be
-  the sculpture, and every other block would fall off when it's picked up. So a model of one layer
-  never holds together, unless it's one block.
-- **Does a block have to match the paint's color?** It's taken that it does. There's also a paint for
-  "any color", for the inside of a model, or for a family that only cares about the shape.
-- **How small is a small model?** It's taken as up to 24 by 16 studs and 16 layers, which shows whole
-  on a terminal of 80 by 24.
-- **Where should work go if its file can't be written?** It's printed at the end, so it's lost if the
-  terminal's window is closed instead. A second file would keep it, but the program may only write
-  the one that it's given. REVIEWS.md has this and some smaller questions.
+- **Does typing the same count again clear what could be redone?** Typing `1`, `0` over 10 passes
+  through 1, but the number as a whole changes nothing. It's taken that redo is kept.
 
 ## Rules that must always hold
 1. A block covers only cells that we painted, in its color or in "any color".
@@ -22,8 +13,15 @@
    the sculpture. Blocks that only stand side by side aren't joined.
 6. The steps name every block once, and ask for just the pieces that they use.
 7. We don't lose our painting or our box, and a file that isn't ours is never written over.
+8. Within a run, undo can bring back every count that we've changed, exactly as it was.
+9. Undo in the box never changes our painting, and undo on Paint never changes our box.
 
 ## Other rules
+- The space is 24 by 16 studs, and 16 layers.
+- There's no baseplate. The largest group of joined blocks, counted in studs, is the sculpture, and
+  every other block would fall off. So a model of one layer never holds together, unless it's one
+  block.
+- The planner may miss a plan that exists, so long as every fault is shown.
 - The sizes are 1 by 1, 2, 3, 4, 6, 8 and 10, and 2 by 2, 3, 4, 6, 8 and 10. All are one layer tall,
   and can be turned. There are ten colors, and a count goes up to 9,999.
 - The same model and box always give the same plan. A small change to either may rearrange blocks
@@ -37,13 +35,24 @@
   layer, with a note to hold it in place. That's a block of the sculpture that has a block directly
   over it and none directly under it, unless it's in the lowest layer that has any blocks.
 - The side view is from the left. Both views show a loose block through whatever is in front of it.
-  They show an unfilled cell in a faded color, and only if nothing is in front of it.
-- Undo covers painting and not the box, and lasts until the program ends.
+  They show an unfilled cell in a faded color, and only if nothing is in front of it, so a gap inside
+  the model needn't show there.
+- The painting and the box each have a history, which lasts until the program ends, whatever pages
+  are turned. `u` and `r` act on the open page's, and do nothing on Steps.
+- In the box, each `+`, `-`, `x` or Delete is one change. So is a typed number, with all its digits
+  and Backspaces. A key or a number that leaves the count as it was isn't a change.
+- A number ends at an arrow, Enter, Tab, Shift-Tab, `+`, `-`, `x`, Delete, `u` or `r`, even one that
+  does nothing else. The next digit starts a new one, and a Backspace starts one from the count
+  that's there. Opening and closing the `?` list doesn't end it.
+- Undo and redo in the box choose the piece whose count they change. A change clears what could be
+  redone there.
 - Changing the layer lifts the pen. The mirror's line is between rows H and I, and copying a layer
   ignores it.
 - Changes are saved each second, and at the end. From its first save on, a run also looks at the file
   at those times. If it's gone, it's saved again. If another program has changed it, it's left alone,
-  and the screen says so. A run that has changed nothing never writes, and never complains.
-- Work that can't be saved at the end is printed, in place of any steps, and the exit code is 1.
+  and the screen says so. A run that has changed nothing never writes, and needn't notice a change to
+  its file.
+- The program writes only the file that it's given. If work can't be saved at the end, the exit code
+  is 1.
 - `--whale` and `--box-from` refuse a file that exists. Each file has its own copy of the box.
   `--steps` never writes a file.

@@ -14,7 +14,11 @@ views are wrong, and on a smaller screen a step's picture is cut off.
     tmp/main boat.json --box-from whale.json   # start a new model with the same toy box
     tmp/main whale.json --steps > steps.txt    # write out the steps, to print on paper
 
-The model and the box are saved in the file as you go. Tab turns between three pages:
+The model and the box are saved in the file as you go. If they can't be, the screen says "Not saved",
+and they're printed when you quit, in place of any steps, for you to copy into a file. Closing the
+window loses that work, so quit with `q`.
+
+Tab turns between three pages:
 
 - **Paint.** The arrows move, Space paints, `x` erases, and `+` and `-` change the layer. The digits
   choose a color, and `a` chooses "any color", which suits the inside. `?` lists the other tools: a

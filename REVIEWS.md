@@ -7,8 +7,9 @@
 program ended with 0, and the work was gone. Now a deleted file is saved again. For a replaced one,
 the screen says "Not saved" within a second, and the work is printed at the end, with exit code 1.
 
-### For the owner to decide
-Each of these was tried, and left as it is. The worst comes first.
+### Put to the owner
+Each of these was tried, and the worst comes first. The owner has since asked for a warning for 4 and
+an undo for 6, and settled the rest as they are. NOTES.md and README.md have today's rules.
 1. **Work that can't be saved is lost if the window is closed.** Replace the file, paint, and close
    the terminal. The screen said "Not saved", but the printout has nowhere to go. The program could
    write a second file, if it were allowed to write in the whole folder. Also, `p` prints the unsaved
