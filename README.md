@@ -24,7 +24,8 @@ Tab turns between three pages:
   choose a color, and `a` chooses "any color", which suits the inside. `?` lists the other tools: a
   pen, a fill, a mirror, copying a layer, undo, and going to the next problem.
 - **Toy box.** Move to a size and a color, and type how many you have. `3/12` means that the plan
-  uses 3 of your 12.
+  uses 3 of your 12. Undo covers the box too: `u` takes back the last change to a count, and `r`
+  redoes it.
 - **Steps.** Left and Right go through the layers, with the pieces to take out for each.
 
 `q` quits, and `p` quits and prints the steps.

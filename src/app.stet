@@ -1,5 +1,6 @@
 // The program's state, and what each command does to it. This module knows nothing about the
 // screen.
+import ./box_history { BoxHistory }
 import ./model { Model }
 import ./paint { Color, Paint }
 import ./plan { Plan }
@@ -32,8 +33,7 @@ pub type App {
   pub is_mirrored: Bool = false,
   history: History = History.new(),
   pub readonly chosen_piece: Piece = Piece { shape: :one_by_one, color: :red },
-  // The first digit that's typed replaces the chosen piece's count, and the rest add to it.
-  is_typing_count: Bool = false,
+  box_history: BoxHistory = BoxHistory.new(),
   // The position of the building step that's open.
   pub step: Size = 0,
   pub shows_help: Bool = false,
@@ -60,7 +60,7 @@ pub fn App.scene(self) -> Scene { Scene.with_changes(@plan, @model) }
 
 pub fn App.turn_page(edit self, pages: Int) {
   @page = Page.all[(Int(@page) + pages).floor_mod(Page.all.size)]
-  @is_typing_count = false
+  @box_history.finish_change(@box)
 
   // Nobody should build from steps that are out of date.
   if @page is :steps { @update_plan() }
@@ -112,45 +112,56 @@ fn App.record(edit self, dabs: [Dab]) {
   @revision += 1
 }
 
-pub fn App.undo(edit self) {
+pub fn App.undo_painting(edit self) {
   @jump_to(@history.undo(edit @model) else return)
   @revision += 1
 }
 
-pub fn App.redo(edit self) {
+pub fn App.redo_painting(edit self) {
   @jump_to(@history.redo(edit @model) else return)
   @revision += 1
 }
 
 pub fn App.choose_piece(edit self, shapes: Int = 0, colors: Int = 0) {
-  @is_typing_count = false
+  @box_history.finish_change(@box)
   shape = Shape.all.get(Int(@chosen_piece.shape) + shapes) else return
   color = Color.all.get(Int(@chosen_piece.color) + colors) else return
   @chosen_piece = Piece { shape, color }
 }
 
+// The first digit that's typed replaces the chosen piece's count, and the rest add to it.
 pub fn App.type_digit(edit self, digit: Int) {
-  typed = if @is_typing_count { @chosen_count() } else { 0 }
+  typed = if @box_history.is_mid_change() { @chosen_count() } else { 0 }
   @set_count(typed * 10 + digit)
-  @is_typing_count = true
 }
 
-pub fn App.delete_digit(edit self) {
-  @set_count(@chosen_count() / 10)
-  @is_typing_count = true
-}
+pub fn App.delete_digit(edit self) { @set_count(@chosen_count() / 10) }
 
-pub fn App.add_to_count(edit self, change: Int) {
-  @set_count(@chosen_count() + change)
-  @is_typing_count = false
-}
+pub fn App.add_to_count(edit self, change: Int) { @replace_count(@chosen_count() + change) }
 
-pub fn App.clear_count(edit self) { @set_count(0) }
+pub fn App.clear_count(edit self) { @replace_count(0) }
 
 fn App.chosen_count(self) -> Int { @box.count(@chosen_piece) }
 
+// This is a change of its own, apart from any number that's typed before or after it.
+fn App.replace_count(edit self, count: Int) {
+  @box_history.finish_change(@box)
+  @set_count(count)
+  @box_history.finish_change(@box)
+}
+
 // A key that would take the count out of its range does nothing.
 fn App.set_count(edit self, count: Int) {
-  @box.set(@chosen_piece, Count.of(count) else return)
+  @box_history.apply(edit @box, @chosen_piece, Count.of(count) else return)
+  @revision += 1
+}
+
+pub fn App.undo_count(edit self) {
+  @chosen_piece = @box_history.undo(edit @box) else return
+  @revision += 1
+}
+
+pub fn App.redo_count(edit self) {
+  @chosen_piece = @box_history.redo(edit @box) else return
   @revision += 1
 }

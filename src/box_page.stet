@@ -28,7 +28,7 @@ pub fn show(edit app: App) {
   })
 
   ui.label(
-    "arrows choose  0-9 type how many  +/- one more or less  tab next page  q quit",
+    "arrows choose  0-9 how many  +/- more or less  u undo  tab next page  q quit",
     style: look.muted,
   )
   commands(edit app)
@@ -43,6 +43,8 @@ fn commands(edit app: App) {
   if is_typed('-') { app.add_to_count(-1) }
   if ui.is_pressed(:backspace) { app.delete_digit() }
   if is_typed('x') or ui.is_pressed(:delete) { app.clear_count() }
+  if is_typed('u') { app.undo_count() }
+  if is_typed('r') { app.redo_count() }
   for digit in 0..10 {
     if ui.is_pressed(:char(Char(u8('0') + u8(digit)))) { app.type_digit(digit) }
   }

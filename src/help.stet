@@ -14,7 +14,7 @@ const entries = [
   ("f", "fill the patch that the cursor is in"),
   ("c", "copy the layer below"),
   ("m", "mirror what you paint, from back to front"),
-  ("u  r", "undo or redo painting"),
+  ("u  r", "undo or redo painting, or a count in the toy box"),
   ("n", "go to the next gap or loose block"),
   ("tab", "turn to the toy box and the steps"),
   ("p  q", "print the steps and quit, or just quit"),

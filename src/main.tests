@@ -101,6 +101,28 @@ test "--whale starts a new file, and never replaces one" {
   expect main() == 1 and Fs.files["model.json"] == painted_over
 }
 
+test "an undone count is saved, and the next run has nothing to undo" {
+  run_as_written()
+  Env.arguments = ["model.json", "--whale"]
+  Stdin.after(1s, "\t" + "\x1b[C".repeat(4) + "\x1b[B".repeat(9) + "x")
+  Stdin.after(4s, "uq")
+  expect run_beside(3s, () => {
+    expect_in_file(`"blue 2x3": 8`)
+    expect not Fs.files["model.json"].contains("blue 2x4")
+  }) == 0
+
+  expect_in_file(`"blue 2x4": 14`)
+
+  whale = Project.whale()
+  Env.arguments = ["model.json", "--steps"]
+  Stdout.out.clear()
+  expect main() == 0 and Stdout.out == booklet(make_plan(whale.model, whale.box))
+
+  Env.arguments = ["model.json"]
+  Stdin.after(1s, "\tuq")
+  expect main() == 0 and Fs.files["model.json"] == whale.to_json()
+}
+
 test "--box-from brings the toy box, and not the model" {
   run_as_written()
   Env.arguments = ["model.json", "--box-from", "whale.json"]

@@ -1,0 +1,55 @@
+// The history that lets a change to a count be undone.
+import ./toy_box { Count, Piece, ToyBox }
+
+// The count that would take a change back.
+type Reversal { piece: Piece, count: Count }
+
+pub type BoxHistory {
+  past: List<Reversal> = [],
+  future: List<Reversal> = [],
+  // A number takes several keys, and only at its end is it known whether it changed anything.
+  unfinished: Reversal? = none,
+}
+
+pub fn BoxHistory.new() -> BoxHistory { BoxHistory {} }
+
+pub fn BoxHistory.is_mid_change(self) -> Bool { @unfinished is not none }
+
+// The counts that one piece is given are all one change, until that's finished.
+pub fn BoxHistory.apply(edit self, edit box: ToyBox, piece: Piece, count: Count) {
+  if @unfinished?.piece != piece {
+    @finish_change(box)
+    @unfinished = Reversal { piece, count: box.count(piece) }
+  }
+
+  box.set(piece, count)
+}
+
+pub fn BoxHistory.finish_change(edit self, box: ToyBox) {
+  reversal = @unfinished.take() else return
+  if box.count(reversal.piece) == reversal.count { return }
+  @past.push(reversal)
+  @future.clear()
+}
+
+// Returns the piece whose count it changed, or none if there's nothing to undo.
+pub fn BoxHistory.undo(edit self, edit box: ToyBox) -> Piece? {
+  @finish_change(box)
+  last = try @past.pop()
+  @future.push(restore(edit box, last))
+  last.piece
+}
+
+pub fn BoxHistory.redo(edit self, edit box: ToyBox) -> Piece? {
+  @finish_change(box)
+  next = try @future.pop()
+  @past.push(restore(edit box, next))
+  next.piece
+}
+
+// Returns what would take that back in turn.
+fn restore(edit box: ToyBox, reversal: Reversal) -> Reversal {
+  replaced = Reversal { ..reversal, count: box.count(reversal.piece) }
+  box.set(reversal.piece, reversal.count)
+  replaced
+}
