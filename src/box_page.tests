@@ -1,4 +1,6 @@
+import ./helpers { box_of }
 import ./project { Project }
+import ./toy_box { all_pieces }
 import ./view
 
 const up = "\x1b[A"
@@ -103,4 +105,108 @@ test "the line of keys shows whole, and it and the help mention undo" {
   keys = sitting.press("\t").lines()[23]
   expect keys.starts_with("arrows") and keys.contains("u undo") and keys.ends_with("q quit")
   expect sitting.press("?").contains("undo or redo painting, or a count in the toy box")
+}
+
+table Command | keys: Str {
+  up          | "\x1b[A"
+  down        | "\x1b[B"
+  left        | "\x1b[D"
+  right       | "\x1b[C"
+  enter       | "\r"
+  zero        | "0"
+  one         | "1"
+  nines       | "9999"
+  backspace   | "\x7f"
+  plus        | "+"
+  minus       | "-"
+  clear       | "x"
+  delete      | "\x1b[3~"
+  undo        | "u"
+  redo        | "r"
+  help        | "?u?"
+  visit_steps | "\tuur\x1b[Z"
+  visit_paint | "\x1b[Z xuuru\t"
+}
+
+type Commands = List<Command> where it.size <= 60
+
+// A whole copy of the counts, and the piece whose change led to it.
+type Version { counts: Map<Piece, Int>, piece: Piece }
+
+// A plain version of the page. `at` is the current one of `versions`, and `digits` is a number
+// that's being typed.
+type Notebook { versions: List<Version>, at: Size = 0, chosen: Piece, digits: Text? = none }
+
+fn Notebook.count(self, piece: Piece) -> Int {
+  if piece == @chosen and @digits is some(digits) { return digits.to_int() else 0 }
+  @versions[@at].counts.get(piece) else 0
+}
+
+fn Notebook.obey(edit self, command: Command) {
+  count = @count(@chosen)
+  if not (command is :zero | :one | :nines | :backspace | :help) {
+    @digits = none
+    @write(count)
+  }
+
+  match command {
+    :up => @step(-1, 0)
+    :down | :enter => @step(1, 0)
+    :left => @step(0, -1)
+    :right => @step(0, 1)
+    :zero | :one | :nines => for digit in command.keys.chars {
+      longer = "{(@digits else "").to_int() else 0}{digit}"
+      if longer.size <= 4 { @digits = longer }
+    }
+    :backspace => @digits = "{count}".first_bytes("{count}".size - 1)
+    :plus => @write(min(count + 1, 9999))
+    :minus => @write(max(count - 1, 0))
+    :clear | :delete => @write(0)
+    :undo => if @at > 0 { (@chosen, @at) = (@versions[@at].piece, @at - 1) }
+    :redo => if @versions.get(@at + 1) is some(next) { (@chosen, @at) = (next.piece, @at + 1) }
+    :help | :visit_steps | :visit_paint => {}
+  }
+}
+
+fn Notebook.step(edit self, shapes: Int, colors: Int) {
+  @chosen = Piece {
+    shape: Shape.all[(Int(@chosen.shape) + shapes).clamp(0, Shape.all.size - 1)],
+    color: Color.all[(Int(@chosen.color) + colors).clamp(0, Color.all.size - 1)],
+  }
+}
+
+fn Notebook.write(edit self, count: Int) {
+  if count == @count(@chosen) { return }
+  var counts = copy @versions[@at].counts
+  counts[@chosen] = count
+  @versions.truncate(@at + 1)
+  @versions.push(Version { counts, piece: @chosen })
+  @at += 1
+}
+
+fn Sitting.expect_to_follow(edit self, edit notebook: Notebook, command: Command) {
+  @session.send_keys(command.keys)
+  _ = @screen()
+  notebook.obey(command)
+  expect @app.chosen_piece == notebook.chosen and @painted() == ["H13"]
+  for piece in all_pieces() { expect @app.box.count(piece) == notebook.count(piece) }
+}
+
+test "the keys count just as a notebook would, and undo goes back to the start" (
+  commands: Commands,
+) {
+  box = box_of([(:red, :one_by_one, 10), (:red, :one_by_two, 1)])
+  var sitting = Sitting { app: App.new(box: box), session: ui.Session.new((30, 10)) }
+  counts = Map.of(all_pieces(), piece => (piece, Int(box.count(piece))))
+  var notebook = Notebook { versions: [Version { counts, piece: red_1x1 }], chosen: red_1x1 }
+  _ = sitting.press("{right} {left}\t")
+  for command in commands { sitting.expect_to_follow(edit notebook, command) }
+  for _ in commands { sitting.expect_to_follow(edit notebook, :undo) }
+  expect sitting.app.box == box
+}
+
+test "undo has no limit" {
+  var sitting = Sitting { app: App.new(), session: ui.Session.new((30, 10)) }
+  expect sitting.after("\t" + "+".repeat(1100)) == (red_1x1, 1100)
+  expect sitting.after("u".repeat(1100)) == (red_1x1, 0)
 }
