@@ -15,6 +15,7 @@
 7. We don't lose our painting or our box, and a file that isn't ours is never written over.
 8. Within a run, undo can bring back every count that we've changed, exactly as it was.
 9. Undo in the box never changes our painting, and undo on Paint never changes our box.
+10. A step's picture never leaves out part of the step without saying so.
 
 ## Other rules
 - The space is 24 by 16 studs, and 16 layers.
@@ -34,6 +35,9 @@
 - There's a step for each painted layer. A block that hangs from a later layer is listed in its own
   layer, with a note to hold it in place. That's a block of the sculpture that has a block directly
   over it and none directly under it, unless it's in the lowest layer that has any blocks.
+- "Picture cut off" shows just when some part of a block or an unfilled cell of the open step is out
+  of sight, even half a cell. That never happens at 80 by 24. The words lie over the border under the
+  picture, and show whole in a window of 40 by 12 or more.
 - The side view is from the left. Both views show a loose block through whatever is in front of it.
   They show an unfilled cell in a faded color, and only if nothing is in front of it, so a gap inside
   the model needn't show there.

@@ -7,7 +7,8 @@ prints building steps with the pieces for each.
 
 ## Running it
 Build it with `stet build`. Use a color terminal of 80 by 24 or more. Without color the front and side
-views are wrong, and on a smaller screen a step's picture is cut off.
+views are wrong. On a smaller screen a step's picture may not fit, and then the Steps page says
+"Picture cut off".
 
     tmp/main whale.json --whale                # start from a sample whale and its toy box
     tmp/main whale.json                        # carry on with a file, or start an empty one

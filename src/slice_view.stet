@@ -30,7 +30,25 @@ pub fn draw(
   is_lit: Bool,
   shows_cursor: Bool = true,
 ) {
-  window = Window {
+  window = Window.around(cursor, frame)
+  for cell in cells_in(cursor.layer) { window.put(edit frame, cell, tile_at(scene, cell, is_lit)) }
+  if shows_cursor { window.put(edit frame, cursor, cursor_tile(scene, cursor)) }
+  window.draw_rulers(edit frame, cursor)
+}
+
+// Whether `draw` has room for the whole of each of these cells. A frame can end halfway through
+// one.
+pub fn shows_all(frame: Frame, cursor: Cell, cells: [Cell]) -> Bool {
+  window = Window.around(cursor, frame)
+  cells.all(
+    cell => window.is_clear_of_rulers(cell)
+      and window.x(cell.column) + cell_width <= frame.columns
+      and window.y(cell.row) < frame.rows
+  )
+}
+
+fn Window.around(cursor: Cell, frame: Frame) -> Window {
+  Window {
     first_column: first_in_sight(
       cursor.column,
       column_count,
@@ -38,10 +56,6 @@ pub fn draw(
     ),
     first_row: first_in_sight(cursor.row, row_count, frame.rows - 1),
   }
-
-  for cell in cells_in(cursor.layer) { window.put(edit frame, cell, tile_at(scene, cell, is_lit)) }
-  if shows_cursor { window.put(edit frame, cursor, cursor_tile(scene, cursor)) }
-  window.draw_rulers(edit frame, cursor)
 }
 
 // On a small terminal, a view scrolls to keep the cursor near its middle.
@@ -53,8 +67,12 @@ fn Window.x(self, column: Int) -> Int { ruler_width + cell_width * (column - @fi
 
 fn Window.y(self, row: Int) -> Int { 1 + row - @first_row }
 
+fn Window.is_clear_of_rulers(self, cell: Cell) -> Bool {
+  cell.column >= @first_column and cell.row >= @first_row
+}
+
 fn Window.put(self, edit frame: Frame, cell: Cell, tile: Tile) {
-  if cell.column >= @first_column and cell.row >= @first_row {
+  if @is_clear_of_rulers(cell) {
     frame.put(@x(cell.column), @y(cell.row), tile.text, tile.style)
   }
 }

@@ -18,6 +18,9 @@ pub fn Step.first_cell(self) -> Cell {
   @blocks.first()?.corner else @unfilled.first() else panic("a step has a block or a gap")
 }
 
+// The cells that the step's picture has to show.
+pub fn Step.cells(self) -> List<Cell> { @blocks.flat_map(block => block.cells()) + @unfilled }
+
 // The steps go from the bottom up, and skip the layers that aren't painted.
 pub fn steps_of(plan: Plan) -> List<Step> {
   // Each block is in one step.

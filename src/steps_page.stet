@@ -17,18 +17,14 @@ pub fn show(edit app: App, is_lit: Bool) {
   // The plan may have got shorter since this page was last open.
   index = min(app.step, steps.size - 1)
   step = steps[index]
+  var is_whole = false
   ui.with_size((columns, _) => ui.row(height: :fill, () => {
     title = "Step {index + 1} of {steps.size} (layer {step.layer + 1})"
     ui.panel(title, width: :fixed(slice_view.panel_width(columns)), () => {
-      ui.canvas(
-        (edit frame) => slice_view.draw(
-          edit frame,
-          app.scene(),
-          step.first_cell(),
-          is_lit,
-          shows_cursor: false,
-        )
-      )
+      ui.canvas((edit frame) => {
+        slice_view.draw(edit frame, app.scene(), step.first_cell(), is_lit, shows_cursor: false)
+        is_whole = slice_view.shows_all(frame, step.first_cell(), step.cells())
+      })
     })
 
     ui.panel(
@@ -42,6 +38,16 @@ pub fn show(edit app: App, is_lit: Bool) {
     "left/right change step  up/down scroll  p print and quit  tab next page  q quit",
     style: look.muted,
   )
+
+  // There's no room below the keys, so this lands above them, on the panels' border. A row of its
+  // own would cut off more of the picture.
+  if not is_whole {
+    ui.overlay(
+      :below,
+      () => ui.label("Picture cut off: make the window bigger", style: look.warning),
+    )
+  }
+
   if ui.is_pressed(:up) { ui.scroll_by("step {index}", -1) }
   if ui.is_pressed(:down) { ui.scroll_by("step {index}", 1) }
   if ui.is_pressed(:left) and index > 0 { app.step = index - 1 }
