@@ -58,6 +58,11 @@ The planner isn't proved to pass that check. If it ever failed, you'd get an err
 - From the front or the side, each line of sight gets the color of the nearest block or painted cell,
   unfilled ones included. During a flash, it gets the flash's color if it has a loose block at any
   depth.
+- Undo and redo in the box never change the painting or its history, and on Paint they never change
+  the box or its history.
+- Undoing a change to a count puts back every count, and what there is to undo, as they were before
+  it, however many numbers the change went through. Which keys make up one change, and that redo
+  brings it back, are only tested.
 - Only the code that saves a sculpture can change a file, and `--steps` never runs it. That code is
   run whenever the screen closes, unless the program crashes or is killed. That your work then gets
   into the file is only tested.
@@ -72,7 +77,10 @@ take the colors, the sizes and the cells that a block of each size covers as giv
   size and color, the pictures, the warnings and the totals against the model and the box.
 - The screen. Each cell of the slice and each pixel of the side views is checked on generated plans.
   Examples check that the Paint and Steps pages flash, and that a step shows its pieces and warnings.
-- The keys, the painting tools and undo, which are compared with a plain canvas.
+- That "Picture cut off" shows just when part of a step is out of sight. A test counts what's on the
+  screen, for generated steps and window sizes.
+- The keys, the painting tools and their undo, which are compared with a plain canvas. The toy box's
+  keys are compared with a plain list of every version of the box.
 - That the plan catches up with your painting, and that the steps are never for an older one.
 - What a save does: that it happens each second, reads back the same, and leaves somebody else's file
   alone. That includes a power cut, a full disk, two copies of the program on one file, and a file

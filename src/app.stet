@@ -113,11 +113,15 @@ fn App.record(edit self, dabs: [Dab]) {
 }
 
 pub fn App.undo_painting(edit self) {
+  claim @box == old @box and identical(@box_history, old @box_history)
+
   @jump_to(@history.undo(edit @model) else return)
   @revision += 1
 }
 
 pub fn App.redo_painting(edit self) {
+  claim @box == old @box and identical(@box_history, old @box_history)
+
   @jump_to(@history.redo(edit @model) else return)
   @revision += 1
 }
@@ -157,11 +161,15 @@ fn App.set_count(edit self, count: Int) {
 }
 
 pub fn App.undo_count(edit self) {
+  claim @model == old @model and identical(@history, old @history)
+
   @chosen_piece = @box_history.undo(edit @box) else return
   @revision += 1
 }
 
 pub fn App.redo_count(edit self) {
+  claim @model == old @model and identical(@history, old @history)
+
   @chosen_piece = @box_history.redo(edit @box) else return
   @revision += 1
 }

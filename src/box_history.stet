@@ -53,3 +53,39 @@ fn restore(edit box: ToyBox, reversal: Reversal) -> Reversal {
   box.set(reversal.piece, reversal.count)
   replaced
 }
+
+// The harm: a count that's lost for good. However many counts a change goes through, one undo
+// brings back the box and the history from before it, so the next undo does the same for the change
+// before.
+pub fn undo_takes_back_any_change(
+  first_history: BoxHistory,
+  first_box: ToyBox,
+  piece: Piece,
+  counts: [Count],
+) -> ProofOnly<Bool> {
+  require not first_history.is_mid_change()
+  require counts.last() is some(last) and last != first_box.count(piece)
+  claim result
+
+  var history = copy first_history, box = copy first_box
+  for at, count in counts {
+    invariant history.past == first_history.past
+    invariant every other: Piece { other == piece or box.count(other) == first_box.count(other) }
+    invariant if at == 0 {
+      history.unfinished is none and box.count(piece) == first_box.count(piece)
+    } else {
+      history.unfinished == Reversal { piece, count: first_box.count(piece) }
+        and box.count(piece) == counts[at - 1]
+    }
+
+    history.apply(edit box, piece, count)
+  }
+
+  chosen = history.undo(edit box)
+  proof_only(
+    chosen == piece
+      and history.past == first_history.past
+      and not history.is_mid_change()
+      and every other: Piece { box.count(other) == first_box.count(other) }
+  )
+}
