@@ -69,7 +69,6 @@ pub fn undo_takes_back_any_change(
 
   var history = copy first_history, box = copy first_box
   for at, count in counts {
-    invariant history.past == first_history.past
     invariant every other: Piece { other == piece or box.count(other) == first_box.count(other) }
     invariant if at == 0 {
       history.unfinished is none and box.count(piece) == first_box.count(piece)

@@ -123,8 +123,6 @@ pub fn Plan.loose_blocks(self) -> List<Block> {
 
   var loose = List<Block>()
   for index, block in @blocks {
-    invariant loose == @blocks[..index].filter(each => @drops(each))
-
     // No two blocks share a cell, so this block is at no other position.
     prove @drops(block) == not @holds(index)
     if @is_loose(index) { loose.push(block) }

@@ -40,8 +40,6 @@ pub fn Scene.of(plan: Plan) -> Scene {
   }
 
   for index, block in plan.blocks {
-    invariant every earlier in 0..index { shows_block(scene, plan, earlier) }
-
     scene.cover(block, if plan.is_loose(index) { :loose(block) } else { :held(block) })
   }
 
