@@ -58,11 +58,11 @@ The planner isn't proved to pass that check. If it ever failed, you'd get an err
 - From the front or the side, each line of sight gets the color of the nearest block or painted cell,
   unfilled ones included. During a flash, it gets the flash's color if it has a loose block at any
   depth.
-- Undo and redo in the box never change the painting or its history, and on Paint they never change
-  the box or its history.
+- Undoing or redoing a count never changes the painting or its history, and undoing or redoing paint
+  never changes the box or its history. That each page's `u` and `r` do the right one is only tested.
 - Undoing a change to a count puts back every count, and what there is to undo, as they were before
-  it, however many numbers the change went through. Which keys make up one change, and that redo
-  brings it back, are only tested.
+  it, however many numbers the change went through. That every key's change is recorded, which keys
+  make up one change, and that redo brings it back, are only tested.
 - Only the code that saves a sculpture can change a file, and `--steps` never runs it. That code is
   run whenever the screen closes, unless the program crashes or is killed. That your work then gets
   into the file is only tested.
