@@ -1,8 +1,9 @@
 # Notes
 
 ## Open questions about the spec
-- **Does typing the same count again clear what could be redone?** Typing `1`, `0` over 10 passes
-  through 1, but the number as a whole changes nothing. It's taken that redo is kept.
+- **Should taking a mark off keep the plan, if nothing else has changed?** The ticket says that the
+  steps are planned again, so they are. If earlier steps stay built, the new plan can differ from a
+  printout, even when the mark was only a slip of the finger.
 
 ## Rules that must always hold
 1. A block covers only cells that we painted, in its color or in "any color".
@@ -13,9 +14,14 @@
    the sculpture. Blocks that only stand side by side aren't joined.
 6. The steps name every block once, and ask for just the pieces that they use.
 7. We don't lose our painting or our box, and a file that isn't ours is never written over.
-8. Within a run, undo can bring back every count that we've changed, exactly as it was.
+8. Within a run, undo can bring back every count that we've changed, exactly as it was. If a mark is
+   in the way of an undo or a redo, on either page, it works once the mark is off.
 9. Undo in the box never changes our painting, and undo on Paint never changes our box.
 10. A step's picture never leaves out part of the step without saying so.
+11. A built block never moves, changes or leaves the plan until we take its mark off.
+12. Marking a step never changes the plan.
+13. Rules 1 to 3 include the built blocks. So the paint of a built layer never changes, and neither
+    the plan nor the file ever has a count below the number that are built in.
 
 ## Other rules
 - The space is 24 by 16 studs, and 16 layers.
@@ -25,8 +31,23 @@
 - The planner may miss a plan that exists, so long as every fault is shown.
 - The sizes are 1 by 1, 2, 3, 4, 6, 8 and 10, and 2 by 2, 3, 4, 6, 8 and 10. All are one layer tall,
   and can be turned. There are ten colors, and a count goes up to 9,999.
-- The same model and box always give the same plan. A small change to either may rearrange blocks
-  far from it, so finish painting before you build.
+- The same file always gives the same plan. With nothing built, that depends on just the model and
+  the box. A small change to either may rearrange any block that isn't built.
+- Whenever the painting, the box and the marks are as they were just after the latest marking, so is
+  the whole plan, even in a later run.
+- A layer is built if it's at or below the last built step, painted or not. So taking a step's mark
+  off also frees the empty layers just under it.
+- A gap in a built layer stays a gap. Gaps, loose blocks and blocks to hold are worked out over the
+  whole model, built or not.
+- `b` leaves the same step open. When it has asked about taking a step apart, any key but `y` only
+  cancels, even `q` or Ctrl-C.
+- Steps first opens at the first unbuilt step, or else the last.
+- Every painting tool is refused on a built layer, even if it would change nothing, and the pen
+  doesn't go down there.
+- The reason for a refusal takes the place of the line of keys, until the next key. A refused undo or
+  redo doesn't move the cursor or choose a piece.
+- While a typed number is below the number that are built in, the count is as it was before that
+  number. If it ends there, it isn't a change, and the key that ends it still does its own job.
 - The plan is made again after a pause of a quarter of a second, and at once for the steps or for `n`.
 - A gap counts as worse than a loose block of the same size, so a part that's painted in midair gets
   blocks, and flashes.
@@ -44,7 +65,8 @@
 - The painting and the box each have a history, which lasts until the program ends, whatever pages
   are turned. `u` and `r` act on the open page's, and do nothing on Steps.
 - In the box, each `+`, `-`, `x` or Delete is one change. So is a typed number, with all its digits
-  and Backspaces. A key or a number that leaves the count as it was isn't a change.
+  and Backspaces. A key or a number that leaves the count as it was isn't a change, so it keeps what
+  could be redone.
 - A number ends at an arrow, Enter, Tab, Shift-Tab, `+`, `-`, `x`, Delete, `u` or `r`, even one that
   does nothing else. The next digit starts a new one, and a Backspace starts one from the count
   that's there. Opening and closing the `?` list doesn't end it.
@@ -59,4 +81,7 @@
 - The program writes only the file that it's given. If work can't be saved at the end, the exit code
   is 1.
 - `--whale` and `--box-from` refuse a file that exists. Each file has its own copy of the box.
-  `--steps` never writes a file.
+  `--box-from` takes the whole counts, and no marks. `--steps` never writes a file.
+- A file with no marks in it has nothing built. One whose built blocks overlap, lie off their paint or
+  outnumber the box is refused with the reason, and left alone. So is one whose marks, or whose plan
+  from the latest marking, are damaged in some other way.
