@@ -1,5 +1,7 @@
 // Chooses the blocks for a model.
 import random
+import ./block { Block }
+import ./built { Built }
 import ./joins { Group, is_group_of }
 import ./laying { Taste, fill, hardest_first }
 import ./model { Model }
@@ -8,8 +10,9 @@ import ./repair { repair }
 import ./toy_box { ToyBox }
 import ./workbench { Workbench }
 
-// The same model and box always give the same plan, so a build can be finished another day.
-pub fn make_plan(model: Model, box: ToyBox) -> Plan {
+// The same arguments always give the same plan, so a build can be finished another day. The built
+// blocks have to fit the model and the box.
+pub fn make_plan(model: Model, box: ToyBox, built: Built = Built.nothing()) -> Plan {
   claim result.model == model and result.box == box
 
   // A tie for the most studs goes to the group that starts lowest, and then farthest back and left.
@@ -17,13 +20,22 @@ pub fn make_plan(model: Model, box: ToyBox) -> Plan {
     if is_group_of(rival, result.blocks) { result.outranks(rival) }
   }
 
-  var bench = Workbench.new(model, box), rng = random.new(1)
-  cells = hardest_first(model, model.painted_cells())
+  if built.marked_plan is some(marked) and marked.model == model and marked.box == box {
+    return marked
+  }
+
+  blocks = (built.blocks + lay_the_rest(model, box, built)).sorted_by(block => block.corner.order())
+  Plan.new(model, box, blocks) catch e { panic("the planner broke a rule: {e.name}") }
+}
+
+// Chooses the blocks for the layers that aren't built.
+fn lay_the_rest(model: Model, box: ToyBox, built: Built) -> List<Block> {
+  var bench = Workbench.new(model, box, built), rng = random.new(1)
+  cells = hardest_first(bench.model, bench.model.painted_cells())
   fill(edit bench, cells, Taste {}, edit rng)
   repair(edit bench, cells, edit rng)
 
   // A repair in one place may have freed a piece that fits a gap in another.
   fill(edit bench, cells, Taste {}, edit rng)
-  blocks = bench.blocks.sorted_by(block => block.corner.order())
-  Plan.new(model, box, blocks) catch e { panic("the planner broke a rule: {e.name}") }
+  bench.blocks.filter(block => not built.has(block.corner.layer))
 }

@@ -1,11 +1,12 @@
 import ./block { Block, fits_in_space }
 import ./helpers {
-  Drop, Flip, Handful, Stroke, box_from, box_of, full_box, model_from, model_of, plan_from, solid,
+  Drop, Few, Flip, Handful, Stroke, block_at, box_from, box_of, full_box, model_from, model_of,
+  plan_from, solid,
 }
 import ./plan { count_of }
 import ./project { Project }
-import ./space { all_cells }
-import ./toy_box { all_pieces }
+import ./space { Cell, all_cells }
+import ./toy_box { Piece, all_pieces }
 
 test "a wall's joints are bridged" {
   box = box_of([(:red, :one_by_four, 20), (:red, :one_by_two, 10)])
@@ -75,7 +76,10 @@ test "no piece is left in the box if it would fit in a gap" (
   handfuls: [Handful],
 ) {
   plan = make_plan(model_from(strokes), box_from(handfuls))
-  gaps = Set.of(plan.unfilled)
+  expect_no_piece_fits(plan, Set.of(plan.unfilled))
+}
+
+fn expect_no_piece_fits(plan: Plan, gaps: Set<Cell>) {
   for piece in all_pieces().filter(piece => count_of(plan.blocks, piece) < plan.box.count(piece)) {
     for corner in plan.unfilled {
       for is_turned in [false, true] {
@@ -107,4 +111,58 @@ test "a tie goes to the group that starts lowest, and then farthest back and lef
     each(["/..BB", "RR"], ["...BB/RR"], ["BB.RR"], ["", "...B/RR.B"], ["...B", "RRRB", "...B"])
   loose = make_plan(model_of(layers), full_box(9)).loose_blocks()
   expect loose.map(block => block.piece.color) == [:red]
+}
+
+test "new blocks lie across the built joints, whichever way those run" {
+  box = box_of([(:red, :two_by_four, 4)])
+  (size, second) = each(((4, 2), (0, 2, 0)), ((2, 4), (2, 0, 0)))
+  base = [block_at((0, 0, 0), size), block_at(second, size)]
+  plan = make_plan(solid(4, 4, 2), box, Built.up_to(Plan.new(solid(4, 4, 1), box, base), 0))
+  expect plan.blocks[..2] == base and plan.is_sound()
+}
+
+test "a gap in a built layer stays a gap, and the piece that turns up goes higher" {
+  built = Built.up_to(make_plan(model_of(["RRR"]), box_of([(:red, :one_by_two, 1)])), 0)
+  box = box_of([(:red, :one_by_two, 1), (:red, :one_by_one, 9)])
+  plan = make_plan(model_of(["RRR", ".R"]), box, built)
+  expect plan.unfilled.map(cell => cell.layer) == [0] and plan.blocks.size == 2
+}
+
+test "the whale's plan is kept at a marking, and holds together with a piece less" {
+  whale = Project.whale()
+  first = make_plan(whale.model, whale.box)
+  built = Built.up_to(first, each(0, 2, 4))
+  expect make_plan(whale.model, whale.box, built) == first
+
+  var box = copy whale.box
+  box.set(Piece { shape: :two_by_four, color: :blue }, 13)
+  plan = make_plan(whale.model, box, built)
+  expect plan.blocks[..built.blocks.size] == built.blocks and plan.is_sound()
+}
+
+test "whatever changes above them, built layers are kept, and the rest gets any piece that fits" (
+  strokes: [Stroke],
+  handfuls: [Handful],
+  last_built: Few,
+  later_strokes: [Stroke],
+  spares: [Handful],
+) {
+  first = make_plan(model_from(strokes), box_from(handfuls))
+  built = Built.up_to(first, last_built)
+  var model = model_from(later_strokes), box = box_from(spares)
+  for cell in all_cells().filter(cell => cell.layer <= last_built) {
+    model.set(cell, first.model.paint_at(cell))
+  }
+
+  for block in built.blocks { box.set(block.piece, box.count(block.piece) + 1) }
+  plan = make_plan(model, box, built)
+  expect plan.blocks.filter(block => block.corner.layer <= last_built)
+    == first.blocks.filter(block => block.corner.layer <= last_built)
+  expect_no_piece_fits(plan, Set.of(plan.unfilled.filter(cell => cell.layer > last_built)))
+}
+
+test "taking every mark off gives the plan that there'd be without them" {
+  (model, box) = (solid(4, 4, 2), box_of([(:red, :two_by_four, 4)]))
+  built = Built.up_to(Plan.new(model, box, [block_at((0, 1, 0), (4, 2))]), 0)
+  expect make_plan(model, box, built.lowered_to(0)) == make_plan(model, box)
 }

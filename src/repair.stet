@@ -23,10 +23,12 @@ const laying_effort = 1000
 const patience_with_faults = 1500
 const patience_without = 100
 
-// `cells` are the painted cells.
+// `cells` are the bench's painted cells. Built ones count toward the cost, so that their joints get
+// bridged, but no trial touches them.
 pub fn repair(edit bench: Workbench, cells: [Cell], edit rng: Rng) {
   if bench.blocks.is_empty() { return }
-  var cost = cost_of(bench, cells), faults = find_faults(bench, cells), trials_without_gain = 0
+  unbuilt = cells.filter(cell => not bench.is_built(cell))
+  var cost = cost_of(bench, cells), faults = find_faults(bench, unbuilt), trials_without_gain = 0
   for _ in 0..total_effort / (cells.size + laying_effort) {
     if trials_without_gain
         >= if faults.is_empty() { patience_without } else { patience_with_faults } {
@@ -35,7 +37,7 @@ pub fn repair(edit bench: Workbench, cells: [Cell], edit rng: Rng) {
 
     trials_without_gain += 1
 
-    focus = rng.choice(faults) else rng.choice(cells) else return
+    focus = rng.choice(faults) else rng.choice(unbuilt) else return
     trial = lay_again(edit bench, focus, edit rng)
     new_cost = cost_of(bench, cells)
     if new_cost > cost {
@@ -44,7 +46,7 @@ pub fn repair(edit bench: Workbench, cells: [Cell], edit rng: Rng) {
     }
 
     if new_cost < cost { trials_without_gain = 0 }
-    (cost, faults) = (new_cost, find_faults(bench, cells))
+    (cost, faults) = (new_cost, find_faults(bench, unbuilt))
   }
 }
 
@@ -61,10 +63,11 @@ fn lay_again(edit bench: Workbench, focus: Cell, edit rng: Rng) -> Trial {
 
   // The piece that's needed here may be in use somewhere else.
   if rng.below(3) == 0 and bench.model.paint_at(focus) is some(paint) {
-    donors = bench.blocks.filter(block => paint.accepts(block.piece.color))
+    donors = bench.unbuilt_blocks().filter(block => paint.accepts(block.piece.color))
     if rng.choice(donors) is some(donor) { cells.append(patch_around(donor.corner, edit rng)) }
   }
 
+  cells.retain(cell => not bench.is_built(cell))
   var removed = List<Block>()
   for cell in cells {
     if bench.owner(cell) is some(index) { removed.push(bench.remove(index)) }
@@ -147,7 +150,7 @@ fn find_faults(bench: Workbench, cells: [Cell]) -> List<Cell> {
     if bench.stock.count(piece) > 0 { _ = owned.push_unique(:only(piece.color)) }
   }
 
-  for block in bench.blocks { _ = owned.push_unique(:only(block.piece.color)) }
+  for block in bench.unbuilt_blocks() { _ = owned.push_unique(:only(block.piece.color)) }
   owned.push(:any_color)
 
   cells.filter(cell => {

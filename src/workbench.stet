@@ -2,26 +2,38 @@
 // that a block is quick to put down and to take away.
 import graph { UnionFind }
 import ./block { Block }
+import ./built { Built }
 import ./model { Model }
-import ./space { Cell, column_count, layer_count, row_count }
+import ./space { Cell, all_cells, column_count, layer_count, row_count }
 import ./toy_box { ToyBox }
 
 pub type Workbench {
+  // The cells that can have a block. That leaves out the gaps in built layers.
   pub readonly model: Model,
   // The pieces that aren't in use.
   pub readonly stock: ToyBox,
   pub readonly blocks: List<Block>,
+  // The built blocks come first in `blocks`, and this is how many there are.
+  built_count: Size,
   // For each cell, the position in `blocks` of the block that covers it.
   owners: [[[u16?; column_count]; row_count]; layer_count],
 }
 
-pub fn Workbench.new(model: Model, box: ToyBox) -> Workbench {
-  Workbench {
+pub fn Workbench.new(model: Model, box: ToyBox, built: Built) -> Workbench {
+  var bench = Workbench {
     model,
     stock: box,
     blocks: [],
+    built_count: built.blocks.size,
     owners: [[[none; column_count]; row_count]; layer_count],
   }
+
+  for block in built.blocks { bench.place(block) }
+  for cell in all_cells() {
+    if built.has(cell.layer) and bench.is_open(cell) { bench.model.set(cell, none) }
+  }
+
+  bench
 }
 
 pub fn Workbench.owner(self, cell: Cell) -> u16? { @owners[cell.layer][cell.row][cell.column] }
@@ -29,6 +41,12 @@ pub fn Workbench.owner(self, cell: Cell) -> u16? { @owners[cell.layer][cell.row]
 // The owner of the cell that's this many layers higher.
 pub fn Workbench.owner_over(self, cell: Cell, layers: Int) -> u16? {
   @owner(try cell.moved(layers: layers))
+}
+
+pub fn Workbench.unbuilt_blocks(self) -> [Block] { @blocks[@built_count..] }
+
+pub fn Workbench.is_built(self, cell: Cell) -> Bool {
+  @owner(cell) is some(index) and index < @built_count
 }
 
 // Whether the cell is painted, and still waits for a block.
@@ -44,6 +62,8 @@ pub fn Workbench.place(edit self, block: Block) {
 
 // Takes the block away, and moves the last one into its position.
 pub fn Workbench.remove(edit self, index: Size) -> Block {
+  require index >= @built_count
+
   block = @blocks.swap_remove(index)
   @stock.set(block.piece, @stock.count(block.piece) + 1)
   @mark(block, none)

@@ -1,0 +1,35 @@
+// The part of the sculpture that's already on the table.
+import ./block { Block }
+import ./plan { Plan }
+import ./space { Layer, layer_count }
+
+pub type Height = Int where 0 <= it <= layer_count
+
+pub type Built {
+  // How many layers are built, from the bottom up.
+  pub readonly height: Height = 0,
+  pub readonly blocks: List<Block> = [],
+  // The whole plan at the latest marking, unless a mark has come off since. Planning the rest again
+  // would give other blocks, and spoil a printout.
+  pub readonly marked_plan: Plan? = none,
+}
+
+pub fn Built.nothing() -> Built { Built {} }
+
+// Marks this layer of the plan, and those below it.
+pub fn Built.up_to(plan: Plan, layer: Layer) -> Built {
+  Built {
+    height: layer + 1,
+    blocks: plan.blocks.filter(block => block.corner.layer <= layer),
+    marked_plan: plan,
+  }
+}
+
+// Takes the marks off all but this many layers.
+pub fn Built.lowered_to(self, height: Height) -> Built {
+  require height <= @height
+
+  Built { height, blocks: @blocks.filter(block => block.corner.layer < height) }
+}
+
+pub fn Built.has(self, layer: Layer) -> Bool { layer < @height }
