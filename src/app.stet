@@ -1,6 +1,7 @@
 // The program's state, and what each command does to it. This module knows nothing about the
 // screen.
 import ./box_history { BoxHistory }
+import ./built { Built }
 import ./model { Model }
 import ./paint { Color, Paint }
 import ./plan { Plan }
@@ -20,6 +21,7 @@ pub table Page | title: Str {
 pub type App {
   pub readonly model: Model,
   pub readonly box: ToyBox,
+  pub readonly built: Built,
   // Planning takes too long to do at every key, so this may be for an earlier model or box.
   pub readonly plan: Plan,
   // Goes up at each change to the model or the box.
@@ -42,18 +44,22 @@ pub type App {
   pub save_failure: Text? = none,
 }
 
-pub fn App.new(model: Model = Model.new(), box: ToyBox = ToyBox.new()) -> App {
-  App { model, box, plan: make_plan(model, box) }
+pub fn App.new(
+  model: Model = Model.new(),
+  box: ToyBox = ToyBox.new(),
+  built: Built = Built.nothing(),
+) -> App {
+  App { model, box, built, plan: make_plan(model, box, built) }
 }
 
-pub fn App.project(self) -> Project { Project { model: @model, box: @box } }
+pub fn App.project(self) -> Project { Project { model: @model, box: @box, built: @built } }
 
 pub fn App.is_planned(self) -> Bool { @plan.model == @model and @plan.box == @box }
 
 pub fn App.update_plan(edit self) {
   claim @plan.model == @model and @plan.box == @box
 
-  if not @is_planned() { @plan = make_plan(@model, @box) }
+  if not @is_planned() { @plan = make_plan(@model, @box, @built) }
 }
 
 pub fn App.scene(self) -> Scene { Scene.with_changes(@plan, @model) }

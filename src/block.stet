@@ -32,6 +32,12 @@ pub fn Block.spans(self, cell: Cell) -> Bool {
 
 pub fn Block.covers(self, cell: Cell) -> Bool { cell.layer == @corner.layer and @spans(cell) }
 
+// Names the block's opposite corners, as in "C3-D6", or its one cell.
+pub fn Block.place(self) -> Text {
+  last = Cell { ..@corner, column: @end_column() - 1, row: @end_row() - 1 }
+  if last == @corner { last.name() } else { "{@corner.name()}-{last.name()}" }
+}
+
 pub fn Block.cells(self) -> List<Cell> {
   claim every cell: Cell { result.has(cell) == @covers(cell) }
 

@@ -44,15 +44,7 @@ fn need_label(need: Need) -> Text {
   "{need.count} × {need.piece.label()} ({need.piece.color.letter})"
 }
 
-// Names each block by its opposite corners, as in "C3-D6, E3".
-pub fn places(blocks: [Block]) -> Text {
-  blocks
-    .map(block => {
-      last = Cell { ..block.corner, column: block.end_column() - 1, row: block.end_row() - 1 }
-      if last == block.corner { last.name() } else { "{block.corner.name()}-{last.name()}" }
-    })
-    .join(", ")
-}
+pub fn places(blocks: [Block]) -> Text { blocks.map(block => block.place()).join(", ") }
 
 pub fn warnings(step: Step) -> List<Text> {
   var lines = List<Text>()

@@ -16,6 +16,11 @@ pub type Built {
 
 pub fn Built.nothing() -> Built { Built {} }
 
+// What's built, with no plan for the rest.
+pub fn Built.new(height: Height, blocks: [Block]) -> Built {
+  Built { height, blocks: blocks.filter(block => block.corner.layer < height) }
+}
+
 // Marks this layer of the plan, and those below it.
 pub fn Built.up_to(plan: Plan, layer: Layer) -> Built {
   Built {
@@ -29,7 +34,7 @@ pub fn Built.up_to(plan: Plan, layer: Layer) -> Built {
 pub fn Built.lowered_to(self, height: Height) -> Built {
   require height <= @height
 
-  Built { height, blocks: @blocks.filter(block => block.corner.layer < height) }
+  Built.new(height, @blocks)
 }
 
 pub fn Built.has(self, layer: Layer) -> Bool { layer < @height }

@@ -98,11 +98,11 @@ fn run(options: Options) -> u8 {
   file = ProjectFile.open(path)
   project = starting_project(options, file)
   if options.steps {
-    print(booklet(make_plan(project.model, project.box)))
+    print(booklet(make_plan(project.model, project.box, project.built)))
     return 0
   }
 
-  var state = State { app: App.new(project.model, project.box), file }
+  var state = State { app: App.new(project.model, project.box, project.built), file }
   ending = run_on_screen(path, edit state)
 
   // The work is saved however the program ended.

@@ -4,6 +4,7 @@ import system { FakeDisk, FakeEnv, FakeLog, FakeStdin, FakeStdout }
 import tasks
 import unix { FakeTerminal }
 import extra/tui
+import ./built { Built }
 import ./helpers { model_of }
 
 with Env = FakeEnv { vars: Map(), arguments: ["model.json"] },
@@ -132,6 +133,39 @@ test "--box-from brings the toy box, and not the model" {
   Stdin.after(1s, "q")
   expect main() == 0
     and ProjectFile.open("model.json").project == Project { box: Project.whale().box }
+}
+
+// The whale, with its first three steps built.
+fn half_whale() -> Project {
+  whale = Project.whale()
+  Project { ..whale, built: Built.up_to(make_plan(whale.model, whale.box), 2) }
+}
+
+test "--box-from takes the whole counts, and no marks" {
+  run_as_written()
+  Env.arguments = ["model.json", "--box-from", "whale.json"]
+  Fs.files["whale.json"] = half_whale().to_json().into_bytes()
+  Stdin.after(1s, "\t")
+  Stdin.after(2s, "q")
+  expect main() == 0 and Stdout.out.contains("Toy box: 176 blocks")
+  expect ProjectFile.open("model.json").project == Project { box: Project.whale().box }
+}
+
+test "a file whose box or painting no longer fits what's built is left alone" {
+  run_as_written()
+  var damaged = half_whale()
+  is_box_wrong = each(true, false)
+  if is_box_wrong {
+    damaged.box.set(damaged.built.blocks[0].piece, 0)
+  } else {
+    damaged.model.set(damaged.built.blocks[0].corner, none)
+  }
+
+  Fs.files["model.json"] = damaged.to_json().into_bytes()
+  Stdin.after(1s, "q")
+  expect main() == 1 and Fs.files["model.json"] == damaged.to_json()
+  reason = if is_box_wrong { "outnumber the box" } else { "lie off their paint" }
+  expect Log.lines.any(line => line.contains(reason))
 }
 
 test "the work is saved even if the terminal breaks" {

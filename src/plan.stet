@@ -54,7 +54,12 @@ spec fn stays_within(blocks: [Block], box: ToyBox) -> Bool {
   }
 }
 
-pub type BrokenRule = off_the_paint | collision | out_of_pieces
+// `fault` is what the blocks do wrong.
+pub table BrokenRule | fault: Str {
+  off_the_paint      | "lie off their paint"
+  collision          | "overlap"
+  out_of_pieces      | "outnumber the box"
+}
 
 // Fails if the proposed blocks break a rule.
 pub fn Plan.new(model: Model, box: ToyBox, proposed: [Block]) -> Plan {

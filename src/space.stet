@@ -34,6 +34,12 @@ pub fn Cell.order(self) -> (Int, Int, Int) { (@layer, @row, @column) }
 // The cell's place in its layer, such as "C7".
 pub fn Cell.name(self) -> Text { "{row_letter(@row)}{@column + 1}" }
 
+pub fn Cell.from_name(name: Str, layer: Layer) -> Cell? {
+  letter = try name.get(0)
+  number = try name.bytes[1..].parse_digits(10)
+  Cell.at(number - 1, Int(letter) - Int('A'), layer)
+}
+
 pub fn row_letter(row: Row) -> Char { Char(u8('A') + u8(row)) }
 
 // Lists a layer's cells in reading order.
