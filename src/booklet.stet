@@ -1,10 +1,11 @@
 // The building steps as plain text, to print on paper.
 import ./block { Block }
+import ./built { Built }
 import ./outline { edges_at }
 import ./plan { Plan }
 import ./scene { Scene }
 import ./space { Cell, Layer, row_letter }
-import ./steps { Need, Step, pieces_for, steps_of }
+import ./steps { Need, Step, pieces_for, pieces_left, steps_of }
 
 const page_width = 78
 
@@ -14,17 +15,23 @@ const legend = """
   unfilled, and ! marks a block that would fall off.
   """
 
-pub fn booklet(plan: Plan) -> Text {
+pub fn booklet(plan: Plan, built: Built = Built.nothing()) -> Text {
   bounds = Bounds.around(plan.model.painted_cells()) else return "Nothing has been painted yet.\n"
   var text = "BUILDING STEPS\n{plan.summary()}\n\nTake these out of the box:\n"
-  for need in pieces_for(plan.blocks) { text.add("  {need_label(need)}\n") }
-  if plan.blocks.is_empty() { text.add("  nothing, since no block in it fits\n") }
+  steps = steps_of(plan)
+  needs = pieces_left(plan, built)
+  for need in needs { text.add("  {need_label(need)}\n") }
+  if steps.all(step => built.has(step.layer)) {
+    text.add("  nothing, since every step is built\n")
+  } else if needs.is_empty() {
+    text.add("  nothing, since no block in it fits\n")
+  }
+
   text.add("\n{legend}\n")
 
   scene = Scene.of(plan)
-  steps = steps_of(plan)
   for index, step in steps {
-    text.add("\nSTEP {index + 1} OF {steps.size} (layer {step.layer + 1})\n")
+    text.add("\nSTEP {index + 1} OF {steps.size} (layer {step.layer + 1}){built.tag(step.layer)}\n")
     text.add(picture(scene, step.layer, bounds))
     for need in pieces_for(step.blocks) {
       text.add(

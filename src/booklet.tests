@@ -116,8 +116,11 @@ type Laid { color: Color, size: Text, cells: List<Cell> }
 type Build {
   taken_out: Map<Text, Int> = Map(),
   used: Map<Text, Int> = Map(),
+  used_in_unbuilt_steps: Map<Text, Int> = Map(),
   // Each step's heading, and its layer.
   steps: List<(Text, Int)> = [],
+  // The layers whose steps are headed "built".
+  built_layers: List<Int> = [],
   blocks: List<Laid> = [],
   warned_of: List<List<Cell>> = [],
   held_in_place: List<List<Cell>> = [],
@@ -138,6 +141,11 @@ fn follow(text: Str) -> Build {
         layer = number(height.trim_suffix(")")) - 1
         build.steps.push(("{step} of {last}", layer))
       }
+      ["STEP", step, "OF", last, "(layer", height, "built"] => {
+        layer = number(height.trim_suffix("),")) - 1
+        build.steps.push(("{step} of {last}", layer))
+        build.built_layers.push(layer)
+      }
       [count, "×", name, size, letter] => {
         color = Color.from_name(name) else panic("there's no such color")
         expect letter == "({color.letter})"
@@ -148,6 +156,10 @@ fn follow(text: Str) -> Build {
 
         expect number(count) == listed.size
         build.used.get_or_insert("{name} {size}", 0) += listed.size
+        if not build.built_layers.has(layer) {
+          build.used_in_unbuilt_steps.get_or_insert("{name} {size}", 0) += listed.size
+        }
+
         build.blocks.append(listed.map(place => Laid {
           color,
           size,
@@ -188,8 +200,8 @@ fn read_ruler(line: Str) -> List<(Int, Int)> {
   ruler
 }
 
-// Judges the text by the model and the box alone.
-fn expect_to_build(text: Str, model: Model, box: ToyBox) {
+// Judges the text by the model, the box and the number of built layers alone.
+fn expect_to_build(text: Str, model: Model, box: ToyBox, built_height: Int = 0) {
   build = follow(text)
   expect text.lines().all(line => line.char_count() <= page_width)
   expect_right_pieces(build, model, box)
@@ -199,13 +211,16 @@ fn expect_to_build(text: Str, model: Model, box: ToyBox) {
   var layers = model.painted_cells().map(cell => Int(cell.layer))
   layers.dedup()
   expect build.steps == List.filled_by(layers.size, at => ("{at + 1} of {layers.size}", layers[at]))
-  if not layers.is_empty() { expect text.lines()[1] == summary_of(build) }
+  expect build.built_layers == layers.filter(layer => layer < built_height)
+  if layers.is_empty() { return }
+  expect text.lines()[1] == summary_of(build)
+  expect text.contains("nothing, since every step is built") == (build.built_layers == layers)
 }
 
 fn expect_right_pieces(build: Build, model: Model, box: ToyBox) {
   cells = build.blocks.flat_map(block => block.cells) + build.gaps
   expect cells.sorted_by(cell => cell.order()) == model.painted_cells()
-  expect build.used == build.taken_out
+  expect build.used_in_unbuilt_steps == build.taken_out
   for piece in all_pieces() {
     expect (build.used.get(piece.label()) else 0) <= box.count(piece)
   }
@@ -296,4 +311,21 @@ test "the steps are right for any plan, in any corner of the space" (drops: [Dro
 test "following the printed steps builds the whale" {
   whale = Project.whale()
   expect_to_build(booklet(make_plan(whale.model, whale.box)), whale.model, whale.box)
+}
+
+test "built steps are still given, and only the others need pieces" (
+  drops: [Drop],
+  flip: Flip,
+  choice: u8,
+) {
+  plan = plan_from(drops, flip)
+  steps = steps_of(plan)
+  if steps.is_empty() { return }
+  layer = steps[choice % steps.size].layer
+  expect_to_build(booklet(plan, Built.up_to(plan, layer)), plan.model, plan.box, layer + 1)
+}
+
+test "if every piece is built in, an unbuilt step says that nothing fits" {
+  plan = make_plan(model_of(["R", "B"]), box_of([(:red, :one_by_one, 1)]))
+  expect booklet(plan, Built.up_to(plan, 0)).contains("nothing, since no block in it fits")
 }

@@ -38,3 +38,8 @@ pub fn Built.lowered_to(self, height: Height) -> Built {
 }
 
 pub fn Built.has(self, layer: Layer) -> Bool { layer < @height }
+
+// What a title for this layer ends with.
+pub fn Built.tag(self, layer: Layer) -> Str {
+  if @has(layer) { ", built" } else { "" }
+}

@@ -98,7 +98,7 @@ fn run(options: Options) -> u8 {
   file = ProjectFile.open(path)
   project = starting_project(options, file)
   if options.steps {
-    print(booklet(make_plan(project.model, project.box, project.built)))
+    print(booklet(make_plan(project.model, project.box, project.built), project.built))
     return 0
   }
 
@@ -113,7 +113,7 @@ fn run(options: Options) -> u8 {
 
   if state.app.wants_printout {
     state.app.update_plan()
-    print(booklet(state.app.plan))
+    print(booklet(state.app.plan, state.app.built))
   }
 
   match ending {

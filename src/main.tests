@@ -141,6 +141,22 @@ fn half_whale() -> Project {
   Project { ..whale, built: Built.up_to(make_plan(whale.model, whale.box), 2) }
 }
 
+test "the half whale's steps are the whale's, and ask only for the pieces that are left" {
+  run_as_written()
+  Fs.files["model.json"] = half_whale().to_json().into_bytes()
+  if each(true, false) { Env.arguments = ["model.json", "--steps"] } else { Stdin.after(1s, "p") }
+  expect main() == 0
+  (_, some(text)) = Stdout.out.utf8_lossy().cut_text("Take these out") else panic("no list")
+  (list, some(steps)) = text.cut_text("Each picture") else panic("no steps")
+  expect list.lines().filter_map(line => line.trim().cut(' ').0.to_int()).sum() == 84
+  expect list.contains("10 × blue 2x4") and not list.contains("blue 2x6")
+
+  whale = Project.whale()
+  expect booklet(make_plan(whale.model, whale.box)).ends_with(steps.replace(", built", ""))
+  expect steps.lines().filter(line => line.contains("built")).map(line => copy line)
+    == [1, 2, 3].map(step => "STEP {step} OF 11 (layer {step}), built")
+}
+
 test "--box-from takes the whole counts, and no marks" {
   run_as_written()
   Env.arguments = ["model.json", "--box-from", "whale.json"]

@@ -1,5 +1,6 @@
 // Splits a plan into building steps, one for each layer.
 import ./block { Block }
+import ./built { Built }
 import ./plan { Plan, count_of }
 import ./space { Cell, Layer, layer_count }
 import ./toy_box { Piece }
@@ -129,4 +130,9 @@ pub fn pieces_for(blocks: [Block]) -> List<Need> {
   }
 
   needs.sorted_by(need => (Int(need.piece.color), Int(need.piece.shape)))
+}
+
+// The pieces to take out of the box for the steps that aren't built.
+pub fn pieces_left(plan: Plan, built: Built) -> List<Need> {
+  pieces_for(plan.blocks.filter(block => not built.has(block.corner.layer)))
 }
