@@ -1,7 +1,7 @@
 // The program's state, and what each command does to it. This module knows nothing about the
 // screen.
 import ./box_history { BoxHistory }
-import ./built { Built }
+import ./built { Built, Refusal }
 import ./model { Model }
 import ./paint { Color, Paint }
 import ./plan { Plan }
@@ -38,6 +38,8 @@ pub type App {
   box_history: BoxHistory = BoxHistory.new(),
   // The position of the building step that's open.
   pub step: Size = 0,
+  // Why the last key was refused, if it was.
+  pub refusal: Refusal? = none,
   pub shows_help: Bool = false,
   pub wants_printout: Bool = false,
   // Why the last save failed, if it did.
@@ -63,6 +65,8 @@ pub fn App.update_plan(edit self) {
 }
 
 pub fn App.scene(self) -> Scene { Scene.with_changes(@plan, @model) }
+
+fn App.refuse(edit self, take refusal: Refusal) { @refusal = refusal }
 
 pub fn App.turn_page(edit self, pages: Int) {
   @page = Page.all[(Int(@page) + pages).floor_mod(Page.all.size)]
@@ -97,8 +101,8 @@ pub fn App.go_to_problem(edit self) {
 }
 
 pub fn App.toggle_pen(edit self) {
-  @is_pen_down = not @is_pen_down
-  if @is_pen_down { @paint() }
+  if not @is_pen_down { @paint() }
+  @is_pen_down = not @is_pen_down and not @built.has(@cursor.layer)
 }
 
 pub fn App.paint(edit self) { @apply([Dab { cell: @cursor, paint: @brush }]) }
@@ -114,21 +118,23 @@ fn App.apply(edit self, dabs: [Dab]) {
 }
 
 fn App.record(edit self, dabs: [Dab]) {
-  @history.apply(edit @model, dabs, @cursor)
+  @history.apply(edit @model, @built, dabs, @cursor) catch e { return @refuse(e) }
   @revision += 1
 }
 
 pub fn App.undo_painting(edit self) {
   claim @box == old @box and identical(@box_history, old @box_history)
 
-  @jump_to(@history.undo(edit @model) else return)
+  place = @history.undo(edit @model, @built) catch e { return @refuse(e) }
+  @jump_to(place else return)
   @revision += 1
 }
 
 pub fn App.redo_painting(edit self) {
   claim @box == old @box and identical(@box_history, old @box_history)
 
-  @jump_to(@history.redo(edit @model) else return)
+  place = @history.redo(edit @model, @built) catch e { return @refuse(e) }
+  @jump_to(place else return)
   @revision += 1
 }
 

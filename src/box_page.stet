@@ -3,7 +3,7 @@
 import extra/term_ui as ui
 import extra/tui { Frame }
 import ./app { App }
-import ./keys { is_plus, is_typed }
+import ./keys { is_plus, is_typed, line_of_keys }
 import ./look
 import ./paint { Color, all_paints }
 import ./plan { count_of }
@@ -27,10 +27,7 @@ pub fn show(edit app: App) {
     ui.text(shortage(app), style: look.warning)
   })
 
-  ui.label(
-    "arrows choose  0-9 how many  +/- more or less  u undo  tab next page  q quit",
-    style: look.muted,
-  )
+  line_of_keys(app, "arrows choose  0-9 how many  +/- more or less  u undo  tab next page  q quit")
   commands(edit app)
 }
 

@@ -1,43 +1,13 @@
 import ./helpers { box_of }
 import ./project { Project }
+import ./sitting { Sitting, left, right }
 import ./toy_box { all_pieces }
-import ./view
 
-const up = "\x1b[A"
-const down = "\x1b[B"
-const right = "\x1b[C"
-const left = "\x1b[D"
 const backspace = "\x7f"
 
 const blue_2x4 = Piece { shape: :two_by_four, color: :blue }
 const red_2x2 = Piece { shape: :two_by_two, color: :red }
 const red_1x1 = Piece { shape: :one_by_one, color: :red }
-
-// The program, on a standard terminal.
-type Sitting { app: App, session: ui.Session = ui.Session.new((80, 24)) }
-
-fn Sitting.screen(edit self) -> Text {
-  @session.render((edit provider) => with ui.View = edit provider { view.show(edit @app) }).text()
-}
-
-// Types the keys, waits for the plan, and returns the text on the screen.
-fn Sitting.press(edit self, keys: Str) -> Text {
-  @session.send_keys(keys)
-  _ = @screen()
-  @session.advance(1s)
-  @screen()
-}
-
-fn Sitting.choose(edit self, piece: Piece) {
-  corner = up.repeat(Shape.all.size) + left.repeat(Color.all.size)
-  _ = @press(corner + down.repeat(Int(piece.shape)) + right.repeat(Int(piece.color)))
-}
-
-// The piece that's chosen after these keys, and its count.
-fn Sitting.after(edit self, keys: Str) -> (Piece, Int) {
-  _ = @press(keys)
-  (@app.chosen_piece, @app.box.count(@app.chosen_piece))
-}
 
 fn at_whales_blue_2x4() -> Sitting {
   whale = Project.whale()

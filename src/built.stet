@@ -43,3 +43,10 @@ pub fn Built.has(self, layer: Layer) -> Bool { layer < @height }
 pub fn Built.tag(self, layer: Layer) -> Str {
   if @has(layer) { ", built" } else { "" }
 }
+
+// Why a change can't be made while the marks are on.
+pub data Refusal { message: Text }
+
+pub fn Built.check_layer(self, layer: Layer) {
+  if @has(layer) { fail Refusal { message: "Layer {layer + 1} is built" } }
+}

@@ -1,9 +1,12 @@
 // Short ways to write models, boxes and blocks in tests.
 import extra/tui { Frame, Style }
 import ./block { Block, columns_of, fits_in_space, rows_of }
+import ./built { Built }
 import ./model { Model }
 import ./paint { Color, Paint, all_paints }
 import ./plan { Plan }
+import ./planner { make_plan }
+import ./project { Project }
 import ./space { Cell, column_count, layer_count, row_count }
 import ./toy_box { Count, Piece, Shape, ToyBox, all_pieces }
 
@@ -53,6 +56,12 @@ pub fn full_box(count: Count) -> ToyBox {
 pub fn solid(columns: Size, rows: Size, layers: Size, letter: Str = "R") -> Model {
   picture = List.filled(rows, letter.repeat(columns)).join("/")
   model_of(List.filled(layers, picture[..]))
+}
+
+// The whale, with its first three steps built.
+pub fn half_whale() -> Project {
+  whale = Project.whale()
+  Project { ..whale, built: Built.up_to(make_plan(whale.model, whale.box), 2) }
 }
 
 // A stroke of paint, and some pieces, for generated tests. They're drawn from a small corner of the

@@ -1,5 +1,7 @@
-// Handlers for keys that several pages share.
+// Handlers for keys that several pages share, and the line that lists a page's keys.
 import extra/term_ui as ui
+import ./app { App }
+import ./look
 
 // A child may well have Caps Lock on.
 pub fn is_typed(key: Char) -> Bool {
@@ -8,3 +10,9 @@ pub fn is_typed(key: Char) -> Bool {
 
 // Plus shares its key with the equals sign, so it works without Shift.
 pub fn is_plus() -> Bool { is_typed('+') or is_typed('=') }
+
+// A refusal takes the line's place, so that nothing else on the page has to move.
+pub fn line_of_keys(app: App, keys: Str) {
+  if app.refusal is some(refusal) { return ui.label(refusal.message, style: look.warning) }
+  ui.label(keys, style: look.muted)
+}

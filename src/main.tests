@@ -4,8 +4,7 @@ import system { FakeDisk, FakeEnv, FakeLog, FakeStdin, FakeStdout }
 import tasks
 import unix { FakeTerminal }
 import extra/tui
-import ./built { Built }
-import ./helpers { model_of }
+import ./helpers { half_whale, model_of }
 
 with Env = FakeEnv { vars: Map(), arguments: ["model.json"] },
   Fs, Disk, FileInfo, FileControl = FakeDisk.new(),
@@ -133,12 +132,6 @@ test "--box-from brings the toy box, and not the model" {
   Stdin.after(1s, "q")
   expect main() == 0
     and ProjectFile.open("model.json").project == Project { box: Project.whale().box }
-}
-
-// The whale, with its first three steps built.
-fn half_whale() -> Project {
-  whale = Project.whale()
-  Project { ..whale, built: Built.up_to(make_plan(whale.model, whale.box), 2) }
 }
 
 test "the half whale's steps are the whale's, and ask only for the pieces that are left" {

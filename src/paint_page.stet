@@ -2,7 +2,7 @@
 import extra/term_ui as ui
 import extra/tui { Run }
 import ./app { App }
-import ./keys { is_plus, is_typed }
+import ./keys { is_plus, is_typed, line_of_keys }
 import ./look
 import ./paint { all_paints }
 import ./scene { Spot }
@@ -16,7 +16,7 @@ const paint_keys: [Char; 11] = ['1', '2', '3', '4', '5', '6', '7', '8', '9', '0'
 pub fn show(edit app: App, is_lit: Bool) {
   scene = app.scene()
   ui.with_size((columns, _) => ui.row(height: :fill, () => {
-    title = "Layer {app.cursor.layer + 1} of {layer_count}"
+    title = "Layer {app.cursor.layer + 1} of {layer_count}{app.built.tag(app.cursor.layer)}"
     ui.panel(title, width: :fixed(slice_view.panel_width(columns)), () => {
       ui.canvas((edit frame) => slice_view.draw(edit frame, scene, app.cursor, is_lit))
       ui.label("{app.cursor.name()}: {describe(app, scene.at(app.cursor))}")
@@ -32,10 +32,7 @@ pub fn show(edit app: App, is_lit: Bool) {
   }))
 
   palette(edit app)
-  ui.label(
-    "arrows move  space paint  x erase  +/- layer  tab next page  ? more  q quit",
-    style: look.muted,
-  )
+  line_of_keys(app, "arrows move  space paint  x erase  +/- layer  tab next page  ? more  q quit")
   commands(edit app)
 }
 
@@ -44,6 +41,8 @@ fn describe(app: App, spot: Spot) -> Text {
   match spot {
     :empty => "not painted"
     :fresh(paint) => paint.name()
+    :unfilled(paint) if app.built.has(app.cursor.layer) =>
+      "{paint.name()}, and built with a gap here"
     :unfilled(paint) => "{paint.name()}, and no block is left that fits"
     :held(block) => "{block.piece.label()}{note}"
     :loose(block) => "{block.piece.label()}{note}, which would fall off"

@@ -1,6 +1,8 @@
 // Types at the real screen, and does the same to a plain canvas that keeps a whole copy for each
 // undo.
+import ./helpers { half_whale }
 import ./paint { Paint }
+import ./sitting { Sitting, left, right }
 import ./space { Cell, cells_in }
 import ./view
 
@@ -147,4 +149,30 @@ test "undo leaves the box alone, and lifts the pen" {
 
 test "a fill is mirrored" {
   expect_to_agree([:paint, :back, :paint, :mirror, :green, :fill, :undo])
+}
+
+test "no tool changes a built layer, and the page says so until the next key" {
+  var sitting = Sitting.open(half_whale())
+  expect sitting.press("+").contains("Layer 2 of 16, built")
+  for keys in ["x", " ", "f", "c", "d", "m ", "ef"] {
+    expect sitting.press(keys).contains("Layer 2 is built")
+    expect not sitting.press("{left}{right}").contains("is built")
+    expect sitting.app.model == half_whale().model
+  }
+
+  // There's nothing under layer 1 to copy.
+  expect sitting.press("-c").contains("Layer 1 is built")
+  screen = sitting.press("+++x")
+  expect screen.contains("H12: not painted") and not screen.contains("built")
+  expect sitting.app.model != half_whale().model
+}
+
+test "a built layer can be copied to the layer above" {
+  var sitting = Sitting.open(half_whale())
+  _ = sitting.press("+++c")
+  model = sitting.app.model
+  expect cells_in(2).all(cell => {
+    model.paint_at(cell) is none
+      or model.paint_at(cell) == model.paint_at(Cell { ..cell, layer: 3 })
+  })
 }

@@ -3,7 +3,7 @@ import extra/term_ui as ui
 import extra/tui { Run }
 import ./app { App }
 import ./booklet { places, warnings }
-import ./keys { is_typed }
+import ./keys { is_typed, line_of_keys }
 import ./look
 import ./slice_view
 import ./steps { Step, pieces_for, steps_of }
@@ -34,9 +34,9 @@ pub fn show(edit app: App, is_lit: Bool) {
     )
   }))
 
-  ui.label(
+  line_of_keys(
+    app,
     "left/right change step  up/down scroll  p print and quit  tab next page  q quit",
-    style: look.muted,
   )
 
   // There's no room below the keys, so this lands above them, on the panels' border. A row of its

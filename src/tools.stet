@@ -1,4 +1,5 @@
 // What each painting tool would change, and the history that lets a change be undone.
+import ./built { Built }
 import ./model { Model }
 import ./paint { Paint }
 import ./space { Cell, cells_in, row_count }
@@ -37,27 +38,34 @@ pub type History { past: List<Reversal> = [], future: List<Reversal> = [] }
 
 pub fn History.new() -> History { History {} }
 
-pub fn History.apply(edit self, edit model: Model, dabs: [Dab], cursor: Cell) {
-  reversal = apply_dabs(edit model, dabs, cursor)
+// This, `undo` and `redo` fail, and change nothing, if a built layer is in the way.
+pub fn History.apply(edit self, edit model: Model, built: Built, dabs: [Dab], cursor: Cell) {
+  reversal = apply_dabs(edit model, built, dabs, cursor)
   if reversal.dabs.is_empty() { return }
   @past.push(reversal)
   @future.clear()
 }
 
 // Returns where the change was made, or none if there's nothing to undo.
-pub fn History.undo(edit self, edit model: Model) -> Cell? {
-  last = try @past.pop()
-  @future.push(apply_dabs(edit model, last.dabs, last.cursor))
+pub fn History.undo(edit self, edit model: Model, built: Built) -> Cell? {
+  last = try @past.last()
+  @future.push(apply_dabs(edit model, built, last.dabs, last.cursor))
+  _ = @past.pop()
   last.cursor
 }
 
-pub fn History.redo(edit self, edit model: Model) -> Cell? {
-  next = try @future.pop()
-  @past.push(apply_dabs(edit model, next.dabs, next.cursor))
+pub fn History.redo(edit self, edit model: Model, built: Built) -> Cell? {
+  next = try @future.last()
+  @past.push(apply_dabs(edit model, built, next.dabs, next.cursor))
+  _ = @future.pop()
   next.cursor
 }
 
-fn apply_dabs(edit model: Model, dabs: [Dab], cursor: Cell) -> Reversal {
+fn apply_dabs(edit model: Model, built: Built, dabs: [Dab], cursor: Cell) -> Reversal {
+  // A tool says that its layer is built even if it has nothing to paint there.
+  built.check_layer(cursor.layer)
+  for dab in dabs { built.check_layer(dab.cell.layer) }
+
   var replaced = List<Dab>()
   for dab in dabs {
     before = model.paint_at(dab.cell)
