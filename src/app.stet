@@ -35,6 +35,8 @@ pub type App {
   pub is_mirrored: Bool = false,
   history: History = History.new(),
   pub readonly chosen_piece: Piece = Piece { shape: :one_by_one, color: :red },
+  // The number that's being typed for the chosen piece, which may be too low to be its count.
+  pub readonly typed: Count? = none,
   box_history: BoxHistory = BoxHistory.new(),
   // The position of the building step that's open.
   pub step: Size = 0,
@@ -70,7 +72,7 @@ fn App.refuse(edit self, take refusal: Refusal) { @refusal = refusal }
 
 pub fn App.turn_page(edit self, pages: Int) {
   @page = Page.all[(Int(@page) + pages).floor_mod(Page.all.size)]
-  @box_history.finish_change(@box)
+  @end_number()
 
   // Nobody should build from steps that are out of date.
   if @page is :steps { @update_plan() }
@@ -139,19 +141,16 @@ pub fn App.redo_painting(edit self) {
 }
 
 pub fn App.choose_piece(edit self, shapes: Int = 0, colors: Int = 0) {
-  @box_history.finish_change(@box)
+  @end_number()
   shape = Shape.all.get(Int(@chosen_piece.shape) + shapes) else return
   color = Color.all.get(Int(@chosen_piece.color) + colors) else return
   @chosen_piece = Piece { shape, color }
 }
 
 // The first digit that's typed replaces the chosen piece's count, and the rest add to it.
-pub fn App.type_digit(edit self, digit: Int) {
-  typed = if @box_history.is_mid_change() { @chosen_count() } else { 0 }
-  @set_count(typed * 10 + digit)
-}
+pub fn App.type_digit(edit self, digit: Int) { @type_number((@typed else 0) * 10 + digit) }
 
-pub fn App.delete_digit(edit self) { @set_count(@chosen_count() / 10) }
+pub fn App.delete_digit(edit self) { @type_number((@typed else @chosen_count()) / 10) }
 
 pub fn App.add_to_count(edit self, change: Int) { @replace_count(@chosen_count() + change) }
 
@@ -159,29 +158,49 @@ pub fn App.clear_count(edit self) { @replace_count(0) }
 
 fn App.chosen_count(self) -> Int { @box.count(@chosen_piece) }
 
-// This is a change of its own, apart from any number that's typed before or after it.
-fn App.replace_count(edit self, count: Int) {
-  @box_history.finish_change(@box)
-  @set_count(count)
-  @box_history.finish_change(@box)
+// A key that would take the number out of its range does nothing. While the number is too low, the
+// box has the count from before it, since the box may be planned or saved at any moment.
+fn App.type_number(edit self, number: Int) {
+  count = Count.of(number) else return
+  @typed = count
+  if count < @built.count(@chosen_piece) {
+    @box_history.abandon_change(edit @box)
+  } else {
+    @box_history.apply(edit @box, @chosen_piece, count)
+  }
+
+  @revision += 1
 }
 
-// A key that would take the count out of its range does nothing.
-fn App.set_count(edit self, count: Int) {
-  @box_history.apply(edit @box, @chosen_piece, Count.of(count) else return)
+fn App.end_number(edit self) {
+  @box_history.finish_change(@box)
+  @built.check_count(@chosen_piece, @typed.take() else return) catch e { @refuse(e) }
+}
+
+// This is a change of its own, apart from any number that's typed before or after it.
+fn App.replace_count(edit self, number: Int) {
+  @end_number()
+  count = Count.of(number) else return
+  @built.check_count(@chosen_piece, count) catch e { return @refuse(e) }
+  @box_history.apply(edit @box, @chosen_piece, count)
+  @box_history.finish_change(@box)
   @revision += 1
 }
 
 pub fn App.undo_count(edit self) {
   claim @model == old @model and identical(@history, old @history)
 
-  @chosen_piece = @box_history.undo(edit @box) else return
+  @end_number()
+  piece = @box_history.undo(edit @box, @built) catch e { return @refuse(e) }
+  @chosen_piece = piece else return
   @revision += 1
 }
 
 pub fn App.redo_count(edit self) {
   claim @model == old @model and identical(@history, old @history)
 
-  @chosen_piece = @box_history.redo(edit @box) else return
+  @end_number()
+  piece = @box_history.redo(edit @box, @built) catch e { return @refuse(e) }
+  @chosen_piece = piece else return
   @revision += 1
 }

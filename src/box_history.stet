@@ -1,4 +1,5 @@
 // The history that lets a change to a count be undone.
+import ./built { Built }
 import ./toy_box { Count, Piece, ToyBox }
 
 // The count that would take a change back.
@@ -32,23 +33,33 @@ pub fn BoxHistory.finish_change(edit self, box: ToyBox) {
   @future.clear()
 }
 
-// Returns the piece whose count it changed, or none if there's nothing to undo.
-pub fn BoxHistory.undo(edit self, edit box: ToyBox) -> Piece? {
+// Takes back a change that isn't finished, and leaves no trace of it.
+pub fn BoxHistory.abandon_change(edit self, edit box: ToyBox) {
+  reversal = @unfinished.take() else return
+  box.set(reversal.piece, reversal.count)
+}
+
+// Returns the piece whose count it changed, or none if there's nothing to undo. If too many are
+// built in, it fails, and the change can still be undone later.
+pub fn BoxHistory.undo(edit self, edit box: ToyBox, built: Built) -> Piece? {
   @finish_change(box)
-  last = try @past.pop()
-  @future.push(restore(edit box, last))
+  last = try @past.last()
+  @future.push(restore(edit box, built, last))
+  _ = @past.pop()
   last.piece
 }
 
-pub fn BoxHistory.redo(edit self, edit box: ToyBox) -> Piece? {
+pub fn BoxHistory.redo(edit self, edit box: ToyBox, built: Built) -> Piece? {
   @finish_change(box)
-  next = try @future.pop()
-  @past.push(restore(edit box, next))
+  next = try @future.last()
+  @past.push(restore(edit box, built, next))
+  _ = @future.pop()
   next.piece
 }
 
 // Returns what would take that back in turn.
-fn restore(edit box: ToyBox, reversal: Reversal) -> Reversal {
+fn restore(edit box: ToyBox, built: Built, reversal: Reversal) -> Reversal {
+  built.check_count(reversal.piece, reversal.count)
   replaced = Reversal { ..reversal, count: box.count(reversal.piece) }
   box.set(reversal.piece, reversal.count)
   replaced
@@ -60,10 +71,12 @@ fn restore(edit box: ToyBox, reversal: Reversal) -> Reversal {
 pub fn undo_takes_back_any_change(
   first_history: BoxHistory,
   first_box: ToyBox,
+  built: Built,
   piece: Piece,
   counts: [Count],
 ) -> ProofOnly<Bool> {
   require not first_history.is_mid_change()
+  require first_box.count(piece) >= built.count(piece)
   require counts.last() is some(last) and last != first_box.count(piece)
   claim result
 
@@ -80,7 +93,7 @@ pub fn undo_takes_back_any_change(
     history.apply(edit box, piece, count)
   }
 
-  chosen = history.undo(edit box)
+  chosen = history.undo(edit box, built) catch _ { return proof_only(false) }
   proof_only(
     chosen == piece
       and history.past == first_history.past

@@ -1,4 +1,4 @@
-import ./helpers { box_of }
+import ./helpers { box_of, half_whale }
 import ./project { Project }
 import ./sitting { Sitting, left, right }
 import ./toy_box { all_pieces }
@@ -179,4 +179,52 @@ test "undo has no limit" {
   var sitting = Sitting { app: App.new(), session: ui.Session.new((30, 10)) }
   expect sitting.after("\t" + "+".repeat(1100)) == (red_1x1, 1100)
   expect sitting.after("u".repeat(1100)) == (red_1x1, 0)
+}
+
+fn at_half_whales(piece: Piece) -> Sitting {
+  var sitting = Sitting.open(half_whale())
+  _ = sitting.press("\t")
+  sitting.choose(piece)
+  sitting
+}
+
+test "the chosen piece's line says how many are built in, if any" {
+  var sitting = at_half_whales(blue_2x4)
+  expect sitting.screen().contains("blue 2x4: 14 in the box, 4 built in, and the plan uses 14")
+  expect not sitting.press(right).contains("built in")
+}
+
+test "a count can't go below what's built in, and the page says why" {
+  var sitting = at_half_whales(blue_2x4)
+  for (keys, count) in [("x", 0), ("\x1b[3~", 0), ("3\r", 3)] {
+    expect sitting.press(keys).contains("4 built in, so blue 2x4 can't go down to {count}")
+    expect sitting.app.project() == half_whale()
+  }
+
+  // There's nothing to undo, or this would choose blue 2x4 again.
+  blue_2x6 = Piece { shape: :two_by_six, color: :blue }
+  expect sitting.after("u") == (blue_2x6, 2)
+  expect sitting.after("-") == (blue_2x6, 2) and sitting.screen().contains("can't go down to 1")
+}
+
+test "a number can pass through lower values, which the box never has" {
+  var sitting = at_half_whales(blue_2x4)
+  screen = sitting.press("1")
+  expect screen.contains("1 is too few so far") and not screen.contains("14/14")
+  expect sitting.app.project() == half_whale() and sitting.app.is_planned()
+  expect sitting.after("2") == (blue_2x4, 12)
+  expect sitting.after(backspace) == (blue_2x4, 14)
+  for (keys, count) in [("2\r", 12), ("4\r", 4)] {
+    expect not sitting.press(keys).contains("can't go") and sitting.app.box.count(blue_2x4) == count
+    sitting.choose(blue_2x4)
+  }
+
+  expect sitting.after("u") == (blue_2x4, 12) and sitting.after("u") == (blue_2x4, 14)
+}
+
+test "a number that's ended too low by turning the page says so there, and keeps redo" {
+  var sitting = at_half_whales(blue_2x4)
+  (away, back) = each(("\t", "\x1b[Z"), ("\x1b[Z", "\t"))
+  expect sitting.press("+u3{away}").contains("blue 2x4 can't go down to 3")
+  expect sitting.after("{back}r") == (blue_2x4, 15)
 }

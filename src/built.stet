@@ -1,7 +1,8 @@
 // The part of the sculpture that's already on the table.
 import ./block { Block }
-import ./plan { Plan }
+import ./plan { Plan, count_of }
 import ./space { Layer, layer_count }
+import ./toy_box { Count, Piece }
 
 pub type Height = Int where 0 <= it <= layer_count
 
@@ -39,6 +40,8 @@ pub fn Built.lowered_to(self, height: Height) -> Built {
 
 pub fn Built.has(self, layer: Layer) -> Bool { layer < @height }
 
+pub fn Built.count(self, piece: Piece) -> Size { count_of(@blocks, piece) }
+
 // What a title for this layer ends with.
 pub fn Built.tag(self, layer: Layer) -> Str {
   if @has(layer) { ", built" } else { "" }
@@ -49,4 +52,11 @@ pub data Refusal { message: Text }
 
 pub fn Built.check_layer(self, layer: Layer) {
   if @has(layer) { fail Refusal { message: "Layer {layer + 1} is built" } }
+}
+
+pub fn Built.check_count(self, piece: Piece, count: Count) {
+  built_in = @count(piece)
+  if count < built_in {
+    fail Refusal { message: "{built_in} built in, so {piece.label()} can't go down to {count}" }
+  }
 }

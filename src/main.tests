@@ -150,6 +150,19 @@ test "the half whale's steps are the whale's, and ask only for the pieces that a
     == [1, 2, 3].map(step => "STEP {step} OF 11 (layer {step}), built")
 }
 
+test "a number that's too low never reaches the file, even if we quit there" {
+  run_as_written()
+  Fs.files["model.json"] = half_whale().to_json().into_bytes()
+
+  // In the second case, 35 has been saved before it's cut back to 3.
+  (first_keys, last_keys) = each(("", "3"), ("35", "\x7f"))
+  Stdin.after(1s, "\t" + "\x1b[C".repeat(4) + "\x1b[B".repeat(9) + first_keys)
+  Stdin.after(3s, last_keys)
+  Stdin.after(6s, "q")
+  expect run_beside(5s, () => { expect Fs.files["model.json"] == half_whale().to_json() }) == 0
+  expect Fs.files["model.json"] == half_whale().to_json()
+}
+
 test "--box-from takes the whole counts, and no marks" {
   run_as_written()
   Env.arguments = ["model.json", "--box-from", "whale.json"]
