@@ -8,7 +8,8 @@ import ./plan { Plan }
 import ./planner { make_plan }
 import ./project { Project }
 import ./scene { Scene }
-import ./space { Cell }
+import ./space { Cell, Layer }
+import ./steps { steps_of }
 import ./tools { Dab, History, copy_from_below, flood, mirrored }
 import ./toy_box { Count, Piece, Shape, ToyBox }
 
@@ -38,8 +39,10 @@ pub type App {
   // The number that's being typed for the chosen piece, which may be too low to be its count.
   pub readonly typed: Count? = none,
   box_history: BoxHistory = BoxHistory.new(),
-  // The position of the building step that's open.
-  pub step: Size = 0,
+  // The position of the building step that's open. One that's past the end stands for the last.
+  pub step: Size,
+  // Whether we've been asked if the open step has been taken apart.
+  pub is_asking: Bool = false,
   // Why the last key was refused, if it was.
   pub refusal: Refusal? = none,
   pub shows_help: Bool = false,
@@ -53,7 +56,8 @@ pub fn App.new(
   box: ToyBox = ToyBox.new(),
   built: Built = Built.nothing(),
 ) -> App {
-  App { model, box, built, plan: make_plan(model, box, built) }
+  plan = make_plan(model, box, built)
+  App { model, box, built, plan, step: steps_of(plan).count(step => built.has(step.layer)) }
 }
 
 pub fn App.project(self) -> Project { Project { model: @model, box: @box, built: @built } }
@@ -76,6 +80,28 @@ pub fn App.turn_page(edit self, pages: Int) {
 
   // Nobody should build from steps that are out of date.
   if @page is :steps { @update_plan() }
+}
+
+// Marks the step for this layer, and every step before it.
+pub fn App.mark_built(edit self, layer: Layer) {
+  require @is_planned() and not @built.has(layer)
+
+  @built = Built.up_to(@plan, layer)
+}
+
+// Takes the marks off the step for this layer and every later one, and plans them again.
+pub fn App.take_apart(edit self, layer: Layer) {
+  require @built.has(layer)
+
+  // Any empty layers under this one were only built because it was.
+  height = if steps_of(@plan).last_where(step => step.layer < layer) is some(below) {
+    below.layer + 1
+  } else {
+    0
+  }
+
+  @built = @built.lowered_to(height)
+  @plan = make_plan(@model, @box, @built)
 }
 
 // The cursor stops at the edges.

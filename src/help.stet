@@ -17,6 +17,8 @@ const entries = [
   ("u  r", "undo or redo painting, or a count in the toy box"),
   ("n", "go to the next gap or loose block"),
   ("tab", "turn to the toy box and the steps"),
+  ("b", "on Steps, mark all up to this step as built, so"),
+  ("", "it stays put, or take the mark off a built step"),
   ("p  q", "print the steps and quit, or just quit"),
   ("", ""),
   ("!!", "flashes on a block that would fall off"),

@@ -19,7 +19,7 @@ pub fn show(edit app: App, is_lit: Bool) {
   step = steps[index]
   var is_whole = false
   ui.with_size((columns, _) => ui.row(height: :fill, () => {
-    title = "Step {index + 1} of {steps.size} (layer {step.layer + 1})"
+    title = "Step {index + 1} of {steps.size} (layer {step.layer + 1}){app.built.tag(step.layer)}"
     ui.panel(title, width: :fixed(slice_view.panel_width(columns)), () => {
       ui.canvas((edit frame) => {
         slice_view.draw(edit frame, app.scene(), step.first_cell(), is_lit, shows_cursor: false)
@@ -34,10 +34,14 @@ pub fn show(edit app: App, is_lit: Bool) {
     )
   }))
 
-  line_of_keys(
-    app,
-    "left/right change step  up/down scroll  p print and quit  tab next page  q quit",
-  )
+  if app.is_asking {
+    ask_if_taken_apart(edit app, index, step)
+  } else {
+    line_of_keys(
+      app,
+      "left/right step  up/down scroll  b built  p print & quit  tab next page  q quit",
+    )
+  }
 
   // There's no room below the keys, so this lands above them, on the panels' border. A row of its
   // own would cut off more of the picture.
@@ -48,12 +52,29 @@ pub fn show(edit app: App, is_lit: Bool) {
     )
   }
 
+  if is_typed('b') {
+    if app.built.has(step.layer) { app.is_asking = true } else { app.mark_built(step.layer) }
+  }
+
   if ui.is_pressed(:up) { ui.scroll_by("step {index}", -1) }
   if ui.is_pressed(:down) { ui.scroll_by("step {index}", 1) }
   if ui.is_pressed(:left) and index > 0 { app.step = index - 1 }
   if (ui.is_pressed(:right) or ui.is_pressed(:enter) or is_typed(' ')) and index + 1 < steps.size {
     app.step = index + 1
   }
+}
+
+// The question takes the next key, whatever that is.
+fn ask_if_taken_apart(edit app: App, index: Size, step: Step) {
+  ui.text(
+    "Have you taken it apart, from step {index + 1} up?  y yes  any other key no",
+    style: look.warning,
+  )
+  ui.intercept_keys(event => {
+    app.is_asking = false
+    if event is :key(:char('y' | 'Y'), :plain) { app.take_apart(step.layer) }
+    true
+  })
 }
 
 fn instructions(step: Step) {

@@ -1,0 +1,198 @@
+// Marks steps on the real screen, and goes on to change the work.
+import ./booklet { booklet }
+import ./helpers { box_of, full_box, half_whale, model_of }
+import ./planner { make_plan }
+import ./project { Project }
+import ./sitting { Sitting, left, right }
+import ./space { Cell }
+
+const to_steps = "\t\t"
+const back_a_page = "\x1b[Z"
+const blue_2x4 = Piece { shape: :two_by_four, color: :blue }
+const red_1x1 = Piece { shape: :one_by_one, color: :red }
+
+// On the Steps page, just after `b` on step 3.
+fn at_half_whale() -> Sitting {
+  var sitting = Sitting.open(Project.whale())
+  _ = sitting.press("{to_steps}  b")
+  sitting
+}
+
+// The next run, on the file that this one would save.
+fn Sitting.reopened(self) -> Sitting { Sitting.open(Project.from_json(@app.project().to_json())) }
+
+fn Sitting.first_steps(self) -> List<Block> {
+  @app.plan.blocks.filter(block => block.corner.layer < 3)
+}
+
+test "b marks a step and those before it, and the next run starts after them" {
+  var sitting = at_half_whale()
+  whale = Project.whale()
+  expect sitting.app.project() == half_whale()
+    and sitting.app.plan == make_plan(whale.model, whale.box)
+  expect sitting.app.built.blocks.size == 57
+  expect sitting.screen().contains("Step 3 of 11 (layer 3), built")
+  expect sitting.press(left).contains("Step 2 of 11 (layer 2), built")
+
+  var next_run = sitting.reopened()
+  screen = next_run.press(to_steps)
+  expect screen.contains("Step 4 of 11 (layer 4)") and not screen.contains(", built")
+  expect next_run.app.plan == sitting.app.plan
+}
+
+test "with every step built, a run starts at the last" {
+  var sitting = at_half_whale()
+  _ = sitting.press(" ".repeat(8) + "b")
+  var next_run = sitting.reopened()
+  expect next_run.press(to_steps).contains("Step 11 of 11 (layer 11), built")
+  expect next_run.press(left).contains("Step 10 of 11")
+}
+
+test "one more cell on top leaves the built steps alone, and undo brings back the whole plan" {
+  var sitting = at_half_whale()
+  (marked, first_steps) = (copy sitting.app.plan, sitting.first_steps())
+  _ = sitting.press("\t" + "+".repeat(11) + left.repeat(7) + "0 ")
+  expect sitting.app.plan.unfilled == [Cell { column: 4, row: 7, layer: 11 }]
+  expect sitting.first_steps() == first_steps
+
+  _ = sitting.press("\t")
+  sitting.choose(Piece { shape: :one_by_one, color: :white })
+  expect sitting.press("+").contains("and it holds together!")
+    and sitting.first_steps() == first_steps
+
+  _ = sitting.press("u")
+  expect sitting.first_steps() == first_steps
+  _ = sitting.press("{back_a_page}u")
+  expect sitting.app.plan == marked
+}
+
+test "after a lost piece, marking more steps changes no block, in this run or the next" {
+  var sitting = at_half_whale()
+  first_steps = sitting.first_steps()
+  _ = sitting.press(back_a_page)
+  sitting.choose(blue_2x4)
+  expect sitting.press("-").contains("and it holds together!")
+  plan = copy sitting.app.plan
+  expect sitting.first_steps() == first_steps and count_of(plan.blocks, blue_2x4) <= 13
+
+  expect sitting.press("\t   b").contains("Step 6 of 11 (layer 6), built")
+  expect sitting.app.plan == plan and sitting.reopened().app.plan == plan
+}
+
+test "the marked plan comes back when a change is put right in a later run" {
+  var sitting = at_half_whale()
+  marked = copy sitting.app.plan
+  _ = sitting.press(back_a_page)
+  sitting.choose(blue_2x4)
+  _ = sitting.press("-")
+
+  var next_run = sitting.reopened()
+  expect next_run.app.plan == sitting.app.plan
+  _ = next_run.press("\t")
+  next_run.choose(blue_2x4)
+  _ = next_run.press("+")
+  expect next_run.app.plan == marked
+}
+
+test "a new layer lies across the built one" {
+  model = model_of(["BBBB/BBBB/BBBB/BBBB"])
+  var sitting = Sitting.open(Project { model, box: box_of([(:blue, :two_by_four, 4)]) })
+  expect sitting.screen().contains("2 blocks, 1 would fall off")
+  base = copy sitting.app.plan.blocks
+  expect sitting.press("{to_steps}b\t+c").contains("4 blocks, and it holds together!")
+  expect sitting.app.plan.blocks[..2] == base
+  expect sitting.app.plan.blocks[2..].all(block => block.is_turned != base[0].is_turned)
+
+  _ = sitting.press("{to_steps}{right}b")
+  expect booklet(sitting.app.plan, sitting.app.built).contains("nothing, since every step is built")
+}
+
+// On Steps, with a gap in the built layer and a piece that would fit it.
+fn at_built_gap() -> Sitting {
+  var sitting =
+    Sitting.open(Project { model: model_of(["BBB"]), box: box_of([(:blue, :one_by_two, 1)]) })
+  _ = sitting.press("{to_steps}b{back_a_page}")
+  sitting.choose(Piece { shape: :one_by_one, color: :blue })
+  expect sitting.press("+\t").contains("1 block, 1 cell unfilled")
+  sitting
+}
+
+test "a built gap stays a gap until we say that we've taken the step apart" {
+  var sitting = at_built_gap()
+  expect sitting.press("\tn").contains("blue, and built with a gap here")
+  expect sitting.press("{back_a_page}b").contains("Have you taken it apart, from step 1 up?")
+  screen = sitting.press(each("y", "Y"))
+  expect screen.contains("2 blocks, 1 would fall off") and not screen.contains("apart")
+  expect sitting.app.built == Built.nothing()
+}
+
+test "any other key only cancels the question, and u and r do nothing on Steps" {
+  var sitting = at_built_gap()
+  (before, project) = (sitting.screen(), sitting.app.project())
+  key = each(
+    "n",
+    "b",
+    "q",
+    "p",
+    "?",
+    "\t",
+    "\r",
+    " ",
+    "\x1b",
+    "\x03",
+    "\x19",
+    "\x1b[200~y\x1b[201~",
+  )
+  expect sitting.press("b{key}") == before and sitting.press("yur") == before
+  expect sitting.app.project() == project
+  expect not sitting.session.has_quit() and not sitting.app.wants_printout
+}
+
+test "an undo that's refused on either page works once the mark is off" {
+  var sitting = Sitting.open(Project {})
+  _ = sitting.press("1 \t2\tb")
+  expect sitting.press("\tu").contains("Layer 1 is built")
+    and sitting.app.model.painted_cells().size == 1
+  expect sitting.press("\tu").contains("1 built in, so red 1x1 can't go down to 0")
+  expect sitting.app.box.count(red_1x1) == 2
+
+  _ = sitting.press("\tby\tu\tu")
+  expect sitting.app.project() == Project {}
+}
+
+test "a redo that's refused on either page works once the mark is off" {
+  var sitting = Sitting.open(Project {})
+  _ = sitting.press("1 xu\t2xu\tb")
+  marked = sitting.app.project()
+  expect sitting.press("\tfr").contains("Layer 1 is built")
+  expect sitting.press("\txr").contains("can't go down to 0") and sitting.app.project() == marked
+
+  _ = sitting.press("\tby\tr\tr")
+  expect sitting.app.project() == Project {}
+}
+
+test "an empty layer is built just while a step above it is" {
+  var sitting = Sitting.open(Project { model: model_of(["", "R", "", "R", "R"]), box: full_box(3) })
+  _ = sitting.press("{to_steps}  b")
+  expect sitting.press("\t++ ").contains("Layer 3 is built")
+  _ = sitting.press("{to_steps}{left}by")
+  expect sitting.app.built.height == 2
+  _ = sitting.press("{left}by")
+  expect sitting.app.built == Built.nothing()
+}
+
+test "a pen that was left down can't draw on a layer that's been marked since" {
+  var sitting = Sitting.open(Project {})
+  expect sitting.press("d{to_steps}b\t{right}").contains("Layer 1 is built")
+  expect sitting.app.model.painted_cells().size == 1
+}
+
+test "the line of keys shows whole, and it and the help mention b" {
+  var sitting = at_half_whale()
+  keys = sitting.screen().lines()[23]
+  expect keys.starts_with("left/right") and keys.contains("b built") and keys.ends_with("q quit")
+  help = sitting.press("?")
+  expect help.contains("up to this step as built, so")
+    and help.contains("take the mark off a built step")
+  expect help.contains("esc close")
+}
