@@ -1,4 +1,4 @@
-import ./helpers { box_of, half_whale }
+import ./helpers { box_of, half_whale, model_of }
 import ./project { Project }
 import ./sitting { Sitting, left, right }
 import ./toy_box { all_pieces }
@@ -96,6 +96,7 @@ table Command | keys: Str {
   help        | "?u?"
   visit_steps | "\tuur\x1b[Z"
   visit_paint | "\x1b[Z xuuru\t"
+  toggle_mark | "\t by\x1b[Z"
 }
 
 type Commands = List<Command> where it.size <= 60
@@ -104,12 +105,28 @@ type Commands = List<Command> where it.size <= 60
 type Version { counts: Map<Piece, Int>, piece: Piece }
 
 // A plain version of the page. `at` is the current one of `versions`, and `digits` is a number
-// that's being typed.
-type Notebook { versions: List<Version>, at: Size = 0, chosen: Piece, digits: Text? = none }
+// that's being typed. While the model is marked, `built_in` is how many red 1x1 are in it.
+type Notebook {
+  versions: List<Version>,
+  at: Size = 0,
+  chosen: Piece,
+  digits: Text? = none,
+  built_in: Int? = none,
+}
 
 fn Notebook.count(self, piece: Piece) -> Int {
-  if piece == @chosen and @digits is some(digits) { return digits.to_int() else 0 }
+  if piece == @chosen and @typed() is some(typed) and not @is_too_low(piece, typed) { return typed }
   @versions[@at].counts.get(piece) else 0
+}
+
+fn Notebook.typed(self) -> Int? { (try @digits).to_int() else 0 }
+
+fn Notebook.is_too_low(self, piece: Piece, count: Int) -> Bool {
+  piece == red_1x1 and count < (@built_in else 0)
+}
+
+fn Notebook.can_go_to(self, at: Int) -> Bool {
+  @versions.get(at) is some(version) and not @is_too_low(red_1x1, version.counts[red_1x1])
 }
 
 fn Notebook.obey(edit self, command: Command) {
@@ -128,12 +145,16 @@ fn Notebook.obey(edit self, command: Command) {
       longer = "{(@digits else "").to_int() else 0}{digit}"
       if longer.size <= 4 { @digits = longer }
     }
-    :backspace => @digits = "{count}".first_bytes("{count}".size - 1)
+    :backspace => {
+      shown = "{@typed() else count}"
+      @digits = shown.first_bytes(shown.size - 1)
+    }
     :plus => @write(min(count + 1, 9999))
     :minus => @write(max(count - 1, 0))
     :clear | :delete => @write(0)
-    :undo => if @at > 0 { (@chosen, @at) = (@versions[@at].piece, @at - 1) }
-    :redo => if @versions.get(@at + 1) is some(next) { (@chosen, @at) = (next.piece, @at + 1) }
+    :undo => if @can_go_to(@at - 1) { (@chosen, @at) = (@versions[@at].piece, @at - 1) }
+    :redo => if @can_go_to(@at + 1) { (@chosen, @at) = (@versions[@at + 1].piece, @at + 1) }
+    :toggle_mark => @built_in = if @built_in is none { min(@count(red_1x1), 2) } else { none }
     :help | :visit_steps | :visit_paint => {}
   }
 }
@@ -146,7 +167,7 @@ fn Notebook.step(edit self, shapes: Int, colors: Int) {
 }
 
 fn Notebook.write(edit self, count: Int) {
-  if count == @count(@chosen) { return }
+  if count == @count(@chosen) or @is_too_low(@chosen, count) { return }
   var counts = copy @versions[@at].counts
   counts[@chosen] = count
   @versions.truncate(@at + 1)
@@ -158,7 +179,7 @@ fn Sitting.expect_to_follow(edit self, edit notebook: Notebook, command: Command
   @session.send_keys(command.keys)
   _ = @screen()
   notebook.obey(command)
-  expect @app.chosen_piece == notebook.chosen and @painted() == ["H13"]
+  expect @app.chosen_piece == notebook.chosen and @painted() == ["H13", "A1", "A3"]
   for piece in all_pieces() { expect @app.box.count(piece) == notebook.count(piece) }
 }
 
@@ -166,11 +187,16 @@ test "the keys count just as a notebook would, and undo goes back to the start" 
   commands: Commands,
 ) {
   box = box_of([(:red, :one_by_one, 10), (:red, :one_by_two, 1)])
-  var sitting = Sitting { app: App.new(box: box), session: ui.Session.new((30, 10)) }
+  var sitting = Sitting {
+    app: App.new(model_of(["", "R.R"]), box),
+    session: ui.Session.new((30, 10)),
+  }
+
   counts = Map.of(all_pieces(), piece => (piece, Int(box.count(piece))))
   var notebook = Notebook { versions: [Version { counts, piece: red_1x1 }], chosen: red_1x1 }
   _ = sitting.press("{right} {left}\t")
   for command in commands { sitting.expect_to_follow(edit notebook, command) }
+  if notebook.built_in is not none { sitting.expect_to_follow(edit notebook, :toggle_mark) }
   for _ in commands { sitting.expect_to_follow(edit notebook, :undo) }
   expect sitting.app.box == box
 }

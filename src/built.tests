@@ -196,3 +196,63 @@ test "the line of keys shows whole, and it and the help mention b" {
     and help.contains("take the mark off a built step")
   expect help.contains("esc close")
 }
+
+// Each of these starts and ends on the Paint page.
+table Move    | keys: Str {
+  higher      | "+"
+  lower       | "-"
+  leftward    | "\x1b[D"
+  rightward   | "\x1b[C"
+  paint       | " "
+  erase       | "x"
+  copy_below  | "c"
+  undo_paint  | "u"
+  redo_paint  | "r"
+  one_more    | "\t+\x1b[Z"
+  one_less    | "\t-\x1b[Z"
+  type_one    | "\t1\x1b[Z"
+  other_piece | "\t\x1b[B\x1b[Z"
+  undo_count  | "\tu\x1b[Z"
+  redo_count  | "\tr\x1b[Z"
+  next_step   | "\t\t \t"
+  step_back   | "\t\t\x1b[D\t"
+  b_then_no   | "\t\tbn\t"
+  b_then_yes  | "\t\tby\t"
+  next_run    | ""
+}
+
+type Moves = List<Move> where it.size <= 24
+
+fn blocks_below(plan: Plan, height: Int) -> List<Block> {
+  plan.blocks.filter(block => block.corner.layer < height)
+}
+
+test "whatever we do, built blocks stay, a mark changes no plan, and the file gives the same one" (
+  moves: Moves,
+) {
+  set_time_limit(120s)
+  row = "///////.........RRRR"
+  box = box_of([(:red, :one_by_one, 4), (:red, :one_by_two, 5)])
+  var sitting = Sitting.open(Project { model: model_of([row, row, row]), box })
+  var marked: (Int, Plan)? = none
+  _ = sitting.press("1")
+  for move in moves {
+    (before, old_height) = (copy sitting.app.plan, sitting.app.built.height)
+    if move is :next_run { sitting = sitting.reopened() }
+    _ = sitting.press("1{move.keys}")
+    (plan, height) = (sitting.app.plan, sitting.app.built.height)
+    expect sitting.app.is_planned()
+    expect height >= old_height or move is :b_then_yes
+    expect blocks_below(plan, min(height, old_height))
+      == blocks_below(before, min(height, old_height))
+    if height > old_height { marked = (height, before) }
+    if move is :next_run { expect plan == before and height == old_height }
+    if height == 0 { expect plan == make_plan(plan.model, plan.box) }
+    if marked is some((marked_height, marked_plan))
+        and marked_height == height
+        and marked_plan.model == plan.model
+        and marked_plan.box == plan.box {
+      expect plan == marked_plan
+    }
+  }
+}

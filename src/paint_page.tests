@@ -25,6 +25,8 @@ table Command | keys: Str {
   undo        | "u"
   redo        | "r"
   add_to_box  | "\t+\x1b[Z"
+  b_on_first  | "\t\t\x1b[Dby\t"
+  b_on_second | "\t\t\x1b[D\x1b[Cby\t"
 }
 
 type Commands = List<Command> where it.size <= 40
@@ -38,6 +40,8 @@ type Canvas {
   is_mirrored: Bool = false,
   past: List<Version> = [],
   future: List<Version> = [],
+  // The layers up to this one are built.
+  last_built: Int = -1,
 }
 
 fn Canvas.obey(edit self, command: Command) {
@@ -56,7 +60,7 @@ fn Canvas.obey(edit self, command: Command) {
     :paint => @dab([@cursor], @brush)
     :erase => @dab([@cursor], none)
     :pen => {
-      @is_pen_down = not @is_pen_down
+      @is_pen_down = not @is_pen_down and @cursor.layer > @last_built
       if @is_pen_down { @dab([@cursor], @brush) }
     }
     :fill => @dab(@patch(), @brush)
@@ -70,17 +74,34 @@ fn Canvas.obey(edit self, command: Command) {
     }
     :mirror => @is_mirrored = not @is_mirrored
     :undo => {
+      if @past.last() is some(last) and @changes_built(last.painted) { return }
       version = @past.pop() else return
       @future.push(Version { painted: @painted, cursor: version.cursor })
       (@painted, @cursor, @is_pen_down) = (version.painted, version.cursor, false)
     }
     :redo => {
+      if @future.last() is some(next) and @changes_built(next.painted) { return }
       version = @future.pop() else return
       @past.push(Version { painted: @painted, cursor: version.cursor })
       (@painted, @cursor, @is_pen_down) = (version.painted, version.cursor, false)
     }
     :add_to_box => {}
+    :b_on_first => @toggle_mark(0)
+    :b_on_second => @toggle_mark(1)
   }
+}
+
+fn Canvas.toggle_mark(edit self, wanted_step: Int) {
+  layers = Set.of(@painted.map((cell, _) => Int(cell.layer))).keys().sorted()
+  step = min(wanted_step, layers.size - 1)
+  layer = layers.get(step) else return
+  @last_built = if layer > @last_built { layer } else { layers.get(step - 1) else -1 }
+}
+
+fn Canvas.changes_built(self, next: Map<Cell, Paint>) -> Bool {
+  (@painted.keys() + next.keys()).any(
+    cell => cell.layer <= @last_built and @painted.get(cell) != next.get(cell)
+  )
 }
 
 fn Canvas.step(edit self, columns: Int, rows: Int) {
@@ -117,7 +138,7 @@ fn Canvas.dab(edit self, cells: [Cell], paint: Paint?) {
 }
 
 fn Canvas.change_to(edit self, next: Map<Cell, Paint>) {
-  if next == @painted { return }
+  if next == @painted or @changes_built(next) { return }
   @past.push(Version { painted: @painted, cursor: @cursor })
   (@painted, @future) = (next, [])
 }
@@ -132,6 +153,7 @@ fn expect_to_agree(commands: [Command]) {
     if command is :add_to_box { added += 1 }
 
     expect app.cursor == canvas.cursor and app.box.total() == added
+    expect app.built.height == canvas.last_built + 1
     expect app.model.painted_cells().size == canvas.painted.size
     expect canvas.painted.all((cell, paint) => app.model.paint_at(cell) == paint)
   }
