@@ -1,7 +1,7 @@
 // The program's state, and what each command does to it. This module knows nothing about the
 // screen.
 import ./box_history { BoxHistory }
-import ./built { Built, Refusal }
+import ./built { Built, Refusal, keeps }
 import ./model { Model }
 import ./paint { Color, Paint }
 import ./plan { Plan }
@@ -50,6 +50,23 @@ pub type App {
   // Why the last save failed, if it did.
   pub save_failure: Text? = none,
 }
+  // Even a plan that's out of date has just the built blocks in the built layers.
+  claim keeps(@plan, @built.height, @built.blocks) and @plan.settles_ties()
+  // The box never has too low a count, even in the middle of a number.
+  claim every piece: Piece {
+    @box.count(piece) >= @built.blocks.count(block => block.piece == piece)
+  }
+  claim @box_history.can_abandon(@built)
+  // The harm: a block on the table that the steps no longer have.
+  claim every method except [take_apart] {
+    @built.height >= old @built.height
+      and every block in old @built.blocks { @plan.blocks.has(block) }
+  }
+  claim every method {
+    every cell: Cell {
+      if cell.layer < old @built.height { @model.paint_at(cell) == (old @model).paint_at(cell) }
+    }
+  }
 
 pub fn App.new(
   model: Model = Model.new(),
@@ -85,13 +102,22 @@ pub fn App.turn_page(edit self, pages: Int) {
 // Marks the step for this layer, and every step before it.
 pub fn App.mark_built(edit self, layer: Layer) {
   require @is_planned() and not @built.has(layer)
+  claim @plan == old @plan and @built.height == layer + 1
 
+  // Planning the same painting and box again gives this plan back.
+  claim make_plan(@model, @box, @built) == old @plan
+
+  @end_number()
   @built = Built.up_to(@plan, layer)
 }
 
 // Takes the marks off the step for this layer and every later one, and plans them again.
 pub fn App.take_apart(edit self, layer: Layer) {
   require @built.has(layer)
+  claim @built.height <= layer
+  claim every block in old @built.blocks {
+    if block.corner.layer < layer { @built.blocks.has(block) and @plan.blocks.has(block) }
+  }
 
   // Any empty layers under this one were only built because it was.
   height = if steps_of(@plan).last_where(step => step.layer < layer) is some(below) {

@@ -16,6 +16,11 @@ pub fn BoxHistory.new() -> BoxHistory { BoxHistory {} }
 
 pub fn BoxHistory.is_mid_change(self) -> Bool { @unfinished is not none }
 
+// Abandoning the change that's under way would leave enough for what's built.
+pub spec fn BoxHistory.can_abandon(self, built: Built) -> Bool {
+  if @unfinished is some(reversal) { reversal.count >= built.count(reversal.piece) }
+}
+
 // The counts that one piece is given are all one change, until that's finished.
 pub fn BoxHistory.apply(edit self, edit box: ToyBox, piece: Piece, count: Count) {
   if @unfinished?.piece != piece {
@@ -42,6 +47,8 @@ pub fn BoxHistory.abandon_change(edit self, edit box: ToyBox) {
 // Returns the piece whose count it changed, or none if there's nothing to undo. If too many are
 // built in, it fails, and the change can still be undone later.
 pub fn BoxHistory.undo(edit self, edit box: ToyBox, built: Built) -> Piece? {
+  claim if fails and not (old self).is_mid_change() { identical(self, old self) and box == old box }
+
   @finish_change(box)
   last = try @past.last()
   @future.push(restore(edit box, built, last))
@@ -50,6 +57,8 @@ pub fn BoxHistory.undo(edit self, edit box: ToyBox, built: Built) -> Piece? {
 }
 
 pub fn BoxHistory.redo(edit self, edit box: ToyBox, built: Built) -> Piece? {
+  claim if fails and not (old self).is_mid_change() { identical(self, old self) and box == old box }
+
   @finish_change(box)
   next = try @future.last()
   @past.push(restore(edit box, built, next))

@@ -14,6 +14,19 @@ pub type Built {
   // would give other blocks, and spoil a printout.
   pub readonly marked_plan: Plan? = none,
 }
+  claim every block in @blocks { block.corner.layer < @height }
+  claim if @marked_plan is some(plan) { plan.settles_ties() and keeps(plan, @height, @blocks) }
+
+// Below this height, the plan has these blocks and no others, and it has a piece for each.
+pub spec fn keeps(plan: Plan, height: Int, blocks: [Block]) -> Bool {
+  (every block: Block {
+    if block.corner.layer < height { plan.blocks.has(block) == blocks.has(block) }
+  })
+    and every piece: Piece {
+      blocks.count(block => block.piece == piece)
+        <= plan.blocks.count(block => block.piece == piece)
+    }
+}
 
 pub fn Built.nothing() -> Built { Built {} }
 
@@ -24,6 +37,8 @@ pub fn Built.new(height: Height, blocks: [Block]) -> Built {
 
 // Marks this layer of the plan, and those below it.
 pub fn Built.up_to(plan: Plan, layer: Layer) -> Built {
+  proved require plan.settles_ties()
+
   Built {
     height: layer + 1,
     blocks: plan.blocks.filter(block => block.corner.layer <= layer),

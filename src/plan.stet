@@ -91,6 +91,17 @@ pub fn Plan.new(model: Model, box: ToyBox, proposed: [Block]) -> Plan {
   Plan { model, box, blocks, unfilled, sculpture: largest_group(blocks) }
 }
 
+// Checks the blocks as `Plan.new` does, in the order that settles a tie between groups.
+pub fn Plan.in_order(model: Model, box: ToyBox, proposed: [Block]) -> Plan {
+  claim if succeeds {
+    result.model == model and result.box == box and result.settles_ties()
+  }
+
+  claim if succeeds { is_permutation(result.blocks, proposed) }
+
+  Plan.new(model, box, proposed.sorted_by(block => block.corner.order()))
+}
+
 // A chain of joins leads to this block from the rest of the sculpture.
 pub spec fn Plan.holds(self, index: Int) -> Bool {
   @sculpture is some(group) and group.distances.get(index) is some(some(_))
@@ -106,6 +117,13 @@ pub spec fn Plan.outranks(self, rival: Group) -> Bool {
       or (studs_in(group, @blocks) == studs_in(rival, @blocks)
         and (ours.corner.layer, ours.corner.row, ours.corner.column)
           <= (theirs.corner.layer, theirs.corner.row, theirs.corner.column)))
+}
+
+// A tie for the most studs goes to the group that starts lowest, and then farthest back and left.
+pub spec fn Plan.settles_ties(self) -> Bool {
+  every rival: Group {
+    if is_group_of(rival, @blocks) { @outranks(rival) }
+  }
 }
 
 // Whether the block at this position in `blocks` would fall off.

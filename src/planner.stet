@@ -1,7 +1,7 @@
 // Chooses the blocks for a model.
 import random
 import ./block { Block }
-import ./built { Built }
+import ./built { Built, keeps }
 import ./joins { Group, is_group_of }
 import ./laying { Taste, fill, hardest_first }
 import ./model { Model }
@@ -20,16 +20,23 @@ pub fn make_plan(model: Model, box: ToyBox, built: Built = Built.nothing()) -> P
     if is_group_of(rival, result.blocks) { result.outranks(rival) }
   }
 
+  claim keeps(result, built.height, built.blocks)
+  claim if built.marked_plan is some(marked) and marked.model == model and marked.box == box {
+    result == marked
+  }
+
   if built.marked_plan is some(marked) and marked.model == model and marked.box == box {
     return marked
   }
 
-  blocks = (built.blocks + lay_the_rest(model, box, built)).sorted_by(block => block.corner.order())
-  Plan.new(model, box, blocks) catch e { panic("the planner broke a rule: {e.name}") }
+  blocks = built.blocks + lay_the_rest(model, box, built)
+  Plan.in_order(model, box, blocks) catch e { panic("the planner broke a rule: {e.name}") }
 }
 
 // Chooses the blocks for the layers that aren't built.
 fn lay_the_rest(model: Model, box: ToyBox, built: Built) -> List<Block> {
+  claim every block in result { not built.has(block.corner.layer) }
+
   var bench = Workbench.new(model, box, built), rng = random.new(1)
   cells = hardest_first(bench.model, bench.model.painted_cells())
   fill(edit bench, cells, Taste {}, edit rng)

@@ -155,9 +155,7 @@ fn read_built(saved: SavedBuilt, model: Model, box: ToyBox) -> Built {
 }
 
 fn checked_plan(model: Model, box: ToyBox, blocks: [Block], subject: Str) -> Plan {
-  Plan.new(model, box, blocks.sorted_by(block => block.corner.order())) catch e {
-    fail Invalid { reason: "{subject} {e.fault}" }
-  }
+  Plan.in_order(model, box, blocks) catch e { fail Invalid { reason: "{subject} {e.fault}" } }
 }
 
 fn read_blocks(layers: [List<Text>], first_layer: Height) -> List<Block> {

@@ -134,5 +134,15 @@ pub fn pieces_for(blocks: [Block]) -> List<Need> {
 
 // The pieces to take out of the box for the steps that aren't built.
 pub fn pieces_left(plan: Plan, built: Built) -> List<Need> {
+  claim every need in result {
+    need.count == plan.blocks.count(
+      block => block.piece == need.piece and block.corner.layer >= built.height
+    )
+  }
+
+  claim every block in plan.blocks {
+    if block.corner.layer >= built.height { result.count(need => need.piece == block.piece) == 1 }
+  }
+
   pieces_for(plan.blocks.filter(block => not built.has(block.corner.layer)))
 }

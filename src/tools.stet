@@ -48,6 +48,8 @@ pub fn History.apply(edit self, edit model: Model, built: Built, dabs: [Dab], cu
 
 // Returns where the change was made, or none if there's nothing to undo.
 pub fn History.undo(edit self, edit model: Model, built: Built) -> Cell? {
+  claim if fails { identical(self, old self) }
+
   last = try @past.last()
   @future.push(apply_dabs(edit model, built, last.dabs, last.cursor))
   _ = @past.pop()
@@ -55,6 +57,8 @@ pub fn History.undo(edit self, edit model: Model, built: Built) -> Cell? {
 }
 
 pub fn History.redo(edit self, edit model: Model, built: Built) -> Cell? {
+  claim if fails { identical(self, old self) }
+
   next = try @future.last()
   @past.push(apply_dabs(edit model, built, next.dabs, next.cursor))
   _ = @future.pop()
@@ -62,12 +66,20 @@ pub fn History.redo(edit self, edit model: Model, built: Built) -> Cell? {
 }
 
 fn apply_dabs(edit model: Model, built: Built, dabs: [Dab], cursor: Cell) -> Reversal {
+  claim every cell: Cell {
+    if fails or built.has(cell.layer) { model.paint_at(cell) == (old model).paint_at(cell) }
+  }
+
   // A tool says that its layer is built even if it has nothing to paint there.
   built.check_layer(cursor.layer)
   for dab in dabs { built.check_layer(dab.cell.layer) }
 
   var replaced = List<Dab>()
   for dab in dabs {
+    invariant every cell: Cell {
+      if built.has(cell.layer) { model.paint_at(cell) == (old model).paint_at(cell) }
+    }
+
     before = model.paint_at(dab.cell)
     if before == dab.paint { continue }
     replaced.push(Dab { cell: dab.cell, paint: before })
