@@ -15,9 +15,9 @@ views are wrong. On a smaller screen a step's picture may not fit, and then the 
     tmp/main boat.json --box-from whale.json   # start a new model with the same toy box
     tmp/main whale.json --steps > steps.txt    # write out the steps, to print on paper
 
-The model and the box are saved in the file as you go. If they can't be, the screen says "Not saved",
-and they're printed when you quit, in place of any steps, for you to copy into a file. Closing the
-window loses that work, so quit with `q`.
+The model, the box and what you've built are saved in the file as you go. If they can't be, the screen
+says "Not saved", and they're printed when you quit, in place of any steps, for you to copy into a
+file. Closing the window loses that work, so quit with `q`.
 
 Tab turns between three pages:
 
@@ -27,7 +27,8 @@ Tab turns between three pages:
 - **Toy box.** Move to a size and a color, and type how many you have. `3/12` means that the plan
   uses 3 of your 12. Undo covers the box too: `u` takes back the last change to a count, and `r`
   redoes it.
-- **Steps.** Left and Right go through the layers, with the pieces to take out for each.
+- **Steps.** Left and Right go through the layers, with the pieces to take out for each. `b` marks
+  the open step, and every step before it, as built.
 
 `q` quits, and `p` quits and prints the steps.
 
@@ -36,14 +37,39 @@ on, paint across its joint in the next layer, in one color. The planner makes a 
 so it can leave a gap or a loose block that a patient person could avoid. That's common if the box has
 no pieces to spare, and rare if it has plenty.
 
+## Building over several evenings
+Any change to the painting or the box can rearrange every block that isn't built. So when you stop for
+the night, press `b` on the last step that you've finished. That changes no step, so a printout stays
+good, and next time Steps opens where you left off.
+
+After a change, only the layers above the built ones are planned again, from the pieces that are left.
+Put the painting and the box back as they were at the marking, and the whole plan comes back too.
+
+- A built layer can't be painted, even by undo or redo, and a gap in it stays a gap. You can still
+  look at it, and copy it to the layer above.
+- A count is all that you own, built in or not, so it can't go below the number that are built in.
+- The printout still has every step, but "Take these out of the box" leaves out the built ones.
+
+To change a built step, take it apart, and press `b` on it and then `y`. That takes the mark off it
+and every later step, and they're planned again. An undo or redo that was refused will then work.
+
 ## How sure it is
-**Checked on every plan,** by a check that's proved to refuse every bad plan and no good one:
+**Checked on every plan,** by a check that's proved to refuse every bad plan and no good one. It
+takes in the built blocks too, and they go through it when a file is opened:
 - Blocks cover only painted cells, in the paint's color, and no two take up the same space.
 - No piece is used more often than the box holds it.
 
 The planner isn't proved to pass that check. If it ever failed, you'd get an error and no plan.
 
 **Proved:**
+- While the program runs, a built block stays in the plan, just as it is, until its step's mark comes
+  off. No other block gets into a built layer, and that layer's paint never changes.
+- Marking a step leaves the plan as it is, and planning the same painting and box with those marks
+  gives that plan again. That the marks and that plan come back from the file is only tested.
+- No count in the box is ever below the number that are built in, even while a number is being typed.
+  That every other count is accepted, and what the page says, are only tested.
+- Refusing an undo or a redo leaves its history as it was. That it works later is only tested.
+- The list of pieces to take out counts just the blocks of the unbuilt steps.
 - The cells that are marked as unfilled are exactly the painted ones that have no block. While the
   plan catches up with your painting, only the cells that you've changed lose their marks.
 - Two blocks count as joined exactly when one overlaps the other in the next layer.
@@ -61,8 +87,9 @@ The planner isn't proved to pass that check. If it ever failed, you'd get an err
 - Undoing or redoing a count never changes the painting or its history, and undoing or redoing paint
   never changes the box or its history. That each page's `u` and `r` do the right one is only tested.
 - Undoing a change to a count puts back every count, and what there is to undo, as they were before
-  it, however many numbers the change went through. That every key's change is recorded, which keys
-  make up one change, and that redo brings it back, are only tested.
+  it, however many numbers the change went through, so long as the old count covers what's built in.
+  That every key's change is recorded, which keys make up one change, and that redo brings it back,
+  are only tested.
 - Only the code that saves a sculpture can change a file, and `--steps` never runs it. That code is
   run whenever the screen closes, unless the program crashes or is killed. That your work then gets
   into the file is only tested.
@@ -71,8 +98,8 @@ The proofs stop at those marks, lists and colors, and before any characters are 
 take the colors, the sizes and the cells that a block of each size covers as given.
 
 **Only tested:**
-- That the planner finds good plans, gives the same one each time, and leaves no piece in the box
-  that would fit a gap.
+- That the planner finds good plans, bridges built joints, gives the same plan each time, and leaves
+  no piece in the box that would fit a gap in an unbuilt layer.
 - The printed text. A test follows it as a builder would, on generated plans, and checks each piece's
   size and color, the pictures, the warnings and the totals against the model and the box.
 - The screen. Each cell of the slice and each pixel of the side views is checked on generated plans.
@@ -80,7 +107,10 @@ take the colors, the sizes and the cells that a block of each size covers as giv
 - That "Picture cut off" shows just when part of a step is out of sight. A test counts what's on the
   screen, for generated steps and window sizes.
 - The keys, the painting tools and their undo, which are compared with a plain canvas. The toy box's
-  keys are compared with a plain list of every version of the box.
+  keys are compared with a plain list of every version of the box. Both put marks on and take them
+  off.
+- That `b` marks the right steps, and that only `y` takes marks off. Generated runs of painting,
+  counting, marking and opening the file again check what happens to the plan.
 - That the plan catches up with your painting, and that the steps are never for an older one.
 - What a save does: that it happens each second, reads back the same, and leaves somebody else's file
   alone. That includes a power cut, a full disk, two copies of the program on one file, and a file
