@@ -19,11 +19,13 @@ pub fn show(edit app: App) {
     app.update_plan()
   }
 
-  // A refusal shows until the next key.
-  ui.intercept_keys(_ => {
-    app.refusal = none
-    false
-  })
+  // A refusal shows until the next key. Intercepting all the time would slow down every key.
+  if app.refusal is not none {
+    ui.intercept_keys(_ => {
+      app.refusal = none
+      false
+    })
+  }
 
   header(app)
   if app.save_failure is some(reason) { ui.label("Not saved: {reason}", style: look.warning) }
