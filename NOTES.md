@@ -1,9 +1,9 @@
 # Notes
 
 ## Open questions about the spec
-- **Should taking a mark off keep the plan, if nothing else has changed?** The ticket says that the
-  steps are planned again, so they are. If earlier steps stay built, the new plan can differ from a
-  printout, even when the mark was only a slip of the finger.
+- **What should `i` do when layer 16 is painted?** The ticket moves every layer up, but that one has
+  nowhere to go. Pushing it off the top would lose paint that may be out of sight, against rule 7. So
+  `i` is refused, and says why. `t` on layer 16 makes room.
 
 ## Rules that must always hold
 1. A block covers only cells that we painted, in its color or in "any color".
@@ -22,6 +22,8 @@
 12. Marking a step never changes the plan.
 13. Rules 1 to 3 include the built blocks. So the paint of a built layer never changes, and neither
     the plan nor the file ever has a count below the number that are built in.
+14. One `u` after `i` or `t` has changed the painting brings it back exactly.
+15. Neither `i` nor `t` changes the box, or a layer below the open one.
 
 ## Other rules
 - The space is 24 by 16 studs, and 16 layers.
@@ -35,6 +37,11 @@
   the box. A small change to either may rearrange any block that isn't built.
 - Whenever the painting, the box and the marks are as they were just after the latest marking, so is
   the whole plan, even in a later run.
+- `y` changes no block if some step stays built, the painting and the box are as they were at the
+  latest marking, and the plan has no gap and no loose block. That plan then lasts as a marked one
+  does. Otherwise `y` plans the freed steps again.
+- A marking is still the latest after its mark has come off, even by a `y` that planned again. If a
+  file has marks but no record of that marking, `y` plans again until we next mark a step.
 - A layer is built if it's at or below the last built step, painted or not. So taking a step's mark
   off also frees the empty layers just under it.
 - A gap in a built layer stays a gap. Gaps, loose blocks and blocks to hold are worked out over the
@@ -43,7 +50,12 @@
   cancels, even `q` or Ctrl-C.
 - Steps first opens at the first unbuilt step, or else the last.
 - Every painting tool is refused on a built layer, even if it would change nothing, and the pen
-  doesn't go down there.
+  doesn't go down there. That includes `i` and `t`.
+- An undo or a redo on Paint is refused just if it would change the paint of a built layer. So a `t`
+  among layers that are alike can be undone even once the layer where we pressed it is built.
+- `i` and `t` ignore the brush and the mirror, and leave the cursor where it is. They lift the pen, even
+  if they're refused or change nothing. Each is one change, unless it leaves the painting as it was,
+  and then it keeps what could be redone. They do nothing on the other pages, and don't end a number.
 - The reason for a refusal takes the place of the line of keys, until the next key. A refused undo or
   redo doesn't move the cursor or choose a piece.
 - While a typed number is below the number that are built in, the count is as it was before that
