@@ -10,7 +10,7 @@ import ./project { Project }
 import ./scene { Scene }
 import ./space { Cell, Layer }
 import ./steps { steps_of }
-import ./tools { Dab, History, copy_from_below, flood, mirrored }
+import ./tools { Dab, History, copy_from_below, flood, lower_onto, mirrored, raise_from }
 import ./toy_box { Count, Piece, Shape, ToyBox }
 
 pub table Page | title: Str {
@@ -166,6 +166,20 @@ pub fn App.erase(edit self) { @apply([Dab { cell: @cursor, paint: none }]) }
 pub fn App.fill(edit self) { @apply(flood(@model, @cursor, @brush)) }
 
 pub fn App.copy_layer_below(edit self) { @record(copy_from_below(@model, @cursor)) }
+
+pub fn App.insert_layer(edit self) {
+  @is_pen_down = false
+
+  // Making room wouldn't help on a built layer, so that reason comes first.
+  @built.check_layer(@cursor.layer) catch e { return @refuse(e) }
+  dabs = raise_from(@model, @cursor.layer) catch e { return @refuse(e) }
+  @record(dabs)
+}
+
+pub fn App.remove_layer(edit self) {
+  @is_pen_down = false
+  @record(lower_onto(@model, @cursor.layer))
+}
 
 fn App.apply(edit self, dabs: [Dab]) {
   if @is_mirrored { @record(mirrored(dabs)) } else { @record(dabs) }

@@ -13,6 +13,8 @@ const entries = [
   ("d", "put the pen down to draw as you move, or lift it"),
   ("f", "fill the patch that the cursor is in"),
   ("c", "copy the layer below"),
+  ("i", "put an empty layer in: this one and all above go up"),
+  ("t", "take this layer out: all above it come down"),
   ("m", "mirror what you paint, from back to front"),
   ("u  r", "undo or redo painting, or a count in the toy box"),
   ("n", "go to the next gap or loose block"),

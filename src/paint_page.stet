@@ -61,6 +61,8 @@ fn commands(edit app: App) {
   if is_typed('d') { app.toggle_pen() }
   if is_typed('f') { app.fill() }
   if is_typed('c') { app.copy_layer_below() }
+  if is_typed('i') { app.insert_layer() }
+  if is_typed('t') { app.remove_layer() }
   if is_typed('m') { app.is_mirrored = not app.is_mirrored }
   if is_typed('u') { app.undo_painting() }
   if is_typed('r') { app.redo_painting() }

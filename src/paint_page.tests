@@ -1,9 +1,14 @@
 // Types at the real screen, and does the same to a plain canvas that keeps a whole copy for each
 // undo.
-import ./helpers { half_whale }
+import ./booklet { booklet }
+import ./helpers { box_of, half_whale, model_of }
+import ./model { Model }
 import ./paint { Paint }
+import ./project { Project }
 import ./sitting { Sitting, left, right }
 import ./space { Cell, cells_in }
+import ./steps { steps_of }
+import ./toy_box { Piece }
 import ./view
 
 table Command | keys: Str {
@@ -21,6 +26,8 @@ table Command | keys: Str {
   pen         | "d"
   fill        | "f"
   copy_below  | "c"
+  put_in      | "i"
+  take_out    | "t"
   mirror      | "m"
   undo        | "u"
   redo        | "r"
@@ -72,6 +79,10 @@ fn Canvas.obey(edit self, command: Command) {
 
       @change_to(next)
     }
+    :put_in | :take_out => {
+      @is_pen_down = false
+      if @cursor.layer > @last_built { @restack(command) }
+    }
     :mirror => @is_mirrored = not @is_mirrored
     :undo => {
       if @past.last() is some(last) and @changes_built(last.painted) { return }
@@ -89,6 +100,25 @@ fn Canvas.obey(edit self, command: Command) {
     :b_on_first => @toggle_mark(0)
     :b_on_second => @toggle_mark(1)
   }
+}
+
+// Treats the layers as a stack of sheets.
+fn Canvas.restack(edit self, command: Command) {
+  var sheets = List.filled(16, Map<Cell, Paint>())
+  for cell, paint in @painted { sheets[cell.layer][cell] = paint }
+  if command is :put_in {
+    if not sheets[15].is_empty() { return }
+    sheets.insert(@cursor.layer, Map())
+  } else {
+    _ = sheets.remove(@cursor.layer)
+  }
+
+  var next = Map<Cell, Paint>()
+  for layer, sheet in sheets {
+    for cell, paint in sheet { next[Cell { ..cell, layer }] = paint }
+  }
+
+  @change_to(next)
 }
 
 fn Canvas.toggle_mark(edit self, wanted_step: Int) {
@@ -163,6 +193,10 @@ test "the keys paint just what a plain canvas would" (commands: Commands) {
   expect_to_agree(commands)
 }
 
+test "they do so too with one layer to spare at the top" (commands: Commands) {
+  expect_to_agree([Command.paint] + List.filled(14, Command.put_in) + commands)
+}
+
 test "a copy ignores the mirror" { expect_to_agree([:paint, :mirror, :higher, :copy_below]) }
 
 test "undo leaves the box alone, and lifts the pen" {
@@ -176,7 +210,7 @@ test "a fill is mirrored" {
 test "no tool changes a built layer, and the page says so until the next key" {
   var sitting = Sitting.open(half_whale())
   expect sitting.press("+").contains("Layer 2 of 16, built")
-  for keys in ["x", " ", "f", "c", "d", "m ", "ef"] {
+  for keys in ["x", " ", "f", "c", "i", "t", "d", "m ", "ef"] {
     expect sitting.press(keys).contains("Layer 2 is built")
     expect not sitting.press("{left}{right}").contains("is built")
     expect sitting.app.model == half_whale().model
@@ -197,4 +231,112 @@ test "a built layer can be copied to the layer above" {
     model.paint_at(cell) is none
       or model.paint_at(cell) == model.paint_at(Cell { ..cell, layer: 3 })
   })
+}
+
+test "i lifts the roof, c fills the space, and two undos take both back" {
+  (walls, roof) = ("BBBB/BBBB/BBBB/BBBB", "RRRR/RRRR/RRRR/RRRR")
+  box = box_of([(:blue, :two_by_four, 4), (:red, :two_by_four, 2)])
+  house = Project { model: model_of([walls, roof]), box }
+  var sitting = Sitting.open(house)
+  screen = sitting.press(each("+i", "+I"))
+  expect screen.contains("Layer 2 of 16") and screen.contains("4 blocks, 3 would fall off")
+  expect sitting.app.model == model_of([walls, "", roof])
+  expect sitting.press("c").contains("6 blocks, and it holds together!")
+  _ = sitting.press("uu")
+  expect sitting.app.project() == house
+}
+
+test "i raises the whole whale, and t brings back its printed steps" {
+  whale = Project.whale()
+  var sitting = Sitting.open(whale)
+  printed = booklet(sitting.app.plan)
+  _ = sitting.press("i")
+  expect steps_of(sitting.app.plan).map(step => step.layer + 1) == List.filled_by(11, at => at + 2)
+  for layer in 0..11 {
+    expect cells_in(layer).all(cell => {
+      sitting.app.model.paint_at(Cell { ..cell, layer: layer + 1 }) == whale.model.paint_at(cell)
+    })
+  }
+
+  _ = sitting.press("t")
+  expect booklet(sitting.app.plan) == printed
+}
+
+test "t makes the whale shorter, and that can be undone, redone and saved" {
+  var sitting = Sitting.open(Project.whale())
+  _ = sitting.press("+".repeat(9) + "t")
+  shorter = copy sitting.app.model
+  spout = shorter.painted_cells().filter(cell => cell.layer == 9)
+  expect spout.map(cell => cell.name()) == ["H5", "H6", "H8", "H9", "I5", "I6", "I8", "I9"]
+  expect spout.all(cell => shorter.paint_at(cell) == :only(:white))
+  expect steps_of(sitting.app.plan).size == 10
+
+  _ = sitting.press("u")
+  expect sitting.app.project() == Project.whale()
+  _ = sitting.press("r")
+  saved = Project.from_json(sitting.app.project().to_json())
+  expect saved.model == shorter and saved.box.total() == 176
+}
+
+test "above the painting, i and t change nothing, and keep what could be redone" {
+  var sitting = Sitting.open(Project.whale())
+  _ = sitting.press("xu" + "+".repeat(11))
+  for key in ["i", "t"] {
+    expect sitting.press(key).contains("Layer 12 of") and sitting.app.project() == Project.whale()
+  }
+
+  screen = sitting.press("r")
+  expect screen.contains("Layer 1 of") and screen.contains("H12: not painted")
+}
+
+test "i lifts the pen, ignores the mirror, and leaves the cursor" {
+  var sitting = Sitting.open(Project {})
+  _ = sitting.press("dmi{right}")
+  expect sitting.app.model.painted_cells() == [Cell { column: 11, row: 7, layer: 1 }]
+  expect sitting.app.cursor == Cell { column: 12, row: 7, layer: 0 } and not sitting.app.is_pen_down
+}
+
+test "i and t lift the pen even if they change nothing, or are refused" {
+  var sitting = Sitting.open(Project {})
+  expect sitting.press(each("dx", "d\t\tb\t", "+++++++++++++++d")).contains("pen down")
+  expect not sitting.press(each("i", "t")).contains("pen down")
+}
+
+test "i and t do nothing on the other pages, even in the middle of a number" {
+  var sitting = Sitting.open(Project.whale())
+  for key in ["\t", "1", "i", "t", "2", "\r", "\t", "i", "t"] {
+    _ = sitting.press(key)
+    expect sitting.app.model == Project.whale().model
+  }
+
+  expect sitting.app.box.count(Piece { shape: :one_by_one, color: :red }) == 12
+}
+
+// One cell in layer 1, and one in layer 16.
+fn floor_and_ceiling() -> Model { model_of(["R"] + List.filled(14, ""[..]) + ["B"]) }
+
+test "i won't push paint off the top, and says why, until t makes room" {
+  var sitting = Sitting.open(Project { model: floor_and_ceiling() })
+  screen = sitting.press(" u" + "+".repeat(each(0, 7, 15)) + "i")
+  expect screen.contains("Layer 16 is painted, so there's no room for another layer")
+  expect sitting.app.model == floor_and_ceiling()
+  expect sitting.press("r").contains("H12: blue")
+
+  _ = sitting.press("u" + "+".repeat(15) + "t" + "-".repeat(15) + "i")
+  expect sitting.app.model == model_of(["", "R"])
+}
+
+test "on a built layer, i says so even if there's no room either" {
+  var sitting = Sitting.open(Project { model: floor_and_ceiling() })
+  expect sitting.press("\t\tb\ti").contains("Layer 1 is built")
+}
+
+test "the help explains i and t, and shows whole" {
+  var sitting = Sitting.open(Project {})
+  help = sitting.press("?")
+  expect help.contains("put an empty layer in: this one and all above go up")
+    and help.contains("take this layer out: all above it come down")
+  expect ["Keys", "arrows    move", "is the layer below", "esc close"].all(
+    text => help.contains(text)
+  )
 }

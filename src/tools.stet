@@ -1,8 +1,8 @@
 // What each painting tool would change, and the history that lets a change be undone.
-import ./built { Built }
+import ./built { Built, Refusal }
 import ./model { Model }
 import ./paint { Paint }
-import ./space { Cell, cells_in, row_count }
+import ./space { Cell, Layer, all_cells, cells_in, layer_count, row_count }
 
 // With none, the cell is erased.
 pub data Dab { cell: Cell, paint: Paint? }
@@ -23,6 +23,31 @@ pub fn flood(model: Model, start: Cell, paint: Paint?) -> List<Dab> {
 pub fn copy_from_below(model: Model, cursor: Cell) -> List<Dab> {
   cells_in(cursor.layer)
     .filter_map(cell => Dab { cell, paint: try model.paint_at(try cell.moved(layers: -1)) })
+}
+
+// Empties this layer, and moves its paint and all that's above it up by one. Fails if that would
+// push paint out of the space.
+pub fn raise_from(model: Model, layer: Layer) -> List<Dab> {
+  if cells_in(layer_count - 1).any(cell => model.paint_at(cell) is not none) {
+    fail Refusal { message: "Layer {layer_count} is painted, so there's no room for another layer" }
+  }
+
+  cells_from(layer).map(cell => Dab {
+    cell,
+    paint: if cell.layer == layer { none } else { paint_over(model, cell, -1) },
+  })
+}
+
+// Moves all that's above this layer down by one, which leaves the top layer empty.
+pub fn lower_onto(model: Model, layer: Layer) -> List<Dab> {
+  cells_from(layer).map(cell => Dab { cell, paint: paint_over(model, cell, 1) })
+}
+
+fn cells_from(layer: Layer) -> List<Cell> { all_cells().filter(cell => cell.layer >= layer) }
+
+// The paint that's this many layers higher. There's none outside the space.
+fn paint_over(model: Model, cell: Cell, layers: Int) -> Paint? {
+  model.paint_at(try cell.moved(layers: layers))
 }
 
 // Adds the same dabs on the other side of the middle, from back to front.
