@@ -340,3 +340,21 @@ test "the help explains i and t, and shows whole" {
     text => help.contains(text)
   )
 }
+
+// Of two layers that are alike, taking out the first changes only the second.
+test "undo and redo work if they change no built layer, even where t was pressed on one" {
+  var sitting = Sitting.open(Project { model: model_of(["R", "R"]) })
+  expect sitting.press("t\t\tb\t").contains("Layer 1 of 16, built")
+  expect not sitting.press("u").contains("is built") and sitting.app.model == model_of(["R", "R"])
+  expect not sitting.press("r").contains("is built") and sitting.app.model == model_of(["R"])
+}
+
+test "an undo of i or t that would move a built layer waits until the mark is off" {
+  model = model_of(["R", "G", "B"])
+  var sitting = Sitting.open(Project { model })
+  _ = sitting.press("+{each("i", "t")}\t\t b\t")
+  marked = sitting.app.project()
+  expect sitting.press("u").contains("is built") and sitting.app.project() == marked
+  _ = sitting.press("\t\tby\tu")
+  expect sitting.app.model == model
+}

@@ -65,6 +65,8 @@ pub fn History.new() -> History { History {} }
 
 // This, `undo` and `redo` fail, and change nothing, if a built layer is in the way.
 pub fn History.apply(edit self, edit model: Model, built: Built, dabs: [Dab], cursor: Cell) {
+  // A tool says that its layer is built even if it has nothing to paint there.
+  built.check_layer(cursor.layer)
   reversal = apply_dabs(edit model, built, dabs, cursor)
   if reversal.dabs.is_empty() { return }
   @past.push(reversal)
@@ -95,8 +97,6 @@ fn apply_dabs(edit model: Model, built: Built, dabs: [Dab], cursor: Cell) -> Rev
     if fails or built.has(cell.layer) { model.paint_at(cell) == (old model).paint_at(cell) }
   }
 
-  // A tool says that its layer is built even if it has nothing to paint there.
-  built.check_layer(cursor.layer)
   for dab in dabs { built.check_layer(dab.cell.layer) }
 
   var replaced = List<Dab>()
