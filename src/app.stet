@@ -79,7 +79,7 @@ pub fn App.new(
 
 pub fn App.project(self) -> Project { Project { model: @model, box: @box, built: @built } }
 
-pub fn App.is_planned(self) -> Bool { @plan.model == @model and @plan.box == @box }
+pub fn App.is_planned(self) -> Bool { @plan.is_for(@model, @box) }
 
 pub fn App.update_plan(edit self) {
   claim @plan.model == @model and @plan.box == @box
@@ -111,9 +111,10 @@ pub fn App.mark_built(edit self, layer: Layer) {
   @built = Built.up_to(@plan, layer)
 }
 
-// Takes the marks off the step for this layer and every later one, and plans them again.
+// Takes the marks off the step for this layer and every later one. They're planned again, unless
+// the plan is still a sound one for the latest marking, and some step stays built.
 pub fn App.take_apart(edit self, layer: Layer) {
-  require @built.has(layer)
+  require @is_planned() and @built.has(layer)
   claim @built.height <= layer
   claim every block in old @built.blocks {
     if block.corner.layer < layer { @built.blocks.has(block) and @plan.blocks.has(block) }
@@ -126,7 +127,17 @@ pub fn App.take_apart(edit self, layer: Layer) {
     0
   }
 
-  @built = @built.lowered_to(height)
+  lowered = @built.lowered_to(height)
+  @built = if height > 0 and @built.marked_plan is some(marked) {
+    is_kept = marked.is_for(@model, @box) and @plan.is_sound()
+
+    // A new plan is for the marking's painting and box, since the next `y` compares with those too.
+    plan = if is_kept { @plan } else { make_plan(marked.model, marked.box, lowered) }
+    Built.up_to(plan, height - 1)
+  } else {
+    lowered
+  }
+
   @plan = make_plan(@model, @box, @built)
 }
 

@@ -10,8 +10,8 @@ pub type Built {
   // How many layers are built, from the bottom up.
   pub readonly height: Height = 0,
   pub readonly blocks: List<Block> = [],
-  // The whole plan at the latest marking, unless a mark has come off since. Planning the rest again
-  // would give other blocks, and spoil a printout.
+  // The whole plan for the painting and the box of the latest marking. Planning the rest again
+  // would give other blocks, and spoil a printout. An older file may have marks without it.
   pub readonly marked_plan: Plan? = none,
 }
   claim every block in @blocks { block.corner.layer < @height }

@@ -126,6 +126,93 @@ test "a built gap stays a gap until we say that we've taken the step apart" {
   expect sitting.app.built == Built.nothing()
 }
 
+fn whales_plan() -> Plan {
+  whale = Project.whale()
+  make_plan(whale.model, whale.box)
+}
+
+test "taking back a mistaken b changes no block, and that plan lasts as a marked one does" {
+  var sitting = at_half_whale()
+  untouched = whales_plan()
+  _ = sitting.press("{right}bby")
+  expect sitting.app.project() == half_whale() and sitting.app.plan == untouched
+
+  _ = sitting.press(back_a_page)
+  sitting.choose(blue_2x4)
+  expect sitting.after("-") == (blue_2x4, 13) and sitting.app.plan != untouched
+  expect sitting.after("u") == (blue_2x4, 14) and sitting.app.plan == untouched
+
+  for height in [2, 1] {
+    sitting = sitting.reopened()
+    expect sitting.app.plan == untouched
+    _ = sitting.press("{to_steps}{left}by")
+    expect sitting.app.built.height == height and sitting.app.plan == untouched
+  }
+}
+
+// What the planner makes of the unbuilt layers, with no marked plan to go back to.
+fn Sitting.planned_again(self) -> Plan {
+  make_plan(@app.model, @app.box, Built.new(@app.built.height, @app.built.blocks))
+}
+
+test "y plans again after a change, and once that's undone, the next y changes no block" {
+  var sitting = at_half_whale()
+  (change, undo) = each(
+    ("{back_a_page}+\t", "{back_a_page}u\t"),
+    ("\t{"+".repeat(10)}t{to_steps}", "\tu{to_steps}"),
+  )
+  expect sitting.press("{right}b{change}").contains("and it holds together!")
+  changed = copy sitting.app.plan
+  _ = sitting.press("by")
+  expect sitting.app.plan == sitting.planned_again() and sitting.app.plan != changed
+
+  expect sitting.press(undo).contains("and it holds together!")
+  restored = copy sitting.app.plan
+  expect restored == sitting.planned_again() and restored != whales_plan()
+  if each(false, true) {
+    sitting = sitting.reopened()
+    _ = sitting.press(to_steps)
+  }
+
+  _ = sitting.press("{left}by")
+  expect sitting.app.built.height == 2
+  expect sitting.app.plan == restored and restored != sitting.planned_again()
+}
+
+test "y plans again if the marked plan has a gap" {
+  model = model_of(["BB", "BBB", "BB"])
+  var sitting = Sitting.open(Project { model, box: box_of([(:blue, :one_by_two, 3)]) })
+  _ = sitting.press("{to_steps}{right}b{back_a_page}")
+  sitting.choose(Piece { shape: :one_by_one, color: :blue })
+  expect sitting.press("+\t{right}b").contains("3 blocks, 1 cell unfilled")
+  expect sitting.press("{left}by").contains("4 blocks, and it holds together!")
+  expect sitting.reopened().app.plan == sitting.app.plan
+}
+
+test "y plans again if the marked plan has a loose block" {
+  model = model_of(["R", "RR", "R"])
+  var sitting = Sitting.open(Project { model, box: box_of([(:red, :one_by_one, 4)]) })
+  _ = sitting.press("{to_steps}{right}b{back_a_page}")
+  sitting.choose(Piece { shape: :one_by_two, color: :red })
+  expect sitting.press("+\t{right}b").contains("4 blocks, 1 would fall off")
+  expect sitting.press("{left}by").contains("3 blocks, and it holds together!")
+}
+
+test "y plans again if no step stays built" {
+  var sitting = at_half_whale()
+  expect sitting.press("{back_a_page}+\t{right}b").contains("and it holds together!")
+  marked = copy sitting.app.plan
+  _ = sitting.press(left.repeat(3) + "by")
+  expect sitting.app.built == Built.nothing()
+  expect sitting.app.plan == make_plan(marked.model, marked.box) and sitting.app.plan != marked
+}
+
+test "y plans again in an older file that has no record of the latest marking" {
+  var sitting = Sitting.open(Project { ..Project.whale(), built: half_whale().built.lowered_to(3) })
+  _ = sitting.press("{to_steps}{left}by")
+  expect sitting.app.built.height == 2 and sitting.app.plan == sitting.planned_again()
+}
+
 test "any other key only cancels the question, and u and r do nothing on Steps" {
   var sitting = at_built_gap()
   (before, project) = (sitting.screen(), sitting.app.project())
@@ -206,6 +293,8 @@ table Move    | keys: Str {
   paint       | " "
   erase       | "x"
   copy_below  | "c"
+  put_in      | "i"
+  take_out    | "t"
   undo_paint  | "u"
   redo_paint  | "r"
   one_more    | "\t+\x1b[Z"
@@ -227,14 +316,13 @@ fn blocks_below(plan: Plan, height: Int) -> List<Block> {
   plan.blocks.filter(block => block.corner.layer < height)
 }
 
-test "whatever we do, built blocks stay, a mark changes no plan, and the file gives the same one" (
-  moves: Moves,
-) {
-  set_time_limit(120s)
+fn expect_marks_to_hold(moves: [Move]) {
   row = "///////.........RRRR"
   box = box_of([(:red, :one_by_one, 4), (:red, :one_by_two, 5)])
   var sitting = Sitting.open(Project { model: model_of([row, row, row]), box })
-  var marked: (Int, Plan)? = none
+
+  // The plan at the latest marking, and the one that has to come back with its painting and box.
+  var marked: Plan? = none, lasting: Plan? = none
   _ = sitting.press("1")
   for move in moves {
     (before, old_height) = (copy sitting.app.plan, sitting.app.built.height)
@@ -245,14 +333,30 @@ test "whatever we do, built blocks stay, a mark changes no plan, and the file gi
     expect height >= old_height or move is :b_then_yes
     expect blocks_below(plan, min(height, old_height))
       == blocks_below(before, min(height, old_height))
-    if height > old_height { marked = (height, before) }
+    if height > old_height { (marked, lasting) = (before, before) }
+    is_as_marked = marked?.model == plan.model and marked?.box == plan.box
+    if height < old_height {
+      lasting = if height > 0 and is_as_marked and before.is_sound() { before } else { none }
+    }
+
     if move is :next_run { expect plan == before and height == old_height }
     if height == 0 { expect plan == make_plan(plan.model, plan.box) }
-    if marked is some((marked_height, marked_plan))
-        and marked_height == height
-        and marked_plan.model == plan.model
-        and marked_plan.box == plan.box {
-      expect plan == marked_plan
+    if is_as_marked and lasting is some(kept) {
+      expect plan == kept
+    } else {
+      expect plan == sitting.planned_again()
     }
   }
+}
+
+test "whatever we do, built blocks stay, a mark changes no plan, and the file gives the same one" (
+  moves: Moves,
+) {
+  set_time_limit(120s)
+  expect_marks_to_hold(moves)
+}
+
+test "that's so too if we start by marking every step" (moves: Moves) {
+  set_time_limit(120s)
+  expect_marks_to_hold([Move.next_step, Move.next_step, Move.b_then_no] + moves)
 }

@@ -102,6 +102,8 @@ pub fn Plan.in_order(model: Model, box: ToyBox, proposed: [Block]) -> Plan {
   Plan.new(model, box, proposed.sorted_by(block => block.corner.order()))
 }
 
+pub fn Plan.is_for(self, model: Model, box: ToyBox) -> Bool { @model == model and @box == box }
+
 // A chain of joins leads to this block from the rest of the sculpture.
 pub spec fn Plan.holds(self, index: Int) -> Bool {
   @sculpture is some(group) and group.distances.get(index) is some(some(_))

@@ -25,9 +25,7 @@ pub fn make_plan(model: Model, box: ToyBox, built: Built = Built.nothing()) -> P
     result == marked
   }
 
-  if built.marked_plan is some(marked) and marked.model == model and marked.box == box {
-    return marked
-  }
+  if built.marked_plan is some(marked) and marked.is_for(model, box) { return marked }
 
   blocks = built.blocks + lay_the_rest(model, box, built)
   Plan.in_order(model, box, blocks) catch e { panic("the planner broke a rule: {e.name}") }
