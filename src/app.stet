@@ -10,7 +10,10 @@ import ./project { Project }
 import ./scene { Scene }
 import ./space { Cell, Layer }
 import ./steps { steps_of }
-import ./tools { Dab, History, copy_from_below, flood, lower_onto, mirrored, raise_from }
+import ./tools {
+  Dab, History, copy_from_below, flood, is_consistent, is_painted_by, lower_onto, mirrored,
+  raise_from,
+}
 import ./toy_box { Count, Piece, Shape, ToyBox }
 
 pub table Page | title: Str {
@@ -120,6 +123,17 @@ pub fn App.take_apart(edit self, layer: Layer) {
     if block.corner.layer < layer { @built.blocks.has(block) and @plan.blocks.has(block) }
   }
 
+  // The harm: a slip of the finger that spoils a good printout.
+  claim if @built.height > 0
+      and (old @plan).is_sound()
+      and old @built.marked_plan is some(marked)
+      and marked.model == @model
+      and marked.box == @box {
+    @plan == old @plan and make_plan(@model, @box, @built) == old @plan
+  }
+
+  @end_number()
+
   // Any empty layers under this one were only built because it was.
   height = if steps_of(@plan).last_where(step => step.layer < layer) is some(below) {
     below.layer + 1
@@ -179,17 +193,75 @@ pub fn App.fill(edit self) { @apply(flood(@model, @cursor, @brush)) }
 pub fn App.copy_layer_below(edit self) { @record(copy_from_below(@model, @cursor)) }
 
 pub fn App.insert_layer(edit self) {
+  claim @box == old @box and is_same_below(@model, old @model, @cursor.layer)
+  claim if @built.has(@cursor.layer) or reaches_top(old @model) {
+    is_same(@model, old @model)
+  } else {
+    has_extra_layer(@model, old @model, @cursor.layer) and every cell: Cell {
+      if cell.layer == @cursor.layer { @model.paint_at(cell) is none }
+    }
+  }
+
   @is_pen_down = false
 
   // Making room wouldn't help on a built layer, so that reason comes first.
   @built.check_layer(@cursor.layer) catch e { return @refuse(e) }
   dabs = raise_from(@model, @cursor.layer) catch e { return @refuse(e) }
   @record(dabs)
+  prove every cell: Cell {
+    if cell.layer > @cursor.layer {
+      @model.paint_at(cell) == (old @model).paint_at(Cell { ..cell, layer: cell.layer - 1 })
+    }
+  }
 }
 
 pub fn App.remove_layer(edit self) {
+  claim @box == old @box and is_same_below(@model, old @model, @cursor.layer)
+  claim if @built.has(@cursor.layer) {
+    is_same(@model, old @model)
+  } else {
+    has_extra_layer(old @model, @model, @cursor.layer)
+  }
+
   @is_pen_down = false
   @record(lower_onto(@model, @cursor.layer))
+}
+
+spec fn is_same(a: Model, b: Model) -> Bool {
+  every cell: Cell { a.paint_at(cell) == b.paint_at(cell) }
+}
+
+spec fn is_same_below(a: Model, b: Model, layer: Int) -> Bool {
+  every cell: Cell {
+    if cell.layer < layer { a.paint_at(cell) == b.paint_at(cell) }
+  }
+}
+
+spec fn reaches_top(model: Model) -> Bool {
+  any cell: Cell { cell.layer == 15 and model.paint_at(cell) is not none }
+}
+
+// From this layer up, all of the shorter model's paint is one layer higher in the taller one.
+spec fn has_extra_layer(taller: Model, shorter: Model, layer: Int) -> Bool {
+  not reaches_top(shorter) and every cell: Cell {
+    every over: Cell {
+      if cell.layer >= layer
+          and (over.column, over.row, over.layer - 1) == (cell.column, cell.row, cell.layer) {
+        shorter.paint_at(cell) == taller.paint_at(over)
+      }
+    }
+  }
+}
+
+// The harm: a painting that one key has lost for good.
+pub fn undo_takes_back_a_layer_change(before: App, is_insert: Bool) -> ProofOnly<Bool> {
+  claim result
+
+  var app = copy before
+  if is_insert { app.insert_layer() } else { app.remove_layer() }
+  changed = copy app.model
+  app.undo_painting()
+  proof_only(is_same(changed, before.model) or is_same(app.model, before.model))
 }
 
 fn App.apply(edit self, dabs: [Dab]) {
@@ -197,12 +269,25 @@ fn App.apply(edit self, dabs: [Dab]) {
 }
 
 fn App.record(edit self, dabs: [Dab]) {
+  claim if @built.has(@cursor.layer) or dabs.any(dab => @built.has(dab.cell.layer)) {
+    is_same(@model, old @model)
+  } else {
+    is_painted_by(@model, old @model, dabs)
+  }
+
+  claim if is_consistent(dabs) and not is_same(@model, old @model) {
+    @history.leads_back(@model, old @model, @built)
+  }
+
   @history.apply(edit @model, @built, dabs, @cursor) catch e { return @refuse(e) }
   @revision += 1
 }
 
 pub fn App.undo_painting(edit self) {
   claim @box == old @box and identical(@box_history, old @box_history)
+  claim every before: Model {
+    if (old @history).leads_back(old @model, before, @built) { is_same(@model, before) }
+  }
 
   place = @history.undo(edit @model, @built) catch e { return @refuse(e) }
   @jump_to(place else return)

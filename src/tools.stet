@@ -28,6 +28,8 @@ pub fn copy_from_below(model: Model, cursor: Cell) -> List<Dab> {
 // Empties this layer, and moves its paint and all that's above it up by one. Fails if that would
 // push paint out of the space.
 pub fn raise_from(model: Model, layer: Layer) -> List<Dab> {
+  claim if succeeds { is_consistent(result) and covers_from(result, layer) }
+
   if cells_in(layer_count - 1).any(cell => model.paint_at(cell) is not none) {
     fail Refusal { message: "Layer {layer_count} is painted, so there's no room for another layer" }
   }
@@ -40,6 +42,8 @@ pub fn raise_from(model: Model, layer: Layer) -> List<Dab> {
 
 // Moves all that's above this layer down by one, which leaves the top layer empty.
 pub fn lower_onto(model: Model, layer: Layer) -> List<Dab> {
+  claim is_consistent(result) and covers_from(result, layer)
+
   cells_from(layer).map(cell => Dab { cell, paint: paint_over(model, cell, 1) })
 }
 
@@ -62,6 +66,13 @@ type Reversal { dabs: Frozen<List<Dab>>, cursor: Cell }
 pub type History { past: List<Reversal> = [], future: List<Reversal> = [] }
 
 pub fn History.new() -> History { History {} }
+
+// The next undo wouldn't be refused, and would turn `model` into `before`.
+pub spec fn History.leads_back(self, model: Model, before: Model, built: Built) -> Bool {
+  @past.last() is some(last)
+    and takes_back(last.dabs, model, before)
+    and every dab in last.dabs { not built.has(dab.cell.layer) }
+}
 
 // This, `undo` and `redo` fail, and change nothing, if a built layer is in the way.
 pub fn History.apply(edit self, edit model: Model, built: Built, dabs: [Dab], cursor: Cell) {
@@ -97,10 +108,16 @@ fn apply_dabs(edit model: Model, built: Built, dabs: [Dab], cursor: Cell) -> Rev
     if fails or built.has(cell.layer) { model.paint_at(cell) == (old model).paint_at(cell) }
   }
 
+  claim fails == dabs.any(dab => built.has(dab.cell.layer))
+  claim if succeeds { is_painted_by(model, old model, dabs) }
+  claim if succeeds and is_consistent(dabs) { takes_back(result.dabs, model, old model) }
+
   for dab in dabs { built.check_layer(dab.cell.layer) }
 
   var replaced = List<Dab>()
-  for dab in dabs {
+  for at, dab in dabs {
+    invariant is_painted_by(model, old model, dabs[..at])
+    invariant if is_consistent(dabs) { takes_back(replaced, model, old model) }
     invariant every cell: Cell {
       if built.has(cell.layer) { model.paint_at(cell) == (old model).paint_at(cell) }
     }
@@ -114,4 +131,40 @@ fn apply_dabs(edit model: Model, built: Built, dabs: [Dab], cursor: Cell) -> Rev
   // A cell may have been painted twice.
   replaced.reverse()
   Reversal { dabs: Frozen.of(replaced), cursor }
+}
+
+// A cell that has dabs got its paint from one of them, and every other is as it was.
+pub spec fn is_painted_by(model: Model, before: Model, dabs: [Dab]) -> Bool {
+  every cell: Cell {
+    if dabs.any(dab => dab.cell == cell) {
+      dabs.has(Dab { cell, paint: model.paint_at(cell) })
+    } else {
+      model.paint_at(cell) == before.paint_at(cell)
+    }
+  }
+}
+
+// No cell is given two different paints.
+pub spec fn is_consistent(dabs: [Dab]) -> Bool {
+  every a in dabs {
+    every b in dabs {
+      if a.cell == b.cell { a.paint == b.paint }
+    }
+  }
+}
+
+// The dabs are for just the cells that have changed, and have their earlier paint.
+spec fn takes_back(dabs: [Dab], model: Model, before: Model) -> Bool {
+  (every dab in dabs {
+    dab.paint == before.paint_at(dab.cell) and dab.paint != model.paint_at(dab.cell)
+  })
+    and every cell: Cell {
+      model.paint_at(cell) == before.paint_at(cell)
+        or dabs.has(Dab { cell, paint: before.paint_at(cell) })
+    }
+}
+
+// The dabs are for just the cells of this layer and those above it.
+spec fn covers_from(dabs: [Dab], layer: Int) -> Bool {
+  every cell: Cell { dabs.any(dab => dab.cell == cell) == (cell.layer >= layer) }
 }
