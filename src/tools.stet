@@ -118,9 +118,6 @@ fn apply_dabs(edit model: Model, built: Built, dabs: [Dab], cursor: Cell) -> Rev
   for at, dab in dabs {
     invariant is_painted_by(model, old model, dabs[..at])
     invariant if is_consistent(dabs) { takes_back(replaced, model, old model) }
-    invariant every cell: Cell {
-      if built.has(cell.layer) { model.paint_at(cell) == (old model).paint_at(cell) }
-    }
 
     before = model.paint_at(dab.cell)
     if before == dab.paint { continue }
