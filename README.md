@@ -32,6 +32,11 @@ Tab turns between three pages:
 
 `q` quits, and `p` quits and prints the steps.
 
+To make a model taller, press `i` on Paint. That puts an empty layer in: the open layer and all above it
+move up by one, and `c` can then copy the layer below into the space. `t` takes the open layer out, and
+all above it move down. One `u` takes either back. `i` is refused while layer 16 is painted, since that
+paint would have nowhere to go.
+
 A block that flashes `!!` would fall off, and `B?` is a blue cell with no block. To hold a loose part
 on, paint across its joint in the next layer, in one color. The planner makes a limited number of tries,
 so it can leave a gap or a loose block that a patient person could avoid. That's common if the box has
@@ -45,13 +50,17 @@ good, and next time Steps opens where you left off.
 After a change, only the layers above the built ones are planned again, from the pieces that are left.
 Put the painting and the box back as they were at the marking, and the whole plan comes back too.
 
-- A built layer can't be painted, even by undo or redo, and a gap in it stays a gap. You can still
-  look at it, and copy it to the layer above.
+- A built layer can't be painted, moved or taken out, even by undo or redo, and a gap in it stays a gap.
+  You can still look at it, and copy it to the layer above.
 - A count is all that you own, built in or not, so it can't go below the number that are built in.
 - The printout still has every step, but "Take these out of the box" leaves out the built ones.
 
 To change a built step, take it apart, and press `b` on it and then `y`. That takes the mark off it
-and every later step, and they're planned again. An undo or redo that was refused will then work.
+and every later step. An undo or redo that was refused will then work.
+
+Taking back a mistaken `b` that way changes no block, so long as some step stays built, the painting and
+the box are as they were at the latest marking, and the plan has no gap and no loose block. That plan
+then lasts as a marked one does. Otherwise the freed steps are planned again.
 
 ## How sure it is
 **Checked on every plan,** by a check that's proved to refuse every bad plan and no good one. It
@@ -66,6 +75,14 @@ The planner isn't proved to pass that check. If it ever failed, you'd get an err
   off. No other block gets into a built layer, and that layer's paint never changes.
 - Marking a step leaves the plan as it is, and planning the same painting and box with those marks
   gives that plan again. That the marks and that plan come back from the file is only tested.
+- Taking a mark off does the same, if some step stays built, the plan has no gap and no loose block, and
+  the painting and the box match the program's record of the latest marking. That this record lasts,
+  and that the freed steps are otherwise planned again, are only tested.
+- Putting a layer in or taking one out moves the paint just as described above, and never changes the
+  box or a lower layer. On a built layer neither changes any paint, and nor does putting one in while
+  layer 16 is painted.
+- If either has changed the painting, an undo straight after it brings back every cell. Redo, the pen
+  and the cursor are only tested.
 - No count in the box is ever below the number that are built in, even while a number is being typed.
   That every other count is accepted, and what the page says, are only tested.
 - Refusing an undo or a redo leaves its history as it was. That it works later is only tested.
