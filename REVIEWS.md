@@ -45,3 +45,46 @@ an undo for 6, and settled the rest as they are. NOTES.md and README.md have tod
   got through. A test now draws runs of changes to the file, and checks where the work ends up.
 - The claims share `Block.covers` with the code, so a slip there would move both. The test that
   follows the printed steps measures each block against its size.
+
+## 2027-01-08, second independent review, after marks, `i` and `t`
+
+No bug was found.
+
+### Put to the owner
+Each of these was tried in the built program, and the worst comes first. The first two follow the
+rules as they're written.
+1. **Taking back a mistaken `b` can still spoil a printout, and the question doesn't say so.** It reads
+   the same whether `y` will keep the plan or make a new one. It could warn that the steps will change.
+   - One gap is enough. In the whale, set black 1x1 to 1, and press `b` on step 3. On step 4, press
+     `b`, `b` and `y`. 32 blocks move, and one cell is still unfilled.
+   - So is a stray change, even if it's undone afterwards. In the whale, press `b` on step 3, and `+` on
+     red 1x1. On step 4, press `b`, `b` and `y`, and then `u` in the box. The painting, the box and the
+     marks are as they were after the first `b`, but 51 blocks have moved. Without the mistaken `b`,
+     none does. That's the rule that a marking stays "the latest" once its mark is off.
+2. **A stray `t` loses a layer for good once we quit.** It's next to `r` on the keyboard, shows no
+   message, and is saved within a second. In the whale, press `t` on layer 4 and quit. In the next run
+   there are 10 steps, and `u` does nothing. It could say "Layer 4 taken out: u brings it back".
+3. **A marked plan that has lost a line isn't refused as damaged,** though NOTES.md can be read as saying
+   that it is. Mark the whale's step 3, and delete "blue 1x6 E6-E11" from `unbuilt_blocks` by hand. The
+   file opens with 6 cells unfilled, and E6 says "no block is left that fits", though that piece is
+   free. The gap is shown, and it takes a hand edit, so this isn't counted as a bug.
+
+### Tried, with nothing wrong
+- 120 random runs of 90 keys at the built program, on all three pages, against a separate model written
+  from the ticket and NOTES.md. They had 148 changes by `i` or `t`, 907 markings and 650 uses of `y`. At
+  4,689 points, the file and the printed steps were checked for paint, counts, built blocks, gaps, loose
+  blocks and a kept plan, and the file was opened again to give the same steps.
+- In the whale: `i` and `c` on each layer, `i` until it's refused, `y` on each step, and one more piece
+  after marking each step.
+- Closing the window, Ctrl-C and four signals just after a change. Being killed while the help is open,
+  or while keys keep coming. Two windows on one file, and opening the work that the second one printed.
+- Files that are cut short, are somebody else's JSON, have unknown names, or come through a pipe or a
+  symbolic link. Saving parts a file from its hard links.
+- Pasted text, keys under the help, and 1,500 keys while the window was resized, from 1 by 1 to 300 by 90.
+- Fifteen full layers with five boxes, using `i`, `t`, undo, `b` and `y`. The slowest was Steps with 5,760
+  blocks, where 100 keys took 3 s and a marking with its `y` took under 1 s.
+
+### What the claims permit
+- The proof that undo brings back a count leaves out a number that drops below what's built in while
+  it's typed. A slip there could lose the old count. A test covers it, and so did the random runs.
+- No claim says which key runs which command, or that the record of the latest marking is kept.
