@@ -63,56 +63,66 @@ the box are as they were at the latest marking, and the plan has no gap and no l
 then lasts as a marked one does. Otherwise the freed steps are planned again.
 
 ## How sure it is
-**Checked on every plan,** by a check that's proved to refuse every bad plan and no good one. It
-takes in the built blocks too, and they go through it when a file is opened:
+**Checked on every plan,** built blocks included, by a check that's proved to refuse every bad plan and
+no good one:
 - Blocks cover only painted cells, in the paint's color, and no two take up the same space.
 - No piece is used more often than the box holds it.
 
-The planner isn't proved to pass that check. If it ever failed, you'd get an error and no plan.
+The planner isn't proved to pass that check. If it ever failed, you'd get an error and no plan. The
+built blocks in a file get the same check when it's opened.
 
-**Proved:**
-- While the program runs, a built block stays in the plan, just as it is, until its step's mark comes
-  off. No other block gets into a built layer, and that layer's paint never changes.
-- Marking a step leaves the plan as it is, and planning the same painting and box with those marks
-  gives that plan again. That the marks and that plan come back from the file is only tested.
-- Taking a mark off does the same, if some step stays built, the plan has no gap and no loose block, and
-  the painting and the box match the program's record of the latest marking. That this record lasts,
-  and that the freed steps are otherwise planned again, are only tested.
-- Putting a layer in or taking one out moves the paint just as described above, and never changes the
-  box or a lower layer. On a built layer neither changes any paint, and nor does putting one in while
-  layer 16 is painted.
-- If either has changed the painting, an undo straight after it brings back every cell. Redo, the pen
-  and the cursor are only tested.
-- No count in the box is ever below the number that are built in, even while a number is being typed.
-  That every other count is accepted, and what the page says, are only tested.
-- Refusing an undo or a redo leaves its history as it was. That it works later is only tested.
-- The list of pieces to take out counts just the blocks of the unbuilt steps.
-- The cells that are marked as unfilled are exactly the painted ones that have no block. While the
-  plan catches up with your painting, only the cells that you've changed lose their marks.
+**Proved.** The proofs are about what the program works out during one run. Which key runs which
+command, what's drawn or printed, and what comes back from the file are only tested. The colors, the
+sizes and the cells that a block of each size covers are taken as given.
+
+Gaps and loose blocks:
+- The cells that are shown as unfilled are exactly the painted ones that have no block. While the plan
+  catches up with your painting, only the cells that you've changed stop showing a gap or a loose block.
 - Two blocks count as joined exactly when one overlaps the other in the next layer.
-- The blocks that aren't marked as loose are one whole group. They can't be parted without breaking
-  a join, and no loose block is joined to them.
+- The blocks that aren't loose are one whole group. They can't be parted without breaking a join, and
+  no loose block is joined to them.
 - No other group has more studs than that one. A tie goes to the group that starts lowest, and then
   farthest back and left.
-- The steps go from the bottom up, with one for every painted layer. Each block is in exactly one,
-  and a list of pieces counts its blocks correctly.
+- The front and side views take each spot's color from the nearest block or painted cell. During a
+  flash, a loose block shows through whatever is in front of it.
+
+The steps:
+- They go from the bottom up, with one for every painted layer. Each block is in exactly one, and a
+  list of pieces counts its blocks correctly.
 - A step's lists of loose blocks, blocks to hold in place and unfilled cells are exactly those of its
   layer.
-- From the front or the side, each line of sight gets the color of the nearest block or painted cell,
-  unfilled ones included. During a flash, it gets the flash's color if it has a loose block at any
-  depth.
-- Undoing or redoing a count never changes the painting or its history, and undoing or redoing paint
-  never changes the box or its history. That each page's `u` and `r` do the right one is only tested.
-- Undoing a change to a count puts back every count, and what there is to undo, as they were before
-  it, however many numbers the change went through, so long as the old count covers what's built in.
-  That every key's change is recorded, which keys make up one change, and that redo brings it back,
-  are only tested.
-- Only the code that saves a sculpture can change a file, and `--steps` never runs it. That code is
-  run whenever the screen closes, unless the program crashes or is killed. That your work then gets
-  into the file is only tested.
+- The list of pieces to take out counts just the blocks of the unbuilt steps.
 
-The proofs stop at those marks, lists and colors, and before any characters are drawn or printed. They
-take the colors, the sizes and the cells that a block of each size covers as given.
+What's built:
+- A built block stays in the plan, just as it is, until its step's mark comes off. No other block gets
+  into a built layer, and that layer's paint never changes.
+- Marking a step changes no block. Planning again with the same painting, box and marks gives the same
+  plan.
+- Taking a mark off changes no block if some step stays built, the plan has no gap and no loose block,
+  and the painting and the box are as the program remembers them from the latest marking. That it
+  remembers them rightly, and that it otherwise plans the freed steps again, are only tested.
+- No count in the box is ever below the number that are built in, even while you type. That every
+  other count is accepted is only tested.
+
+Putting a layer in, or taking one out:
+- The paint moves as described above, and the box and the lower layers never change.
+- No paint changes if the open layer is built, or if you put a layer in while layer 16 is painted.
+- If the painting has changed, an undo straight afterwards brings back every cell.
+
+Undo:
+- Undoing or redoing a count never changes the painting or what you can undo there. Undoing or redoing
+  paint never changes the box or what you can undo there.
+- Undoing a change to a count puts the whole box back as it was, with the earlier changes still there to
+  undo, so long as the old count covers what's built in. The proof leaves out a typed number that drops
+  below what's built in along the way. That case, and that each change is recorded as one, are only
+  tested.
+- An undo or a redo that's refused isn't lost. That it works once the mark is off is only tested, and so
+  is what a redo brings back.
+
+Your file:
+- Only the code that saves a sculpture can change a file, and `--steps` never runs it.
+- That code runs whenever the screen closes, unless the program crashes or is killed. That your work
+  then gets into the file is only tested.
 
 **Only tested:**
 - That the planner finds good plans, bridges built joints, gives the same plan each time, and leaves
@@ -123,9 +133,9 @@ take the colors, the sizes and the cells that a block of each size covers as giv
   Examples check that the Paint and Steps pages flash, and that a step shows its pieces and warnings.
 - That "Picture cut off" shows just when part of a step is out of sight. A test counts what's on the
   screen, for generated steps and window sizes.
-- The keys, the painting tools and their undo, which are compared with a plain canvas. The toy box's
-  keys are compared with a plain list of every version of the box. Both put marks on and take them
-  off.
+- The keys, the pen, the cursor, and the other painting tools and their undo, which are compared with a
+  plain canvas. The toy box's keys are compared with a plain list of every version of the box. Both
+  tests put marks on and take them off.
 - That `b` marks the right steps, and that only `y` takes marks off. Generated runs of painting,
   counting, marking and opening the file again check what happens to the plan.
 - That the plan catches up with your painting, and that the steps are never for an older one.
