@@ -88,3 +88,52 @@ rules as they're written.
 - The proof that undo brings back a count leaves out a number that drops below what's built in while
   it's typed. A slip there could lose the old count. A test covers it, and so did the random runs.
 - No claim says which key runs which command, or that the record of the latest marking is kept.
+
+## 2027-01-09, third independent review: the screen, the terminal and long runs
+
+### Bug found
+**On a terminal with 16 colors, blue blocks can't be seen in the front and side views.**
+- Input: `env -u COLORTERM TERM=xterm tmp/main new.json --whale`, at 80 by 24. It's the same with
+  `TERM=linux` or `TERM=screen`.
+- Right answer: both views show the whale. SPEC.md asks for them, and README.md asks only for "a color
+  terminal". The owner settled the case of no color at all, but not this one.
+- What it did: the body and the tail are drawn in the background's own color, with no warning. 79 of
+  the whale's 116 spots are missing from the front view, and 32 of 76 from the side view. What's left
+  is the white belly, the spout, an eye and four blue spots.
+- In the front view, a blue block vanishes in rows A to M. Blue is the first brush and the cursor starts
+  in row H, so it happens to the first block of a new model too.
+- On the same terminals, the slice's grid dots and the `o` over blue paint can't be seen either. Red,
+  orange and pink are one color in the palette.
+- With `TERM=xterm-256color` or `COLORTERM=truecolor`, no spot of the whale is missing.
+
+### Put to the owner
+1. **"Hold in place" is said only for the lowest block of a hanging part.** Paint A1 red on layers 1 to
+   4, A4 on layers 2 to 4, and A1 to A4 on layer 5. The box has seven red 1x1 and one red 1x4. Step 2 says
+   to hold A4 "until a later step joins them on". Steps 3 and 4 each put a block on it and say nothing,
+   though it's in midair until step 5. That follows NOTES.md, but a child could let go too soon.
+2. **Opening a name that doesn't exist, and quitting at once, leaves an empty sculpture there.** Forget
+   `--whale`, press `q`, and try again with it: it's refused, since the file "already exists". NOTES.md
+   says that a run that has changed nothing never writes, but README.md says that this starts an empty
+   file. No work is lost, so it isn't counted as a bug.
+
+### Tried, with nothing wrong
+- The Steps page against the printout, for 350 steps of 120 random models, in windows from 60 by 16 to
+  200 by 60. Each list was scrolled to its end. At 80 by 24 and above, the heading and each cell's outline
+  were compared too. Below 80 columns, a long heading ends in an ellipsis.
+- Each color in each row of the front view, with 256 colors and with true color.
+- 30 files saved by the version before `i` and `t`, with marks put on and taken off. Each gives the same
+  steps as it did then.
+- One run of 10,000 paintings and 1,000 uses of `i` and `t`, all undone. The whale came back, a key still
+  took 2 ms, and the program used 26 MB.
+- 900 clicks, drags, turns of the wheel, Alt keys and other odd keys, on every page and under the help.
+  A click while the question shows, and `b` and `y` with Caps Lock on.
+- 200 models of up to 16 layers, mostly in "any color", with scarce or only large pieces. Each was planned
+  in under 0.2 s.
+- File names that are 255 bytes long, aren't UTF-8, or have a newline or a leading dash. A link to a
+  missing file, a private file's permissions, and built blocks with impossible places.
+
+A file that we may not write to wasn't tried, since the review ran as a user who may write anywhere.
+
+### What the claims permit
+- The claim about the side views is about the color that's worked out, and not the one that the terminal
+  is sent. It's met by a block that looks just like the background, and no test uses fewer colors.
