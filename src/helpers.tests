@@ -181,3 +181,20 @@ pub fn glyphs_of(frame: Frame) -> List<List<Glyph>> {
     row
   })
 }
+
+pub fn Glyph.is_visible(self) -> Bool { @style.color != @style.background }
+
+// The colors of a side view, from the top down. A character is two pixels, one above the other.
+pub fn pixels_of(rows: [List<Glyph>], first_column: Size, width: Size) -> List<List<tui.Color>> {
+  var pixels = List<List<tui.Color>>()
+  for row in rows {
+    for is_upper in [true, false] {
+      pixels.push(row[first_column..first_column + width].map(glyph => {
+        is_ink = if is_upper { glyph.char is '▀' | '█' } else { glyph.char is '▄' | '█' }
+        if is_ink { glyph.style.color } else { glyph.style.background }
+      }))
+    }
+  }
+
+  pixels
+}

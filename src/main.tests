@@ -4,7 +4,9 @@ import system { FakeDisk, FakeEnv, FakeLog, FakeStdin, FakeStdout }
 import tasks
 import unix { FakeTerminal }
 import extra/tui
-import ./helpers { half_whale, model_of }
+import ./helpers { Glyph, glyphs_of, half_whale, model_of, pixels_of }
+import ./sitting { right }
+import ./space { Cell }
 
 with Env = FakeEnv { vars: Map(), arguments: ["model.json"] },
   Fs, Disk, FileInfo, FileControl = FakeDisk.new(),
@@ -369,4 +371,80 @@ test "whatever happens to the file, the work is in it, or you're told and it's p
   } else {
     expect exit_code == if is_interrupted { 130 } else { 0 }
   }
+}
+
+table Term   | term: Str        | colorterm: Str? {
+  ansi16     | "xterm"          | none
+  ansi256    | "xterm-256color" | none
+  true_color | "xterm-256color" | "truecolor"
+}
+
+// What this terminal shows once the keys have been typed, in a new file.
+fn Term.screen_after(self, keys: Str) -> List<List<Glyph>> {
+  Env.vars = Map.of_pairs([("TERM", "{@term}")])
+  if @colorterm is some(value) { Env.vars["COLORTERM"] = value }
+  _ = Fs.files.swap_remove("model.json")
+  Stdout.out.clear()
+  Stdin.after(1s, keys)
+  Stdin.after(2s, "q")
+  expect main() == 0
+
+  leave_full_screen = "\x1b[?1049l"
+  var screen = tui.Pane.new(80, 24, 0)
+  _ = screen.push(Stdout.out.cut_bytes(leave_full_screen).0)
+  glyphs_of(screen.frame(0))
+}
+
+// The first character of a cell in the slice.
+fn slice_cell(screen: [List<Glyph>], name: Str) -> Glyph {
+  cell = Cell.from_name(name, 0) else panic("there's no such cell")
+  screen[3 + cell.row][3 + 2 * cell.column]
+}
+
+// For the front view and the side view, the columns and layers that stand out from the empty space
+// at the end of their row.
+fn outlines_in(screen: [List<Glyph>]) -> List<Set<(Int, Int)>> {
+  [('F', 24), ('S', 16)].map(((initial, width)) => {
+    title = screen.find_last_where(row => row[52..56].any(glyph => glyph.char == initial))
+      else panic("a view is missing")
+    var outline = Set<(Int, Int)>()
+    for y, row in pixels_of(screen[title + 1..title + 9], 54, width) {
+      for x, color in row {
+        if color != row[width - 1] { outline.add((x + 1, 16 - y)) }
+      }
+    }
+
+    outline
+  })
+}
+
+test "with fewer colors, the whale has the same outline, and its dots, o and paints can be seen" {
+  run_as_written()
+  Env.arguments = ["model.json", "--whale"]
+  term = each(Term.ansi16, Term.ansi256)
+  screen = term.screen_after("")
+  expect outlines_in(screen).map(outline => outline.size) == [116, 76]
+  expect outlines_in(screen) == outlines_in(Term.true_color.screen_after(""))
+
+  dot = slice_cell(screen, "A1")
+  expect dot.char == '·' and dot.is_visible()
+  ring = slice_cell(term.screen_after("++++"), "E6")
+  expect ring.char == 'o' and ring.is_visible()
+
+  keys = screen[22].filter(glyph => glyph.char.is_digit() or glyph.char == 'a')
+  expect Set.of(keys.map(glyph => glyph.style.background)).size == 11
+}
+
+test "an unfilled cell can be seen in both views and in the slice, with any number of colors" {
+  run_as_written()
+  term = each(Term.all)
+  (brush, letter) = each(("1", 'R'), ("5", 'B'))
+  keys = "{brush} ++{right}"
+  outlines = outlines_in(term.screen_after(keys))
+  expect outlines[0].has((12, 1)) and outlines[1].has((8, 1))
+
+  ring = slice_cell(term.screen_after("{keys}-"), "H12")
+  expect ring.char == 'o' and ring.is_visible()
+  gap = slice_cell(term.screen_after("{keys}--"), "H12")
+  expect gap.char == letter and gap.is_visible() and gap.style.background != ring.style.background
 }

@@ -1,4 +1,4 @@
-import ./helpers { Drop, Flip, box_of, full_box, glyphs_of, model_of, plan_from }
+import ./helpers { Drop, Flip, box_of, full_box, glyphs_of, model_of, pixels_of, plan_from }
 import ./paint { all_paints }
 import ./planner { make_plan }
 
@@ -40,22 +40,6 @@ test "an unfilled cell is seen from both sides, and can't be taken for a block o
   }
 }
 
-// The picture's colors, from the top down. A character is two pixels, one above the other.
-fn pixels_of(frame: Frame) -> List<List<Rgb?>> {
-  var pixels = List<List<Rgb?>>()
-  for row in glyphs_of(frame) {
-    for is_upper in [true, false] {
-      pixels.push(row[gutter..].map(glyph => {
-        is_ink = if is_upper { glyph.char is '▀' | '█' } else { glyph.char is '▄' | '█' }
-        color = if is_ink { glyph.style.color } else { glyph.style.background }
-        if color is :rgb(red, green, blue) { Rgb(red, green, blue) } else { none }
-      }))
-    }
-  }
-
-  pixels
-}
-
 // `color_seen` is proved, so this is about what becomes of its answers.
 test "each pixel shows what's seen there, and is only tinted in the cursor's layer" (
   drops: [Drop],
@@ -69,19 +53,20 @@ test "each pixel shows what's seen there, and is only tinted in the cursor's lay
   scale = if is_doubled { 2 } else { 1 }
   var frame = Frame.new((1 + 24 * scale, 8 * scale))
   draw(edit frame, side, scene, cursor, is_lit)
-  for y, row in pixels_of(frame) {
-    for x, pixel in row[..side.width * scale] {
+  for y, row in pixels_of(glyphs_of(frame), gutter, side.width * scale) {
+    for x, pixel in row {
       (across, layer) = (x / scale, 15 - y / scale)
       seen = color_seen(side, scene, across, layer, is_lit) else look.backdrop
       is_at_cursor = across == if side is :front { cursor.column } else { cursor.row }
-      expect pixel
-        == if layer != cursor.layer {
-          seen
-        } else if is_at_cursor {
-          seen.toward(seen.ink(), 70)
-        } else {
-          seen.toward(look.white, 14)
-        }
+      color = if layer != cursor.layer {
+        seen
+      } else if is_at_cursor {
+        seen.toward(seen.ink(), 70)
+      } else {
+        seen.toward(look.white, 14)
+      }
+
+      expect pixel == :rgb(color.red, color.green, color.blue)
     }
   }
 }
