@@ -1,4 +1,5 @@
 // Short ways to write models, boxes and blocks in tests.
+import colors { ColorSupport }
 import extra/tui { Frame, Style }
 import ./block { Block, columns_of, fits_in_space, rows_of }
 import ./built { Built }
@@ -180,6 +181,16 @@ pub fn glyphs_of(frame: Frame) -> List<List<Glyph>> {
     row.grow_to(frame.columns, Glyph { char: ' ', style: Style {} })
     row
   })
+}
+
+pub const color_palettes: [ColorSupport; 3] = [:ansi16, :ansi256, :true_color]
+
+// What a terminal with this palette shows, once it has been sent the frame.
+pub fn glyphs_shown(frame: Frame, palette: ColorSupport) -> List<List<Glyph>> {
+  var display = tui.Display.new(tui.Modes { palette })
+  var terminal = tui.Pane.new(frame.columns, frame.rows, 0)
+  _ = terminal.push(display.draw(frame))
+  glyphs_of(terminal.frame(0))
 }
 
 pub fn Glyph.is_visible(self) -> Bool { @style.color != @style.background }

@@ -1,5 +1,11 @@
-import ./helpers { Drop, Flip, box_of, full_box, glyphs_of, model_of, pixels_of, plan_from }
-import ./paint { all_paints }
+import colors { ColorSupport }
+import extra/tui
+import ./helpers {
+  Drop, Flip, box_of, color_palettes, full_box, glyphs_of, glyphs_shown, model_of, pixels_of,
+  plan_from,
+}
+import ./model { Model }
+import ./paint { Paint, all_paints }
 import ./planner { make_plan }
 
 fn picture(side: Side, layers: [Str], size: (Int, Int) = (25, 8)) -> Frame {
@@ -67,6 +73,52 @@ test "each pixel shows what's seen there, and is only tinted in the cursor's lay
       }
 
       expect pixel == :rgb(color.red, color.green, color.blue)
+    }
+  }
+}
+
+// Has each of these paints at each depth, with nothing in front of it.
+fn at_every_depth(side: Side, paints: [Paint]) -> Model {
+  var model = Model.new(), spot = 0
+  for paint in paints {
+    for depth in 0..side.depth {
+      model.set(side.cell(spot % side.width, depth, spot / side.width), paint)
+      spot += 1
+    }
+  }
+
+  model
+}
+
+fn pixels_shown(
+  side: Side,
+  scene: Scene,
+  cursor: Cell,
+  is_lit: Bool,
+  palette: ColorSupport,
+) -> List<List<tui.Color>> {
+  var frame = Frame.new((gutter + side.width, 8))
+  draw(edit frame, side, scene, cursor, is_lit)
+  pixels_of(glyphs_shown(frame, palette), gutter, side.width)
+}
+
+// The harm: a part of the model that can't be told from empty space.
+test "no block, gap or flash has a color that empty space has, wherever the cursor is" {
+  (palette, side) = (each(color_palettes), each(Side.all))
+  (box, is_lit) = each((box_of([]), false), (full_box(99), false), (full_box(99), true))
+  nothing = Scene.of(make_plan(Model.new(), box))
+  empty_colors = Set.of(pixels_shown(side, nothing, side.cell(0, 0, 0), is_lit, palette).join([]))
+
+  // There isn't room for all of the paints at once.
+  for paints in all_paints().chunks(6) {
+    model = at_every_depth(side, paints)
+    scene = Scene.of(make_plan(model, box))
+    cells = model.painted_cells()
+    for cursor in cells {
+      pixels = pixels_shown(side, scene, cursor, is_lit, palette)
+      for cell in cells {
+        expect not empty_colors.has(pixels[15 - cell.layer][side.across(cell)])
+      }
     }
   }
 }

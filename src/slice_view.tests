@@ -1,4 +1,9 @@
-import ./helpers { Drop, Flip, glyphs_of, outline_at, plan_from }
+import extra/tui
+import ./helpers {
+  Drop, Flip, block_at, color_palettes, full_box, glyphs_of, glyphs_shown, model_of, outline_at,
+  plan_from,
+}
+import ./paint { Color }
 import ./plan { Plan }
 
 // The text and the background that a cell should have, going by the plan and not by the scene.
@@ -50,4 +55,52 @@ test "the rulers name the cursor's cell, however far the slice has scrolled" (
   y = glyphs.find_where(row => row.any(glyph => glyph.char == '>')) else panic("no cursor")
   x = glyphs[y].find_where(glyph => glyph.char == '>') else panic("no cursor")
   expect "{glyphs[y][0].char}{glyphs[0][x].char}{glyphs[0][x + 1].char}".trim() == cursor.name()
+}
+
+// Layer 1 has a row of held blocks, one of loose blocks, one of gaps and one of fresh paint, each
+// in every color.
+fn every_kind_of_spot() -> Scene {
+  rows = "ROYGBPNKEW/ROYGBPNKEW/ROYGBPNKEW*"
+  var blocks: List<Block> = [block_at((0, 0, 1), (10, 1))]
+  for column, color in Color.all {
+    for row in 0..2 { blocks.push(block_at((column, row, 0), (1, 1), color)) }
+  }
+
+  plan = Plan.new(model_of([rows, "RRRRRRRRRR"]), full_box(2), blocks)
+  Scene.with_changes(plan, model_of(["{rows}/ROYGBPNKEW*", "RRRRRRRRRR"]))
+}
+
+// Adds a color to a legend, where it mustn't have another meaning.
+fn add_meaning(edit legend: Map<tui.Color, Text>, color: tui.Color, meaning: Str) {
+  expect legend.get_or_insert(color, meaning) == meaning
+}
+
+// The harm: a mark that can't be read, or one paint that's taken for another.
+test "every mark differs from its background, and no color stands for two things" {
+  palette = each(color_palettes)
+  scene = every_kind_of_spot()
+  var backgrounds = Map<tui.Color, Text>(), rings = Map<tui.Color, Text>()
+  for (layer, is_lit) in [(0, false), (0, true), (1, false)] {
+    for cursor in cells_in(layer).filter(cell => cell.row <= 3 and cell.column <= 11) {
+      var frame = Frame.new((50, 17))
+      draw(edit frame, scene, cursor, is_lit)
+      glyphs = glyphs_shown(frame, palette)
+      for cell in cells_in(layer) {
+        glyph = glyphs[1 + cell.row][2 + 2 * cell.column]
+        expect glyph.is_visible()
+        meaning = if glyph.char == '!' {
+          "flash"
+        } else {
+          scene.at(cell).paint()?.name() else "empty"
+        }
+
+        add_meaning(edit backgrounds, glyph.style.background, meaning)
+        if glyph.char == 'o' and scene.at(Cell { ..cell, layer: 0 }).paint() is some(below) {
+          add_meaning(edit rings, glyph.style.color, below.name())
+        }
+      }
+    }
+  }
+
+  expect Set.of(backgrounds.values()).size == 13 and Set.of(rings.values()).size == 11
 }
