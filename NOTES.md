@@ -24,6 +24,8 @@
     the plan nor the file ever has a count below the number that are built in.
 14. One `u` after `i` or `t` has changed the painting brings it back exactly.
 15. Neither `i` nor `t` changes the box, or a layer below the open one.
+16. On a color terminal, nothing that a view shows of our model is drawn in the color of what's behind
+    it.
 
 ## Other rules
 - The space is 24 by 16 studs, and 16 layers.
@@ -72,8 +74,12 @@
   of sight, even half a cell. That never happens at 80 by 24. The words lie over the border under the
   picture, and show whole in a window of 40 by 12 or more.
 - The side view is from the left. Both views show a loose block through whatever is in front of it.
-  They show an unfilled cell in a faded color, and only if nothing is in front of it, so a gap inside
-  the model needn't show there.
+  They show an unfilled cell only if nothing is in front of it, so a gap inside the model needn't
+  show there. It's in a faded color, unless the terminal has just 16.
+- With 16 colors, 256 or true color, a block or an unfilled cell never has a color that empty space
+  has, at any depth, in the cursor's layer or under the cursor. The slice's dots, `o`, outlines, `B?`
+  and `!!` differ from their backgrounds. In the palette and the slice, the ten colors, "any color" and
+  the flash all differ.
 - The painting and the box each have a history, which lasts until the program ends, whatever pages
   are turned. `u` and `r` act on the open page's, and do nothing on Steps.
 - In the box, each `+`, `-`, `x` or Delete is one change. So is a typed number, with all its digits

@@ -19,6 +19,14 @@ The model, the box and what you've built are saved in the file as you go. If the
 says "Not saved", and they're printed when you quit, in place of any steps, for you to copy into a
 file. Closing the window loses that work, so quit with `q`.
 
+The whole model shows with 16 colors, 256 or true color, but fewer colors lose some detail:
+
+- **With 256,** the front and side views don't make far blocks darker, and the cursor's layer is lighter
+  only where it's empty. Over the model, their cursor is bright green.
+- **With 16,** an unfilled cell isn't faded either, so in the front and side views it looks like a block.
+  The slice still marks it `B?`. Black is drawn as dark gray, orange as dark yellow, brown as dark red,
+  and pink as magenta. The terminal's theme decides how far apart those look.
+
 Tab turns between three pages:
 
 - **Paint.** The arrows move, Space paints, `x` erases, and `+` and `-` change the layer. The digits
@@ -131,6 +139,8 @@ Your file:
   size and color, the pictures, the warnings and the totals against the model and the box.
 - The screen. Each cell of the slice and each pixel of the side views is checked on generated plans.
   Examples check that the Paint and Steps pages flash, and that a step shows its pieces and warnings.
+- That the model stands out from its background with 16 colors, 256 and true color. Tests read what a
+  terminal would show for each paint, at each depth and under the cursor, and for each mark in the slice.
 - That "Picture cut off" shows just when part of a step is out of sight. A test counts what's on the
   screen, for generated steps and window sizes.
 - The keys, the pen, the cursor, and the other painting tools and their undo, which are compared with a

@@ -1,5 +1,6 @@
 // The page on which the supply of blocks is entered: a row for each size, and a column for each
 // color.
+import colors { ColorSupport }
 import extra/term_ui as ui
 import extra/tui { Frame }
 import ./app { App }
@@ -13,9 +14,9 @@ import ./toy_box { Piece, Shape }
 const heading_width = 5
 const column_width = 7
 
-pub fn show(edit app: App) {
+pub fn show(edit app: App, palette: ColorSupport) {
   ui.panel("Toy box: {app.box.total().with_noun("block")}", height: :fill, () => {
-    ui.canvas((edit frame) => draw_table(edit frame, app))
+    ui.canvas((edit frame) => draw_table(edit frame, app, palette))
     piece = app.chosen_piece
     used = if app.is_planned() {
       ", and the plan uses {count_of(app.plan.blocks, piece)}"
@@ -53,7 +54,7 @@ fn commands(edit app: App) {
   }
 }
 
-fn draw_table(edit frame: Frame, app: App) {
+fn draw_table(edit frame: Frame, app: App, palette: ColorSupport) {
   column_room = (frame.columns - heading_width) / column_width
   first_color = first_in_sight(Int(app.chosen_piece.color), Color.all.size, column_room)
   first_shape = first_in_sight(Int(app.chosen_piece.shape), Shape.all.size, frame.rows - 1)
@@ -61,7 +62,7 @@ fn draw_table(edit frame: Frame, app: App) {
   for row, shape in shapes { frame.put(0, 1 + row, shape.label(), look.plain) }
   for column, color in Color.all.last_items(Color.all.size - first_color) {
     x = heading_width + column * column_width
-    frame.put(x, 0, color.name.pad_start(column_width), look.of_paint(:only(color)).swatch())
+    frame.put(x, 0, color.name.pad_start(column_width), look.of_paint(:only(color)).swatch(palette))
     for row, shape in shapes {
       piece = Piece { shape, color }
       style = if piece == app.chosen_piece { look.selected } else { look.plain }

@@ -1,4 +1,5 @@
 // The page on which the model is painted.
+import colors { ColorSupport }
 import extra/term_ui as ui
 import extra/tui { Run }
 import ./app { App }
@@ -13,25 +14,27 @@ import ./space { layer_count }
 // The keys that choose each of `all_paints`, in order.
 const paint_keys: [Char; 11] = ['1', '2', '3', '4', '5', '6', '7', '8', '9', '0', 'a']
 
-pub fn show(edit app: App, is_lit: Bool) {
+pub fn show(edit app: App, is_lit: Bool, palette: ColorSupport) {
   scene = app.scene()
   ui.with_size((columns, _) => ui.row(height: :fill, () => {
     title = "Layer {app.cursor.layer + 1} of {layer_count}{app.built.tag(app.cursor.layer)}"
     ui.panel(title, width: :fixed(slice_view.panel_width(columns)), () => {
-      ui.canvas((edit frame) => slice_view.draw(edit frame, scene, app.cursor, is_lit))
+      ui.canvas((edit frame) => slice_view.draw(edit frame, scene, app.cursor, is_lit, palette))
       ui.label("{app.cursor.name()}: {describe(app, scene.at(app.cursor))}")
     })
 
     ui.column(width: :fill, () => {
       for side in Side.all {
         ui.panel(side.title, () => {
-          ui.canvas((edit frame) => side_view.draw(edit frame, side, scene, app.cursor, is_lit))
+          ui.canvas(
+            (edit frame) => side_view.draw(edit frame, side, scene, app.cursor, is_lit, palette)
+          )
         })
       }
     })
   }))
 
-  palette(edit app)
+  brushes(edit app, palette)
   line_of_keys(app, "arrows move  space paint  x erase  +/- layer  tab next page  ? more  q quit")
   commands(edit app)
 }
@@ -69,19 +72,19 @@ fn commands(edit app: App) {
   if is_typed('n') { app.go_to_problem() }
 }
 
-fn palette(edit app: App) {
+fn brushes(edit app: App, palette: ColorSupport) {
   var runs = List<Run>()
   for index, paint in all_paints() {
     key = paint_keys[index]
     if is_typed(key) { app.brush = paint }
     text = if app.brush == paint { "[{key} {paint.name()}]" } else { " {key} " }
-    runs.push(Run { text, style: look.of_paint(paint).swatch() })
+    runs.push(Run { text, style: look.of_paint(paint).swatch(palette) })
   }
 
   if is_typed('e') { app.brush = none }
   runs.push(Run {
     text: if app.brush is none { "[e eraser]" } else { " e " },
-    style: look.backdrop.swatch(),
+    style: look.backdrop.swatch(palette),
   })
 
   if app.is_pen_down { runs.push(Run { text: "  pen down", style: look.warning }) }

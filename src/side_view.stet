@@ -1,7 +1,8 @@
 // Draws the model from the front or from the left. Each character is two square pixels, one above
 // the other.
-import extra/tui { Frame }
-import ./look { Rgb }
+import colors { ColorSupport }
+import extra/tui { Frame, Style }
+import ./look { Tone }
 import ./scene { Scene, Spot }
 import ./slice_view { first_in_sight }
 import ./space { Cell, Layer, column_count, layer_count, row_count }
@@ -31,9 +32,16 @@ fn Side.across(self, cell: Cell) -> Int {
 }
 
 // `is_solid` is false where the backdrop shows.
-type Pixel { color: Rgb, is_solid: Bool }
+type Pixel { color: tui.Color, is_solid: Bool }
 
-pub fn draw(edit frame: Frame, side: Side, scene: Scene, cursor: Cell, is_lit: Bool) {
+pub fn draw(
+  edit frame: Frame,
+  side: Side,
+  scene: Scene,
+  cursor: Cell,
+  is_lit: Bool,
+  palette: ColorSupport,
+) {
   scale = if frame.columns >= gutter + 2 * column_count and frame.rows >= layer_count {
     2
   } else {
@@ -48,8 +56,8 @@ pub fn draw(edit frame: Frame, side: Side, scene: Scene, cursor: Cell, is_lit: B
     if cursor.layer == upper or cursor.layer == lower { frame.put(0, y, ">", look.plain) }
     for x in 0..(side.width - first_across) * scale {
       across = first_across + x / scale
-      top = pixel_at(side, scene, across, upper, cursor, is_lit)
-      bottom = pixel_at(side, scene, across, lower, cursor, is_lit)
+      top = pixel_at(side, scene, across, upper, cursor, is_lit, palette)
+      bottom = pixel_at(side, scene, across, lower, cursor, is_lit, palette)
       put_pair(edit frame, gutter + x, y, top, bottom)
     }
   }
@@ -59,11 +67,11 @@ pub fn draw(edit frame: Frame, side: Side, scene: Scene, cursor: Cell, is_lit: B
 // background too, so a terminal with no colors doesn't show the true shape.
 fn put_pair(edit frame: Frame, x: Int, y: Int, top: Pixel, bottom: Pixel) {
   if bottom.is_solid and not top.is_solid {
-    return frame.put(x, y, "▄", bottom.color.on(top.color))
+    return frame.put(x, y, "▄", Style { color: bottom.color, background: top.color })
   }
 
   text = if top.color != bottom.color { "▀" } else if top.is_solid { "█" } else { " " }
-  frame.put(x, y, text, top.color.on(bottom.color))
+  frame.put(x, y, text, Style { color: top.color, background: bottom.color })
 }
 
 fn pixel_at(
@@ -73,27 +81,27 @@ fn pixel_at(
   layer: Layer,
   cursor: Cell,
   is_lit: Bool,
+  palette: ColorSupport,
 ) -> Pixel {
   seen = color_seen(side, scene, across, layer, is_lit)
-  color = seen else look.backdrop
-  if layer != cursor.layer { return Pixel { color, is_solid: seen is not none } }
-  if across == side.across(cursor) {
-    return Pixel { color: color.toward(color.ink(), 70), is_solid: true }
+  if layer == cursor.layer and across == side.across(cursor) {
+    return Pixel { color: look.at_cursor(seen).shown(palette), is_solid: true }
   }
 
-  Pixel { color: color.toward(look.white, 14), is_solid: seen is not none }
+  tone = if layer == cursor.layer { look.in_cursor_layer(seen) } else { seen else look.backdrop }
+  Pixel { color: tone.shown(palette), is_solid: seen is not none }
 }
 
 // The nearest thing along this line of sight, which is darker if it's farther away. A loose block
 // flashes through whatever is in front of it.
-fn color_seen(side: Side, scene: Scene, across: Int, layer: Layer, is_lit: Bool) -> Rgb? {
+fn color_seen(side: Side, scene: Scene, across: Int, layer: Layer, is_lit: Bool) -> Tone? {
   claim if is_lit and has_loose(side, scene, across, layer, side.depth) {
     result == look.alarm
   } else {
     shows_nearest(result, side, scene, across, layer, side.depth)
   }
 
-  var nearest: Rgb? = none
+  var nearest: Tone? = none
   for depth in 0..side.depth {
     invariant not (is_lit and has_loose(side, scene, across, layer, depth))
     invariant shows_nearest(nearest, side, scene, across, layer, depth)
@@ -129,7 +137,7 @@ spec fn has_loose(side: Side, scene: Scene, across: Int, layer: Layer, reach: In
 
 // `seen` is the color of the nearest cell that isn't empty, or none if they all are.
 spec fn shows_nearest(
-  seen: Rgb?,
+  seen: Tone?,
   side: Side,
   scene: Scene,
   across: Int,
@@ -154,7 +162,7 @@ spec fn is_clear(side: Side, scene: Scene, across: Int, layer: Layer, reach: Int
   }
 }
 
-spec fn color_of(spot: Spot) -> Rgb? {
+spec fn color_of(spot: Spot) -> Tone? {
   match spot {
     :empty => none
     :unfilled(paint) => look.of_gap(paint)

@@ -1,5 +1,3 @@
-import colors { ColorSupport }
-import extra/tui
 import ./helpers {
   Drop, Flip, box_of, color_palettes, full_box, glyphs_of, glyphs_shown, model_of, pixels_of,
   plan_from,
@@ -11,7 +9,14 @@ import ./planner { make_plan }
 fn picture(side: Side, layers: [Str], size: (Int, Int) = (25, 8)) -> Frame {
   var frame = Frame.new(size)
   scene = Scene.of(make_plan(model_of(layers), full_box(9)))
-  draw(edit frame, side, scene, Cell { column: 23, row: 15, layer: 15 }, is_lit: true)
+  draw(
+    edit frame,
+    side,
+    scene,
+    Cell { column: 23, row: 15, layer: 15 },
+    is_lit: true,
+    palette: :true_color,
+  )
   frame
 }
 
@@ -58,7 +63,7 @@ test "each pixel shows what's seen there, and is only tinted in the cursor's lay
   scene = Scene.of(plan_from(drops, flip))
   scale = if is_doubled { 2 } else { 1 }
   var frame = Frame.new((1 + 24 * scale, 8 * scale))
-  draw(edit frame, side, scene, cursor, is_lit)
+  draw(edit frame, side, scene, cursor, is_lit, :true_color)
   for y, row in pixels_of(glyphs_of(frame), gutter, side.width * scale) {
     for x, pixel in row {
       (across, layer) = (x / scale, 15 - y / scale)
@@ -98,7 +103,7 @@ fn pixels_shown(
   palette: ColorSupport,
 ) -> List<List<tui.Color>> {
   var frame = Frame.new((gutter + side.width, 8))
-  draw(edit frame, side, scene, cursor, is_lit)
+  draw(edit frame, side, scene, cursor, is_lit, palette)
   pixels_of(glyphs_shown(frame, palette), gutter, side.width)
 }
 

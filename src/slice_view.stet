@@ -1,8 +1,9 @@
 // Draws one layer from above, with rulers. A cell is two characters wide, which makes it about
 // square.
+import colors { ColorSupport }
 import extra/tui { Frame, Style }
 import ./block { Block }
-import ./look { Rgb }
+import ./look { Tone }
 import ./outline { edges_at }
 import ./scene { Scene }
 import ./space { Cell, cells_in, column_count, row_count, row_letter }
@@ -28,11 +29,18 @@ pub fn draw(
   scene: Scene,
   cursor: Cell,
   is_lit: Bool,
+  palette: ColorSupport,
   shows_cursor: Bool = true,
 ) {
   window = Window.around(cursor, frame)
-  for cell in cells_in(cursor.layer) { window.put(edit frame, cell, tile_at(scene, cell, is_lit)) }
-  if shows_cursor { window.put(edit frame, cursor, cursor_tile(scene, cursor)) }
+  for cell in cells_in(cursor.layer) {
+    window.put(edit frame, cell, tile_at(scene, cell, is_lit, palette))
+  }
+
+  if shows_cursor {
+    window.put(edit frame, cursor, cursor_tile(scene, cursor, palette))
+  }
+
   window.draw_rulers(edit frame, cursor)
 }
 
@@ -93,38 +101,42 @@ fn ruler_style(is_at_cursor: Bool) -> Style {
   if is_at_cursor { look.selected } else { look.muted }
 }
 
-fn tile_at(scene: Scene, cell: Cell, is_lit: Bool) -> Tile {
+fn tile_at(scene: Scene, cell: Cell, is_lit: Bool, palette: ColorSupport) -> Tile {
   match scene.at(cell) {
-    :empty => empty_tile(scene, cell)
-    :fresh(paint) => Tile { text: "  ", style: look.of_paint(paint).swatch() }
-    :unfilled(paint) => Tile { text: "{paint.letter()}?", style: look.of_gap(paint).swatch() }
+    :empty => empty_tile(scene, cell, palette)
+    :fresh(paint) => Tile { text: "  ", style: look.of_paint(paint).swatch(palette) }
+    :unfilled(paint) => Tile {
+      text: "{paint.letter()}?",
+      style: look.of_gap(paint).swatch(palette),
+    }
     :loose(_) if is_lit => Tile {
       text: "!!",
-      style: Style { ..look.white.on(look.alarm), bold: true },
+      style: Style { ..look.white.on(look.alarm, palette), bold: true },
     }
-    :loose(block) => block_tile(block, cell, look.alarm)
-    :held(block) => block_tile(block, cell, color_of(block).toward(color_of(block).ink(), 65))
+    :loose(block) => block_tile(block, cell, look.alarm, palette)
+    :held(block) =>
+      block_tile(block, cell, color_of(block).toward(color_of(block).ink(), 65), palette)
   }
 }
 
-fn color_of(block: Block) -> Rgb { look.of_paint(:only(block.piece.color)) }
+fn color_of(block: Block) -> Tone { look.of_paint(:only(block.piece.color)) }
 
-fn block_tile(block: Block, cell: Cell, line_color: Rgb) -> Tile {
+fn block_tile(block: Block, cell: Cell, line_color: Tone, palette: ColorSupport) -> Tile {
   edges = edges_at(block, cell)
-  Tile { text: "{edges.left}{edges.right}", style: line_color.on(color_of(block)) }
+  Tile { text: "{edges.left}{edges.right}", style: line_color.on(color_of(block), palette) }
 }
 
 // The layer below shows through, as a guide to paint over.
-fn empty_tile(scene: Scene, cell: Cell) -> Tile {
+fn empty_tile(scene: Scene, cell: Cell, palette: ColorSupport) -> Tile {
   if cell.moved(layers: -1) is some(below) and scene.at(below).paint() is some(paint) {
     color = look.of_paint(paint)
-    return Tile { text: "o ", style: look.backdrop.toward(color, 70).on(look.backdrop) }
+    return Tile { text: "o ", style: look.backdrop.toward(color, 70).on(look.backdrop, palette) }
   }
 
-  Tile { text: "· ", style: look.grid_dot.on(look.backdrop) }
+  Tile { text: "· ", style: look.grid_dot.on(look.backdrop, palette) }
 }
 
-fn cursor_tile(scene: Scene, cursor: Cell) -> Tile {
+fn cursor_tile(scene: Scene, cursor: Cell, palette: ColorSupport) -> Tile {
   color = if scene.at(cursor).paint() is some(paint) { look.of_paint(paint) } else { look.backdrop }
-  Tile { text: "><", style: Style { ..color.swatch(), bold: true, reverse: true } }
+  Tile { text: "><", style: Style { ..color.swatch(palette), bold: true, reverse: true } }
 }

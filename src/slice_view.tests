@@ -7,7 +7,7 @@ import ./paint { Color }
 import ./plan { Plan }
 
 // The text and the background that a cell should have, going by the plan and not by the scene.
-fn expected_tile(plan: Plan, cell: Cell, is_lit: Bool) -> (Text, Rgb) {
+fn expected_tile(plan: Plan, cell: Cell, is_lit: Bool) -> (Text, Tone) {
   if plan.blocks.find_where(block => block.covers(cell)) is some(index) {
     if is_lit and plan.is_loose(index) { return ("!!", look.alarm) }
     (left, _, right) = outline_at(plan.blocks[index].cells(), cell)
@@ -24,7 +24,14 @@ test "each cell shows its block, its flash or its gap" (drops: [Drop], flip: Fli
   scene = Scene.of(plan)
   for layer in Set.of(plan.model.painted_cells().map(cell => cell.layer)) {
     var frame = Frame.new((50, 17))
-    draw(edit frame, scene, Cell { column: 0, row: 0, layer }, is_lit, shows_cursor: false)
+    draw(
+      edit frame,
+      scene,
+      Cell { column: 0, row: 0, layer },
+      is_lit,
+      :true_color,
+      shows_cursor: false,
+    )
     glyphs = glyphs_of(frame)
     for cell in cells_in(layer) {
       (text, background) = expected_tile(plan, cell, is_lit)
@@ -50,6 +57,7 @@ test "the rulers name the cursor's cell, however far the slice has scrolled" (
     Scene.of(plan_from([], Flip { columns: false, rows: false, layers: false })),
     cursor,
     is_lit: false,
+    palette: :true_color,
   )
   glyphs = glyphs_of(frame)
   y = glyphs.find_where(row => row.any(glyph => glyph.char == '>')) else panic("no cursor")
@@ -83,7 +91,7 @@ test "every mark differs from its background, and no color stands for two things
   for (layer, is_lit) in [(0, false), (0, true), (1, false)] {
     for cursor in cells_in(layer).filter(cell => cell.row <= 3 and cell.column <= 11) {
       var frame = Frame.new((50, 17))
-      draw(edit frame, scene, cursor, is_lit)
+      draw(edit frame, scene, cursor, is_lit, palette)
       glyphs = glyphs_shown(frame, palette)
       for cell in cells_in(layer) {
         glyph = glyphs[1 + cell.row][2 + 2 * cell.column]

@@ -1,4 +1,5 @@
 // The page that shows the building steps one at a time, to build along with.
+import colors { ColorSupport }
 import extra/term_ui as ui
 import extra/tui { Run }
 import ./app { App }
@@ -8,7 +9,7 @@ import ./look
 import ./slice_view
 import ./steps { Step, pieces_for, steps_of }
 
-pub fn show(edit app: App, is_lit: Bool) {
+pub fn show(edit app: App, is_lit: Bool, palette: ColorSupport) {
   steps = steps_of(app.plan)
   if steps.is_empty() {
     return ui.text("Paint something, and its building steps will appear here.")
@@ -22,7 +23,14 @@ pub fn show(edit app: App, is_lit: Bool) {
     title = "Step {index + 1} of {steps.size} (layer {step.layer + 1}){app.built.tag(step.layer)}"
     ui.panel(title, width: :fixed(slice_view.panel_width(columns)), () => {
       ui.canvas((edit frame) => {
-        slice_view.draw(edit frame, app.scene(), step.first_cell(), is_lit, shows_cursor: false)
+        slice_view.draw(
+          edit frame,
+          app.scene(),
+          step.first_cell(),
+          is_lit,
+          palette,
+          shows_cursor: false,
+        )
         is_whole = slice_view.shows_all(frame, step.first_cell(), step.cells())
       })
     })
@@ -30,7 +38,7 @@ pub fn show(edit app: App, is_lit: Bool) {
     ui.panel(
       "You need",
       width: :fill,
-      () => ui.scroll("step {index}", takes_focus: false, () => instructions(step)),
+      () => ui.scroll("step {index}", takes_focus: false, () => instructions(step, palette)),
     )
   }))
 
@@ -77,9 +85,9 @@ fn ask_if_taken_apart(edit app: App, index: Size, step: Step) {
   })
 }
 
-fn instructions(step: Step) {
+fn instructions(step: Step, palette: ColorSupport) {
   for need in pieces_for(step.blocks) {
-    swatch = Run { text: "  ", style: look.of_paint(:only(need.piece.color)).swatch() }
+    swatch = Run { text: "  ", style: look.of_paint(:only(need.piece.color)).swatch(palette) }
     ui.styled_text([swatch, Run { text: " {need.count} × {need.piece.label()}" }])
     ui.text(places(step.blocks.filter(block => block.piece == need.piece)), style: look.muted)
   }

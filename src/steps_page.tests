@@ -45,7 +45,7 @@ fn colored_in_picture(frame: Frame) -> Size {
   glyphs = glyphs_of(frame)
   edge = glyphs.filter_map(row => row.find_where(glyph => glyph.char == '╮')).first()
     else panic("the picture has no border")
-  backdrop = look.backdrop.swatch().background
+  backdrop = look.backdrop.swatch(:true_color).background
   glyphs.sum(
     row => row[..edge].count(
       glyph => glyph.style.background is :rgb(_, _, _) and glyph.style.background != backdrop

@@ -1,4 +1,5 @@
 // The parts of the screen, and the keys, that every page has.
+import colors { ColorSupport }
 import extra/term_ui as ui
 import ./app { App, Page }
 import ./box_page
@@ -13,7 +14,7 @@ const flash_time = 600ms
 
 // This runs again after every key or timer, so change the state only inside a handler, such as
 // `if ui.is_pressed(…)` or `if ui.every(…)`.
-pub fn show(edit app: App) {
+pub fn show(edit app: App, palette: ColorSupport = :true_color) {
   // The timer is named after the revision, so it starts again at each change.
   if not app.is_planned() and ui.after("plan {app.revision}", pause_before_planning) {
     app.update_plan()
@@ -30,9 +31,9 @@ pub fn show(edit app: App) {
   header(app)
   if app.save_failure is some(reason) { ui.label("Not saved: {reason}", style: look.warning) }
   match app.page {
-    :paint => paint_page.show(edit app, is_lit(app))
-    :box => box_page.show(edit app)
-    :steps => steps_page.show(edit app, is_lit(app))
+    :paint => paint_page.show(edit app, is_lit(app), palette)
+    :box => box_page.show(edit app, palette)
+    :steps => steps_page.show(edit app, is_lit(app), palette)
   }
 
   if ui.is_pressed(:tab) { app.turn_page(1) }

@@ -229,12 +229,12 @@ test "a shortage of every color is listed in full" {
   expect press(edit app, "\t").contains("1 any color")
 }
 
-fn is_drawn_in(glyph: Glyph, color: look.Rgb) -> Bool {
+fn is_drawn_in(glyph: Glyph, color: look.Tone) -> Bool {
   [glyph.style.color, glyph.style.background].has(:rgb(color.red, color.green, color.blue))
 }
 
 // The titles of the panels beside the slice that have this color in them.
-fn side_views_with(frame: Frame, color: look.Rgb) -> List<Text> {
+fn side_views_with(frame: Frame, color: look.Tone) -> List<Text> {
   var titles = List<Text>(), title = ""
   glyphs = glyphs_of(frame)
   for y, line in frame.text().lines() {
