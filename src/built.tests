@@ -150,6 +150,30 @@ test "taking back a mistaken b changes no block, and that plan lasts as a marked
   }
 }
 
+const may_change = "The steps may change"
+
+test "the question warns that y would move blocks, and n moves none" {
+  var sitting = Sitting.open(Project.whale())
+  _ = sitting.press("\t")
+  sitting.choose(Piece { shape: :one_by_one, color: :black })
+  _ = sitting.press("1\t  b")
+  marked = copy sitting.app.plan
+  screen = sitting.press("{right}bb")
+  expect screen.contains(may_change) and not screen.contains("Picture cut off")
+  expect screen.contains("Have you taken it apart, from step 4 up?  y yes  any other key no")
+  expect not sitting.press("n").contains(may_change)
+  expect sitting.app.built.height == 4 and sitting.app.plan == marked
+}
+
+test "the question has no warning if y keeps the plan, until no step would stay built" {
+  var sitting = at_half_whale()
+  screen = sitting.press("{right}bb")
+  expect screen.contains("from step 4 up?") and not screen.contains(may_change)
+  _ = sitting.press("y")
+  expect sitting.app.built.height == 3 and sitting.app.plan == whales_plan()
+  expect sitting.press("{left.repeat(3)}b").contains(may_change)
+}
+
 // What the planner makes of the unbuilt layers, with no marked plan to go back to.
 fn Sitting.planned_again(self) -> Plan {
   make_plan(@app.model, @app.box, Built.new(@app.built.height, @app.built.blocks))
