@@ -308,7 +308,8 @@ test "the line of keys shows whole, and it and the help mention b" {
   expect help.contains("esc close")
 }
 
-// Each of these starts and ends on the Paint page.
+// Each of these starts and ends on the Paint page. The keys for `b` are just the answer, so that
+// the question can be read first.
 table Move    | keys: Str {
   higher      | "+"
   lower       | "-"
@@ -329,8 +330,8 @@ table Move    | keys: Str {
   redo_count  | "\tr\x1b[Z"
   next_step   | "\t\t \t"
   step_back   | "\t\t\x1b[D\t"
-  b_then_no   | "\t\tbn\t"
-  b_then_yes  | "\t\tby\t"
+  b_then_no   | "n\t"
+  b_then_yes  | "y\t"
   next_run    | ""
 }
 
@@ -350,8 +351,14 @@ fn expect_marks_to_hold(moves: [Move]) {
   _ = sitting.press("1")
   for move in moves {
     (before, old_height) = (copy sitting.app.plan, sitting.app.built.height)
-    if move is :next_run { sitting = sitting.reopened() }
-    _ = sitting.press("1{move.keys}")
+    if move is :next_run {
+      sitting = sitting.reopened()
+      _ = sitting.press("1")
+    }
+
+    is_warned =
+      move is :b_then_no | :b_then_yes and sitting.press("{to_steps}b").contains(may_change)
+    _ = sitting.press(move.keys)
     (plan, height) = (sitting.app.plan, sitting.app.built.height)
     expect sitting.app.is_planned()
     expect height >= old_height or move is :b_then_yes
@@ -361,6 +368,10 @@ fn expect_marks_to_hold(moves: [Move]) {
     is_as_marked = marked?.model == plan.model and marked?.box == plan.box
     if height < old_height {
       lasting = if height > 0 and is_as_marked and before.is_sound() { before } else { none }
+
+      // The harm: a printout that's spoiled without a warning.
+      expect is_warned or plan == before
+      expect is_warned == (lasting is none)
     }
 
     if move is :next_run { expect plan == before and height == old_height }
