@@ -26,6 +26,7 @@
 15. Neither `i` nor `t` changes the box, or a layer below the open one.
 16. On a color terminal, nothing that a view shows of our model is drawn in the color of what's behind
     it.
+17. If the question doesn't warn us, `y` changes no block.
 
 ## Other rules
 - The space is 24 by 16 studs, and 16 layers.
@@ -41,7 +42,8 @@
   the whole plan, even in a later run.
 - `y` changes no block if some step stays built, the painting and the box are as they were at the
   latest marking, and the plan has no gap and no loose block. That plan then lasts as a marked one
-  does. Otherwise `y` plans the freed steps again.
+  does. Otherwise `y` plans the freed steps again, and just then the question also says "The steps
+  may change", even if they'd come out the same. At 80 by 24, it and the picture both show whole.
 - A marking is still the latest after its mark has come off, even by a `y` that planned again. If a
   file has marks but no record of that marking, `y` plans again until we next mark a step.
 - A layer is built if it's at or below the last built step, painted or not. So taking a step's mark

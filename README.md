@@ -68,7 +68,8 @@ and every later step. An undo or redo that was refused will then work.
 
 Taking back a mistaken `b` that way changes no block, so long as some step stays built, the painting and
 the box are as they were at the latest marking, and the plan has no gap and no loose block. That plan
-then lasts as a marked one does. Otherwise the freed steps are planned again.
+then lasts as a marked one does. Otherwise the freed steps are planned again, and the question warns you
+first: "The steps may change".
 
 ## How sure it is
 **Checked on every plan,** built blocks included, by a check that's proved to refuse every bad plan and
@@ -109,6 +110,8 @@ What's built:
 - Taking a mark off changes no block if some step stays built, the plan has no gap and no loose block,
   and the painting and the box are as the program remembers them from the latest marking. That it
   remembers them rightly, and that it otherwise plans the freed steps again, are only tested.
+- Taking a mark off changes no block unless the program has worked out that a warning is due. That the
+  question then shows it, and shows it at no other time, is only tested.
 - No count in the box is ever below the number that are built in, even while you type. That every
   other count is accepted is only tested.
 

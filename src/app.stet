@@ -1,7 +1,7 @@
 // The program's state, and what each command does to it. This module knows nothing about the
 // screen.
 import ./box_history { BoxHistory }
-import ./built { Built, Refusal, keeps }
+import ./built { Built, Height, Refusal, keeps }
 import ./model { Model }
 import ./paint { Color, Paint }
 import ./plan { Plan }
@@ -114,8 +114,24 @@ pub fn App.mark_built(edit self, layer: Layer) {
   @built = Built.up_to(@plan, layer)
 }
 
-// Takes the marks off the step for this layer and every later one. They're planned again, unless
-// the plan is still a sound one for the latest marking, and some step stays built.
+// How many layers stay built if the step for this layer is taken apart. Any empty layers under it
+// were only built because it was.
+fn App.height_below(self, layer: Layer) -> Height {
+  if steps_of(@plan).last_where(step => step.layer < layer) is some(below) {
+    below.layer + 1
+  } else {
+    0
+  }
+}
+
+// Whether `take_apart` would plan the freed steps again. It does, unless the plan is still a sound
+// one for the latest marking, and some step stays built.
+pub fn App.would_plan_again(self, layer: Layer) -> Bool {
+  marked = @built.marked_plan else return true
+  not (marked.is_for(@model, @box) and @plan.is_sound() and @height_below(layer) > 0)
+}
+
+// Takes the marks off the step for this layer and every later one.
 pub fn App.take_apart(edit self, layer: Layer) {
   require @is_planned() and @built.has(layer)
   claim @built.height <= layer
@@ -132,19 +148,14 @@ pub fn App.take_apart(edit self, layer: Layer) {
     @plan == old @plan and make_plan(@model, @box, @built) == old @plan
   }
 
+  // Or that spoils one without a warning.
+  claim (old self).would_plan_again(layer) or @plan == old @plan
+
+  is_kept = not @would_plan_again(layer)
+  height = @height_below(layer)
   @end_number()
-
-  // Any empty layers under this one were only built because it was.
-  height = if steps_of(@plan).last_where(step => step.layer < layer) is some(below) {
-    below.layer + 1
-  } else {
-    0
-  }
-
   lowered = @built.lowered_to(height)
   @built = if height > 0 and @built.marked_plan is some(marked) {
-    is_kept = marked.is_for(@model, @box) and @plan.is_sound()
-
     // A new plan is for the marking's painting and box, since the next `y` compares with those too.
     plan = if is_kept { @plan } else { make_plan(marked.model, marked.box, lowered) }
     Built.up_to(plan, height - 1)

@@ -74,8 +74,10 @@ pub fn show(edit app: App, is_lit: Bool, palette: ColorSupport) {
 
 // The question takes the next key, whatever that is.
 fn ask_if_taken_apart(edit app: App, index: Size, step: Step) {
+  // It's all one text, since "Picture cut off" goes above whatever was drawn last.
+  caution = if app.would_plan_again(step.layer) { "The steps may change.\n" } else { "" }
   ui.text(
-    "Have you taken it apart, from step {index + 1} up?  y yes  any other key no",
+    "{caution}Have you taken it apart, from step {index + 1} up?  y yes  any other key no",
     style: look.warning,
   )
   ui.intercept_keys(event => {

@@ -1,5 +1,5 @@
 import extra/tui { Frame }
-import ./helpers { Small, box_of, glyphs_of, model_of }
+import ./helpers { Small, box_of, glyphs_of, model_of, solid }
 import ./model { Model }
 import ./paint { Color }
 import ./project { Project }
@@ -111,5 +111,18 @@ test "the warning comes and goes with the last character of a step, as the windo
     for rows in [12, 15, 16, 17, 16, 15] {
       expect_whole_or_warned(edit session, edit app, 0, (columns, rows))
     }
+  }
+}
+
+test "the question and its warning leave room for the largest picture, or else it says so" {
+  var app = App.new(solid(24, 16, 1)), session = ui.Session.new((80, 24))
+  if each(false, true) { app.save_failure = "the disk is full" }
+  session.send_keys("\t\tbb")
+  for size in [(80, 24), (80, 22), (80, 21), (60, 16), (40, 12)] {
+    expect_whole_or_warned(edit session, edit app, 0, size)
+    words = frame_of(edit session, edit app).text().replace("\n", " ").words().list().join(" ")
+    expect words.ends_with(
+      "The steps may change. Have you taken it apart, from step 1 up? y yes any other key no"
+    )
   }
 }
