@@ -278,6 +278,21 @@ test "t makes the whale shorter, and that can be undone, redone and saved" {
   expect saved.model == shorter and saved.box.total() == 176
 }
 
+fn last_line(screen: Str) -> Str { screen.lines().last() else panic("the screen is empty") }
+
+test "t says what it took out until the next key, which still does its job" {
+  var sitting = Sitting.open(Project.whale())
+  keys = last_line(sitting.press("+++"))
+  sitting.session.send_keys("t")
+  expect last_line(sitting.screen()) == "Layer 4 taken out: u brings it back"
+  caught_up = sitting.press("")
+  expect sitting.app.is_planned() and last_line(caught_up) == "Layer 4 taken out: u brings it back"
+
+  expect last_line(sitting.press("u")) == keys and sitting.app.project() == Project.whale()
+  expect last_line(sitting.press("+".repeat(8) + "t")) == keys
+  expect sitting.app.cursor.layer == 11 and sitting.app.project() == Project.whale()
+}
+
 test "above the painting, i and t change nothing, and keep what could be redone" {
   var sitting = Sitting.open(Project.whale())
   _ = sitting.press("xu" + "+".repeat(11))
