@@ -174,13 +174,22 @@ fn Canvas.change_to(edit self, next: Map<Cell, Paint>) {
 }
 
 fn expect_to_agree(commands: [Command]) {
-  var app = App.new(), session = ui.Session.new((30, 10)), added = 0
+  var app = App.new(), session = ui.Session.new((40, 10)), added = 0
   var canvas = Canvas { cursor: app.cursor, brush: app.brush }
   for command in commands {
     session.send_keys(command.keys)
-    _ = session.render((edit provider) => with ui.View = edit provider { view.show(edit app) })
+    frame = session.render((edit provider) => with ui.View = edit provider { view.show(edit app) })
+    before = copy canvas.painted
     canvas.obey(command)
     if command is :add_to_box { added += 1 }
+
+    // The harm: a layer that goes without a word, or a notice about some other layer or key.
+    line = last_line(frame.text())
+    if command is :take_out and canvas.painted != before {
+      expect line == "Layer {canvas.cursor.layer + 1} taken out: u brings it back"
+    } else {
+      expect not line.contains("taken out")
+    }
 
     expect app.cursor == canvas.cursor and app.box.total() == added
     expect app.built.height == canvas.last_built + 1
