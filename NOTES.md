@@ -60,8 +60,10 @@
 - `i` and `t` ignore the brush and the mirror, and leave the cursor where it is. They lift the pen, even
   if they're refused or change nothing. Each is one change, unless it leaves the painting as it was,
   and then it keeps what could be redone. They do nothing on the other pages, and don't end a number.
-- The reason for a refusal takes the place of the line of keys, until the next key. A refused undo or
-  redo doesn't move the cursor or choose a piece.
+- The reason for a refusal takes the place of the line of keys, until the next key. So does "Layer 4
+  taken out: u brings it back", with the open layer's number, just when `t` has changed the painting.
+  The next key still does its job.
+- A refused undo or redo doesn't move the cursor or choose a piece.
 - While a typed number is below the number that are built in, the count is as it was before that
   number. If it ends there, it isn't a change, and the key that ends it still does its own job.
 - The plan is made again after a pause of a quarter of a second, and at once for the steps or for `n`.

@@ -42,8 +42,8 @@ Tab turns between three pages:
 
 To make a model taller, press `i` on Paint. That puts an empty layer in: the open layer and all above it
 move up by one, and `c` can then copy the layer below into the space. `t` takes the open layer out, and
-all above it move down. One `u` takes either back. `i` is refused while layer 16 is painted, since that
-paint would have nowhere to go.
+all above it move down. If that changes the painting, the last line says so until the next key. One `u`
+takes either back. `i` is refused while layer 16 is painted, since that paint would have nowhere to go.
 
 A block that flashes `!!` would fall off, and `B?` is a blue cell with no block. To hold a loose part
 on, paint across its joint in the next layer, in one color. The planner makes a limited number of tries,
@@ -148,7 +148,7 @@ Your file:
   screen, for generated steps and window sizes.
 - The keys, the pen, the cursor, and the other painting tools and their undo, which are compared with a
   plain canvas. The toy box's keys are compared with a plain list of every version of the box. Both
-  tests put marks on and take them off.
+  tests put marks on and take them off, and the first also checks when `t` says that it took a layer out.
 - That `b` marks the right steps, and that only `y` takes marks off. Generated runs of painting,
   counting, marking and opening the file again check what happens to the plan.
 - That the plan catches up with your painting, and that the steps are never for an older one.

@@ -46,8 +46,8 @@ pub type App {
   pub step: Size,
   // Whether we've been asked if the open step has been taken apart.
   pub is_asking: Bool = false,
-  // Why the last key was refused, if it was.
-  pub refusal: Refusal? = none,
+  // What there is to say about the last key, such as why it was refused.
+  pub notice: Text? = none,
   pub shows_help: Bool = false,
   pub wants_printout: Bool = false,
   // Why the last save failed, if it did.
@@ -92,7 +92,7 @@ pub fn App.update_plan(edit self) {
 
 pub fn App.scene(self) -> Scene { Scene.with_changes(@plan, @model) }
 
-fn App.refuse(edit self, take refusal: Refusal) { @refusal = refusal }
+fn App.refuse(edit self, take refusal: Refusal) { @notice = refusal.message }
 
 pub fn App.turn_page(edit self, pages: Int) {
   @page = Page.all[(Int(@page) + pages).floor_mod(Page.all.size)]
@@ -235,7 +235,13 @@ pub fn App.remove_layer(edit self) {
   }
 
   @is_pen_down = false
+  before = copy @model
   @record(lower_onto(@model, @cursor.layer))
+
+  // The layer that comes down may look much the same.
+  if @model != before {
+    @notice = "Layer {@cursor.layer + 1} taken out: u brings it back"
+  }
 }
 
 spec fn is_same(a: Model, b: Model) -> Bool {

@@ -11,8 +11,8 @@ pub fn is_typed(key: Char) -> Bool {
 // Plus shares its key with the equals sign, so it works without Shift.
 pub fn is_plus() -> Bool { is_typed('+') or is_typed('=') }
 
-// A refusal takes the line's place, so that nothing else on the page has to move.
+// A notice takes the line's place, so that nothing else on the page has to move.
 pub fn line_of_keys(app: App, keys: Str) {
-  if app.refusal is some(refusal) { return ui.label(refusal.message, style: look.warning) }
+  if app.notice is some(notice) { return ui.label(notice, style: look.warning) }
   ui.label(keys, style: look.muted)
 }

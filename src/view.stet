@@ -20,10 +20,10 @@ pub fn show(edit app: App, palette: ColorSupport = :true_color) {
     app.update_plan()
   }
 
-  // A refusal shows until the next key. Intercepting all the time would slow down every key.
-  if app.refusal is not none {
+  // A notice shows until the next key. Intercepting all the time would slow down every key.
+  if app.notice is not none {
     ui.intercept_keys(_ => {
-      app.refusal = none
+      app.notice = none
       false
     })
   }
