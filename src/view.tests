@@ -1,5 +1,6 @@
 // A Session runs the view with no terminal.
 import extra/tui { Frame }
+import ./booklet { booklet }
 import ./helpers { Glyph, box_of, full_box, glyphs_of, model_of }
 import ./model { Model }
 import ./paint { Color }
@@ -299,6 +300,37 @@ test "each step on the screen has its own pieces, places and warnings" {
   expect instructions_in(press(edit app, right)) == second
   expect instructions_in(press(edit app, "\r")) == "1 × green 1x4 A1-A4"
   expect instructions_in(press(edit app, left)) == second
+}
+
+// For each step, the places that it says to hold, which are the same on the screen and on paper.
+fn places_to_hold(model: Model, box: ToyBox, summary: Str) -> List<Text> {
+  var app = App.new(model, box)
+  expect press(edit app, "\t\t").contains(summary)
+  note = "Hold in place until a later step joins them on: "
+  booklet(app.plan).split_text("\nSTEP ").list()[1..].map(printed => {
+    places = printed.cut_text(note).1?.trim() else ""
+    expect (instructions_in(press(edit app, "")).cut_text(note).1 else "") == places
+    _ = press(edit app, right)
+    "{places}"
+  })
+}
+
+test "a hanging part is held at each step, until one joins it on" {
+  model = model_of(["R", "R..R", "R..R", "R..R", "RRRR", "...R"])
+  box = box_of([(:red, :one_by_one, 8), (:red, :one_by_four, 1)])
+  expect places_to_hold(model, box, "9 blocks, and it holds together!")
+    == ["", "A4", "A4", "A4", "", ""]
+}
+
+test "a block needn't be held if its own step joins on the one that it stands on" {
+  model = model_of(["R", "R.BB", "RRRG"])
+  box = box_of([
+    (:red, :one_by_one, 2),
+    (:red, :one_by_three, 1),
+    (:blue, :one_by_two, 1),
+    (:green, :one_by_one, 1),
+  ])
+  expect places_to_hold(model, box, "5 blocks, and it holds together!") == ["", "A3-A4", ""]
 }
 
 test "the box's table has each count under its color, and beside its size" (
