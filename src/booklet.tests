@@ -1,6 +1,6 @@
 import ./helpers {
-  Drop, Flip, Handful, Stroke, box_from, box_of, full_box, model_from, model_of, outline_at,
-  plan_from,
+  Drop, Few, Flip, Handful, Small, Stroke, block_at, box_from, box_of, full_box, model_from,
+  model_of, outline_at, plan_from,
 }
 import ./model { Model }
 import ./paint { Color }
@@ -244,18 +244,31 @@ fn expect_right_warnings(build: Build) {
   sculpture = numbers.first_where(group => studs[group] == studs.values().max())
 
   filled = Set.of(blocks.join([]))
+  in_midair = left_in_midair(blocks.filter(block => not build.warned_of.has(block)))
   var loose = List<List<Cell>>(), hanging = List<List<Cell>>()
   for index, block in blocks {
     is_on_table = block[0].layer == blocks[0][0].layer
     if numbers[index] != sculpture {
       loose.push(block)
-    } else if not is_on_table and not touches(block, filled, -1) and touches(block, filled, 1) {
+    } else if in_midair.has(block)
+        or (not is_on_table and not touches(block, filled, -1) and touches(block, filled, 1)) {
       hanging.push(block)
     }
   }
 
   expect build.warned_of == loose
   expect build.held_in_place == hanging
+}
+
+// Of these blocks, which are in order from the bottom up, those that hold together with none in the
+// lowest layer when their own step is done.
+fn left_in_midair(sculpture: [List<Cell>]) -> List<List<Cell>> {
+  sculpture.chunks_by(block => block[0].layer).flat_map(step => {
+    laid = sculpture.filter(block => block[0].layer <= step[0][0].layer)
+    numbers = group_numbers(laid)
+    standing = numbers[..laid.count(block => block[0].layer == laid[0][0].layer)]
+    step.filter(block => laid.find(block) is some(index) and not standing.has(numbers[index]))
+  })
 }
 
 fn touches(cells: [Cell], filled: Set<Cell>, layers: Int) -> Bool {
@@ -306,6 +319,31 @@ test "following the printed steps builds the model from the box" (
 test "the steps are right for any plan, in any corner of the space" (drops: [Drop], flip: Flip) {
   plan = plan_from(drops, flip)
   expect_to_build(booklet(plan), plan.model, plan.box)
+}
+
+// A short red block, to go under a roof that stands on one tower.
+type Brick { column: Small, row: Few, layer: Small, extra_studs: Few, is_turned: Bool }
+type Bricks = List<Brick> where 20 <= it.size <= 50
+
+test "the steps are right for a tall, crowded plan, whose parts hang from later layers" (
+  bricks: Bricks,
+) {
+  var model = Model.new(), blocks = List<Block>()
+  tower = List.filled_by(7, layer => block_at((0, 0, layer), (1, 1)))
+  roof = block_at((0, 0, 7), (8, 2))
+  dropped = bricks.map(brick => {
+    length = 1 + brick.extra_studs
+    size = if brick.is_turned { (1, length) } else { (length, 1) }
+    block_at((brick.column, brick.row, brick.layer), size)
+  })
+
+  for block in [roof] + tower + dropped {
+    if blocks.any(other => other.collides_with(block)) { continue }
+    for cell in block.cells() { model.set(cell, :only(:red)) }
+    blocks.push(block)
+  }
+
+  expect_to_build(booklet(Plan.in_order(model, full_box(99), blocks)), model, full_box(99))
 }
 
 test "following the printed steps builds the whale" {

@@ -156,6 +156,19 @@ pub fn Plan.loose_blocks(self) -> List<Block> {
   loose
 }
 
+// The blocks that are the sculpture.
+pub fn Plan.held_blocks(self) -> List<Block> {
+  claim result == @blocks.filter(block => not @drops(block))
+
+  var held = List<Block>()
+  for index, block in @blocks {
+    prove @drops(block) == not @holds(index)
+    if not @is_loose(index) { held.push(block) }
+  }
+
+  held
+}
+
 // Whether the whole model gets built, in one piece.
 pub fn Plan.is_sound(self) -> Bool {
   claim result == (@unfilled.is_empty() and every index in 0..@blocks.size { @holds(index) })

@@ -1,6 +1,7 @@
 // Splits a plan into building steps, one for each layer.
 import ./block { Block }
 import ./built { Built }
+import ./midair { is_in_midair }
 import ./plan { Plan, count_of }
 import ./space { Cell, Layer, layer_count }
 import ./toy_box { Piece }
@@ -78,7 +79,9 @@ spec fn has_right_warnings(step: Step, plan: Plan) -> Bool {
   })
     and (every block: Block {
       step.hanging.has(block)
-        == (step.blocks.has(block) and not plan.drops(block) and hangs(block, plan.blocks))
+        == (step.blocks.has(block)
+          and not plan.drops(block)
+          and (hangs(block, plan.blocks) or is_in_midair(block, plan.held_blocks())))
     })
     and every cell: Cell {
       step.unfilled.has(cell) == (cell.layer == step.layer and plan.unfilled.has(cell))
