@@ -27,6 +27,8 @@
 16. On a color terminal, nothing that a view shows of our model is drawn in the color of what's behind
     it.
 17. If the question doesn't warn us, `y` changes no block.
+18. Every block that's in midair when its step is done is named in that step, to be held or as one that
+    would fall off.
 
 ## Other rules
 - The space is 24 by 16 studs, and 16 layers.
@@ -72,8 +74,11 @@
 - If two groups tie for the most studs, the sculpture is the one that starts lowest, and then
   farthest back and left.
 - There's a step for each painted layer. A block that hangs from a later layer is listed in its own
-  layer, with a note to hold it in place. That's a block of the sculpture that has a block directly
-  over it and none directly under it, unless it's in the lowest layer that has any blocks.
+  layer, with a note to hold it in place. A block that would fall off never gets that note. Two kinds do:
+  - One that's in midair when its step is done. No chain of overlaps, through that step and earlier
+    ones, joins it to the sculpture's lowest layer.
+  - One that has a block directly over it and none directly under it, unless it's in the lowest layer
+    that has any blocks.
 - "Picture cut off" shows just when some part of a block or an unfilled cell of the open step is out
   of sight, even half a cell. That never happens at 80 by 24. The words lie over the border under the
   picture, and show whole in a window of 40 by 12 or more.

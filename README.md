@@ -36,7 +36,8 @@ Tab turns between three pages:
   uses 3 of your 12. Undo covers the box too: `u` takes back the last change to a count, and `r`
   redoes it.
 - **Steps.** Left and Right go through the layers, with the pieces to take out for each. `b` marks
-  the open step, and every step before it, as built.
+  the open step, and every step before it, as built. If a step leaves any of its blocks in midair, it
+  says to hold them in place.
 
 `q` quits, and `p` quits and prints the steps.
 
@@ -99,7 +100,8 @@ The steps:
 - They go from the bottom up, with one for every painted layer. Each block is in exactly one, and a
   list of pieces counts its blocks correctly.
 - A step's lists of loose blocks, blocks to hold in place and unfilled cells are exactly those of its
-  layer.
+  layer. The blocks to hold include each block of the sculpture that's still in midair when its step is
+  done, with no chain of joins to the sculpture's lowest layer.
 - The list of pieces to take out counts just the blocks of the unbuilt steps.
 
 What's built:

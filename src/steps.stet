@@ -1,7 +1,7 @@
 // Splits a plan into building steps, one for each layer.
 import ./block { Block }
 import ./built { Built }
-import ./midair { is_in_midair }
+import ./midair { floats_alone, is_in_midair, left_in_midair }
 import ./plan { Plan, count_of }
 import ./space { Cell, Layer, layer_count }
 import ./toy_box { Piece }
@@ -11,7 +11,7 @@ pub data Step {
   blocks: List<Block>,
   // The blocks that would fall off the finished model.
   loose: List<Block>,
-  // The blocks that have nothing under them, and are only held once a later layer is on.
+  // The blocks to hold in place, since only a later layer joins them on.
   hanging: List<Block>,
   unfilled: List<Cell>,
 }
@@ -45,6 +45,7 @@ pub fn steps_of(plan: Plan) -> List<Step> {
 
   var steps = List<Step>()
   loose = plan.loose_blocks()
+  hanging = blocks_to_hold(plan)
   for layer in 0..layer_count {
     invariant every block in plan.blocks {
       steps.count(step => step.blocks.has(block)) == if block.corner.layer < layer { 1 } else { 0 }
@@ -64,7 +65,7 @@ pub fn steps_of(plan: Plan) -> List<Step> {
       layer,
       blocks,
       loose: loose.filter(block => block.corner.layer == layer),
-      hanging: blocks.filter(block => is_hanging(block, plan.blocks) and not loose.has(block)),
+      hanging: hanging.filter(block => block.corner.layer == layer),
       unfilled,
     })
   }
@@ -78,14 +79,34 @@ spec fn has_right_warnings(step: Step, plan: Plan) -> Bool {
     step.loose.has(block) == (step.blocks.has(block) and plan.drops(block))
   })
     and (every block: Block {
-      step.hanging.has(block)
-        == (step.blocks.has(block)
-          and not plan.drops(block)
-          and (hangs(block, plan.blocks) or is_in_midair(block, plan.held_blocks())))
+      step.hanging.has(block) == (step.blocks.has(block) and needs_holding(block, plan))
     })
     and every cell: Cell {
       step.unfilled.has(cell) == (cell.layer == step.layer and plan.unfilled.has(cell))
     }
+}
+
+spec fn needs_holding(block: Block, plan: Plan) -> Bool {
+  plan.blocks.has(block)
+    and not plan.drops(block)
+    and (hangs(block, plan.blocks) or is_in_midair(block, plan.held_blocks()))
+}
+
+fn blocks_to_hold(plan: Plan) -> List<Block> {
+  claim every block: Block { result.has(block) == needs_holding(block, plan) }
+
+  held = plan.held_blocks()
+  lowest = held.map(block => block.corner.layer).min() else return []
+
+  // Above the sculpture's lowest layer, every block that hangs is in midair too.
+  prove every block in held {
+    if block.corner.layer > lowest and hangs(block, plan.blocks) { is_in_midair(block, held) }
+  } by {
+    if block.corner.layer > lowest and hangs(block, plan.blocks) { floats_alone(block, held) }
+  }
+
+  held.filter(block => block.corner.layer == lowest and is_hanging(block, plan.blocks))
+    + left_in_midair(held)
 }
 
 // The block is off the table, with a block directly over it and none directly under it.
