@@ -103,6 +103,22 @@ test "--whale starts a new file, and never replaces one" {
   expect main() == 1 and Fs.files["model.json"] == painted_over
 }
 
+test "just looking at a missing name leaves no file, so --whale can still start it" {
+  run_as_written()
+  Stdin.after(1s, "{right}\t\t\t")
+  Stdin.after(3s, "q")
+  expect main() == 0 and not Fs.files.has("model.json")
+
+  Env.arguments = ["model.json", "--whale"]
+  Stdin.after(10ms, "q")
+  expect main() == 0 and Fs.files["model.json"] == Project.whale().to_json()
+
+  Env.arguments = ["other.json"]
+  Stdin.after(10ms, " q")
+  expect main() == 0
+  expect Fs.files["other.json"] == Project { model: model_of(["///////...........B"]) }.to_json()
+}
+
 test "an undone count is saved, and the next run has nothing to undo" {
   run_as_written()
   Env.arguments = ["model.json", "--whale"]
