@@ -295,6 +295,9 @@ test "a file that can't be read isn't taken for a new one" {
   expect Log.lines.any(line => line.contains("can't read"))
 }
 
+// What a run opens. A box from another file is work to save, even though this one is empty.
+type Start = saved_file | missing_name | box_from
+
 // What can happen while the program is open.
 type Happening = paint | delete | replace(is_sculpture: Bool) | fill_disk | free_disk
 
@@ -328,9 +331,9 @@ fn work_after(events: [Event]) -> Text {
 
 // Whether this run has made something that isn't in the file. That needs a reason, and somebody
 // else's file has to be intact.
-fn has_unsaved_work(is_new: Bool, events: [Event]) -> Bool {
+fn has_unsaved_work(start: Start, events: [Event]) -> Bool {
   contents = Fs.files.get("model.json") else []
-  var has_work = is_new, theirs: Str? = none, is_disk_full = false
+  var has_work = start is :box_from, theirs: Str? = none, is_disk_full = false
   for event in events {
     match event.happening {
       :paint => has_work = true
@@ -342,6 +345,9 @@ fn has_unsaved_work(is_new: Bool, events: [Event]) -> Bool {
   }
 
   if theirs is some(text) { expect contents == text }
+
+  // The harm: a run that has only looked leaves something behind.
+  expect has_work or Fs.changes_tried == 0
   if not has_work or contents == work_after(events) { return false }
   expect theirs is not none or is_disk_full
   true
@@ -354,39 +360,67 @@ fn screen_says(text: Str) -> Bool {
 }
 
 test "whatever happens to the file, the work is in it, or you're told and it's printed" (
-  is_new: Bool,
+  start: Start,
   events: Events,
   is_interrupted: Bool,
 ) {
   run_as_written()
-  if not is_new { Fs.files["model.json"] = work_after([]).into_bytes() }
+  match start {
+    :saved_file => Fs.files["model.json"] = work_after([]).into_bytes()
+    :missing_name => {}
+    :box_from => {
+      Fs.files["other.json"] = work_after([]).into_bytes()
+      Env.arguments = ["model.json", "--box-from", "other.json"]
+    }
+  }
 
   // Nothing happens at the very moment of a save.
-  start = 50ms
-  var time = start
+  delay = 50ms
+  var time = delay
   for event in events {
     if event.happening is :paint { Stdin.after(time, " \x1b[C") }
     time += event.pause()
   }
 
   Stdin.after(time, if is_interrupted { "\x03" } else { "q" })
-  exit_code = run_beside(start, () => {
+  exit_code = run_beside(delay, () => {
     for at, event in events {
       act_out(event.happening)
       _ = tasks.sleep(event.pause() - 10ms)
       if event.pauses_after {
-        expect screen_says("Not saved") == has_unsaved_work(is_new, events[..at + 1])
+        expect screen_says("Not saved") == has_unsaved_work(start, events[..at + 1])
       }
 
       _ = tasks.sleep(10ms)
     }
   })
 
-  if has_unsaved_work(is_new, events) {
+  if has_unsaved_work(start, events) {
     expect exit_code == 1 and Stdout.out.ends_with(work_after(events))
   } else {
     expect exit_code == if is_interrupted { 130 } else { 0 }
   }
+}
+
+// None of these changes the painting or the box of an empty sculpture, on any page.
+const idle_keys = [
+  "\t", "\x1b[C", "\x1b[B", "-", "0", "x", "c", "i", "t", "m", "u", "r", "n", "b", "y",
+]
+
+test "nothing is written until the painting or the box changes, whatever else is pressed" (
+  choices: List<u8>,
+  changes_box: Bool,
+) {
+  run_as_written()
+  keys = choices.first_items(30).map(choice => idle_keys[choice % idle_keys.size]).join("")
+  Stdin.after(100ms, keys)
+  Stdin.after(2500ms, each("q", "p"))
+  expect main() == 0 and Fs.changes_tried == 0 and not Stdout.out.contains("Not saved")
+
+  Stdin.after(100ms, if changes_box { "\t+q" } else { " q" })
+  expect main() == 0
+    and ProjectFile.open("model.json").project is some(saved)
+    and saved != Project {}
 }
 
 table Term   | term: Str        | colorterm: Str? {
