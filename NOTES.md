@@ -104,11 +104,13 @@
 - Changes are saved each second, and at the end. From its first save on, a run also looks at the file
   at those times. If it's gone, it's saved again. If another program has changed it, it's left alone,
   and the screen says so. A run that has changed nothing never writes, and needn't notice a change to
-  its file.
+  its file. So a missing name stays missing until we change the painting or the box, and "Not saved"
+  needn't show before then.
 - The program writes only the file that it's given. If work can't be saved at the end, the exit code
   is 1.
-- `--whale` and `--box-from` refuse a file that exists. Each file has its own copy of the box.
-  `--box-from` takes the whole counts, and no marks. `--steps` never writes a file.
+- `--whale` and `--box-from` refuse a file that exists, and save the new one without waiting for a
+  change. Each file has its own copy of the box. `--box-from` takes the whole counts, and no marks.
+  `--steps` never writes a file.
 - A file with no marks in it has nothing built. One whose built blocks overlap, lie off their paint or
   outnumber the box is refused with the reason, and left alone. So is one whose marks, or whose plan
   from the latest marking, are damaged in some other way.

@@ -11,13 +11,14 @@ views are wrong. On a smaller screen a step's picture may not fit, and then the 
 "Picture cut off".
 
     tmp/main whale.json --whale                # start from a sample whale and its toy box
-    tmp/main whale.json                        # carry on with a file, or start an empty one
+    tmp/main whale.json                        # carry on with a file, or start an empty model
     tmp/main boat.json --box-from whale.json   # start a new model with the same toy box
     tmp/main whale.json --steps > steps.txt    # write out the steps, to print on paper
 
 The model, the box and what you've built are saved in the file as you go. If they can't be, the screen
 says "Not saved", and they're printed when you quit, in place of any steps, for you to copy into a
-file. Closing the window loses that work, so quit with `q`.
+file. Closing the window loses that work, so quit with `q`. An empty model gets its file at your first
+change to the painting or the box, so just looking leaves nothing behind.
 
 The whole model shows with 16 colors, 256 or true color, but fewer colors lose some detail:
 
@@ -157,3 +158,4 @@ Your file:
 - What a save does: that it happens each second, reads back the same, and leaves somebody else's file
   alone. That includes a power cut, a full disk, two copies of the program on one file, and a file
   that's deleted or replaced while you work.
+- That a run that has only looked writes nothing, even on a missing name.

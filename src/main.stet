@@ -69,7 +69,7 @@ fn missing(path: Path) -> Failure {
 }
 
 // What's in the file, or else what the options say to start with.
-fn starting_project(options: Options, file: ProjectFile) -> Project {
+fn starting_project(options: Options, edit file: ProjectFile) -> Project {
   path = options.file.path()
   is_new = options.whale or options.box_from is not none
   if file.project is some(saved) {
@@ -83,6 +83,7 @@ fn starting_project(options: Options, file: ProjectFile) -> Project {
   }
 
   if options.steps and not is_new { fail missing(path) }
+  if not is_new { return file.start_empty() }
   var project = if options.whale { Project.whale() } else { Project {} }
   if options.box_from is some(other) {
     project.box = ProjectFile.open(other.path()).project?.box else fail missing(other.path())
@@ -96,8 +97,8 @@ fn run(options: Options) -> u8 {
   claim after ui.run(_, _, _) returned _ { ProjectFile.save called }
 
   path = options.file.path()
-  file = ProjectFile.open(path)
-  project = starting_project(options, file)
+  var file = ProjectFile.open(path)
+  project = starting_project(options, edit file)
   if options.steps {
     print(booklet(make_plan(project.model, project.box, project.built), project.built))
     return 0

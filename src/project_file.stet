@@ -4,6 +4,7 @@ import ./project { Project }
 
 pub type ProjectFile {
   // What the file held when it was opened or saved, or none if it was missing or the save failed.
+  // After `start_empty`, a missing file counts as holding an empty project.
   pub readonly project: Project?,
   // The contents that are known to be ours. A save that fails may still have happened, so there can
   // be several.
@@ -26,6 +27,14 @@ pub fn ProjectFile.open(path: Path) -> ProjectFile {
   }
 
   ProjectFile { project, known_contents: [bytes] }
+}
+
+// Lets a missing file stand for an empty project, so that it isn't made until there's more to save.
+pub fn ProjectFile.start_empty(edit self) -> Project {
+  require @project is none
+
+  @project = Project {}
+  Project {}
 }
 
 type ChangedElsewhere {}
