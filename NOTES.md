@@ -1,9 +1,7 @@
 # Notes
 
 ## Open questions about the spec
-- **What should `i` do when layer 16 is painted?** The ticket moves every layer up, but that one has
-  nowhere to go. Pushing it off the top would lose paint that may be out of sight, against rule 7. So
-  `i` is refused, and says why. `t` on layer 16 makes room.
+None.
 
 ## Rules that must always hold
 1. A block covers only cells that we painted, in its color or in "any color".
@@ -113,4 +111,5 @@
   `--steps` never writes a file.
 - A file with no marks in it has nothing built. One whose built blocks overlap, lie off their paint or
   outnumber the box is refused with the reason, and left alone. So is one whose marks, or whose plan
-  from the latest marking, are damaged in some other way.
+  from the latest marking, are damaged in some other way. But a marked plan that has only lost an
+  unbuilt block may open, with its gap shown.

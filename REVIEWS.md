@@ -91,6 +91,9 @@ rules as they're written.
 
 ## 2027-01-09, third independent review: the screen, the terminal and long runs
 
+The bug and both questions below have since been fixed. So have the second review's first two, and the
+owner has settled its third as it is. NOTES.md and README.md have today's rules.
+
 ### Bug found
 **On a terminal with 16 colors, blue blocks can't be seen in the front and side views.**
 - Input: `env -u COLORTERM TERM=xterm tmp/main new.json --whale`, at 80 by 24. It's the same with
