@@ -31,6 +31,7 @@ pub fn left_in_midair(sculpture: [Block]) -> List<Block> {
   lowest = sculpture.map(block => block.corner.layer).min() else return []
   var found = List<Block>(), floating = List<Block>()
   for layer in lowest + 1..layer_count {
+    // What floats is carried up from the layer below, so the lower layers aren't searched again.
     invariant is_all_that_floats(floating, sculpture, layer - 1)
     invariant every block: Block {
       found.has(block) == (block.corner.layer < layer and is_in_midair(block, sculpture))
@@ -82,6 +83,7 @@ fn floating_after(layer: Layer, before: [Block], sculpture: [Block]) -> List<Blo
   floating
 }
 
+// The blocks are the largest part that floats.
 spec fn is_all_that_floats(blocks: [Block], sculpture: [Block], top: Int) -> Bool {
   floats(blocks, sculpture, top)
     and (every block in blocks { block.corner.layer <= top })
@@ -96,6 +98,7 @@ spec fn has_every_floating_part(blocks: [Block], sculpture: [Block], top: Int) -
   }
 }
 
+// A block above the lowest layer that stands on nothing is a floating part by itself.
 pub proof fn floats_alone(block: Block, sculpture: [Block]) {
   require sculpture.has(block)
     and any other in sculpture { other.corner.layer < block.corner.layer }

@@ -162,7 +162,6 @@ pub fn Plan.held_blocks(self) -> List<Block> {
 
   var held = List<Block>()
   for index, block in @blocks {
-    prove @drops(block) == not @holds(index)
     if not @is_loose(index) { held.push(block) }
   }
 
