@@ -10,8 +10,7 @@ const red_2x2 = Piece { shape: :two_by_two, color: :red }
 const red_1x1 = Piece { shape: :one_by_one, color: :red }
 
 fn at_whales_blue_2x4() -> Sitting {
-  whale = Project.whale()
-  var sitting = Sitting { app: App.new(whale.model, whale.box) }
+  var sitting = Sitting.open(Project.whale())
   _ = sitting.press("\t")
   sitting.choose(blue_2x4)
   sitting
@@ -59,10 +58,8 @@ test "typing the same count again keeps what could be redone" {
   expect sitting.after("xu14r") == (blue_2x4, 0)
 }
 
-fn Sitting.painted(self) -> List<Text> { @app.model.painted_cells().map(cell => cell.name()) }
-
 test "the box and the painting have separate histories" {
-  var sitting = Sitting { app: App.new() }
+  var sitting = Sitting.open(Project {})
   expect sitting.after(" \t3\t\t{right} \tu") == (red_1x1, 0)
   expect sitting.painted() == ["H12", "H13"]
   expect sitting.after("r") == (red_1x1, 3)
@@ -71,7 +68,7 @@ test "the box and the painting have separate histories" {
 }
 
 test "the line of keys shows whole, and it and the help mention undo" {
-  var sitting = Sitting { app: App.new() }
+  var sitting = Sitting.open(Project {})
   keys = sitting.press("\t").lines()[23]
   expect keys.starts_with("arrows") and keys.contains("u undo") and keys.ends_with("q quit")
   expect sitting.press("?").contains("undo or redo painting, or a count in the toy box")
@@ -176,8 +173,7 @@ fn Notebook.write(edit self, count: Int) {
 }
 
 fn Sitting.expect_to_follow(edit self, edit notebook: Notebook, command: Command) {
-  @session.send_keys(command.keys)
-  _ = @screen()
+  _ = @tap(command.keys)
   notebook.obey(command)
   expect @app.chosen_piece == notebook.chosen and @painted() == ["H13", "A1", "A3"]
   for piece in all_pieces() { expect @app.box.count(piece) == notebook.count(piece) }
@@ -187,11 +183,7 @@ test "the keys count just as a notebook would, and undo goes back to the start" 
   commands: Commands,
 ) {
   box = box_of([(:red, :one_by_one, 10), (:red, :one_by_two, 1)])
-  var sitting = Sitting {
-    app: App.new(model_of(["", "R.R"]), box),
-    session: ui.Session.new((30, 10)),
-  }
-
+  var sitting = Sitting.open(Project { model: model_of(["", "R.R"]), box }, (30, 10))
   counts = Map.of(all_pieces(), piece => (piece, Int(box.count(piece))))
   var notebook = Notebook { versions: [Version { counts, piece: red_1x1 }], chosen: red_1x1 }
   _ = sitting.press("{right} {left}\t")
@@ -202,7 +194,7 @@ test "the keys count just as a notebook would, and undo goes back to the start" 
 }
 
 test "undo has no limit" {
-  var sitting = Sitting { app: App.new(), session: ui.Session.new((30, 10)) }
+  var sitting = Sitting.open(Project {}, (30, 10))
   expect sitting.after("\t" + "+".repeat(1100)) == (red_1x1, 1100)
   expect sitting.after("u".repeat(1100)) == (red_1x1, 0)
 }

@@ -9,7 +9,6 @@ import ./sitting { Sitting, left, right }
 import ./space { Cell, cells_in }
 import ./steps { steps_of }
 import ./toy_box { Piece }
-import ./view
 
 table Command | keys: Str {
   left        | "\x1b[D"
@@ -174,23 +173,22 @@ fn Canvas.change_to(edit self, next: Map<Cell, Paint>) {
 }
 
 fn expect_to_agree(commands: [Command]) {
-  var app = App.new(), session = ui.Session.new((40, 10)), added = 0
-  var canvas = Canvas { cursor: app.cursor, brush: app.brush }
+  var sitting = Sitting.open(Project {}, (40, 10)), added = 0
+  var canvas = Canvas { cursor: sitting.app.cursor, brush: sitting.app.brush }
   for command in commands {
-    session.send_keys(command.keys)
-    frame = session.render((edit provider) => with ui.View = edit provider { view.show(edit app) })
+    line = "{last_line(sitting.tap(command.keys))}"
     before = copy canvas.painted
     canvas.obey(command)
     if command is :add_to_box { added += 1 }
 
     // The harm: a layer that goes without a word, or a notice about some other layer or key.
-    line = last_line(frame.text())
     if command is :take_out and canvas.painted != before {
       expect line == "Layer {canvas.cursor.layer + 1} taken out: u brings it back"
     } else {
       expect not line.contains("taken out")
     }
 
+    app = sitting.app
     expect app.cursor == canvas.cursor and app.box.total() == added
     expect app.built.height == canvas.last_built + 1
     expect app.model.painted_cells().size == canvas.painted.size
@@ -220,7 +218,8 @@ test "no tool changes a built layer, and the page says so until the next key" {
   var sitting = Sitting.open(half_whale())
   expect sitting.press("+").contains("Layer 2 of 16, built")
   for keys in ["x", " ", "f", "c", "i", "t", "d", "m ", "ef"] {
-    expect sitting.press(keys).contains("Layer 2 is built")
+    expect sitting.tap(keys).contains("Layer 2 is built")
+    expect sitting.wait(1s).contains("Layer 2 is built")
     expect not sitting.press("{left}{right}").contains("is built")
     expect sitting.app.model == half_whale().model
   }
@@ -292,9 +291,8 @@ fn last_line(screen: Str) -> Str { screen.lines().last() else panic("the screen 
 test "t says what it took out until the next key, which still does its job" {
   var sitting = Sitting.open(Project.whale())
   keys = last_line(sitting.press("+++"))
-  sitting.session.send_keys("t")
-  expect last_line(sitting.screen()) == "Layer 4 taken out: u brings it back"
-  caught_up = sitting.press("")
+  expect last_line(sitting.tap("t")) == "Layer 4 taken out: u brings it back"
+  caught_up = sitting.wait(1s)
   expect sitting.app.is_planned() and last_line(caught_up) == "Layer 4 taken out: u brings it back"
 
   expect last_line(sitting.press("u")) == keys and sitting.app.project() == Project.whale()

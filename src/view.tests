@@ -1,46 +1,24 @@
-// A Session runs the view with no terminal.
 import extra/tui { Frame }
 import ./booklet { booklet }
 import ./helpers { Glyph, box_of, full_box, glyphs_of, model_of }
 import ./model { Model }
 import ./paint { Color }
+import ./project { Project }
+import ./sitting { Sitting, down, left, pause, right, screen_after, up }
 import ./space { Cell }
 import ./toy_box { Count, Piece, Shape, ToyBox }
 
-const up = "\x1b[A"
-const down = "\x1b[B"
-const right = "\x1b[C"
-const left = "\x1b[D"
-
-fn render(edit session: ui.Session, edit app: App) -> Frame {
-  session.render((edit provider) => with ui.View = edit provider { show(edit app) })
-}
-
-// Types the keys, waits for the plan, and returns the text on the screen.
-fn press(edit app: App, keys: Str, size: (Int, Int) = (80, 24)) -> Text {
-  var session = ui.Session.new(size)
-  session.send_keys(keys)
-  _ = render(edit session, edit app)
-  session.advance(pause_before_planning)
-  render(edit session, edit app).text()
-}
-
-fn screen_after(keys: Str, size: (Int, Int) = (80, 24)) -> Text {
-  var app = App.new()
-  press(edit app, keys, size)
-}
-
 test "space paints with the chosen color, and x erases" {
-  var app = App.new()
-  screen = press(edit app, " {right}1 {right} x{right}A {down}")
-  expect app.model.paint_at(Cell { column: 11, row: 7, layer: 0 }) == :only(:blue)
+  var sitting = Sitting.open(Project {})
+  screen = sitting.press(" {right}1 {right} x{right}A {down}")
+  expect sitting.app.model.paint_at(Cell { column: 11, row: 7, layer: 0 }) == :only(:blue)
   expect screen.contains("· B?R?· *?·") and screen.contains("[a any color]")
 }
 
 test "the eraser is a brush too" {
-  var app = App.new()
-  _ = press(edit app, " e ")
-  expect app.model == App.new().model
+  var sitting = Sitting.open(Project {})
+  _ = sitting.press(" e ")
+  expect sitting.app.model == Model.new()
 }
 
 test "the layer below shows through" {
@@ -49,11 +27,11 @@ test "the layer below shows through" {
 }
 
 test "the cursor stops at the edges" {
-  var app = App.new()
-  _ = press(edit app, "{left}{up}-".repeat(30))
-  expect app.cursor == Cell { column: 0, row: 0, layer: 0 }
-  _ = press(edit app, "{right}{down}+".repeat(30))
-  expect app.cursor == Cell { column: 23, row: 15, layer: 15 }
+  var sitting = Sitting.open(Project {})
+  _ = sitting.press("{left}{up}-".repeat(30))
+  expect sitting.app.cursor == Cell { column: 0, row: 0, layer: 0 }
+  _ = sitting.press("{right}{down}+".repeat(30))
+  expect sitting.app.cursor == Cell { column: 23, row: 15, layer: 15 }
 }
 
 test "a small terminal scrolls to keep the cursor in sight" {
@@ -61,11 +39,11 @@ test "a small terminal scrolls to keep the cursor in sight" {
 }
 
 test "the box is filled in by size and color" {
-  var app = App.new()
-  screen = press(edit app, "\t12\r7{right}30{up}+++-")
-  expect app.box.count(Piece { shape: :one_by_one, color: :red }) == 12
-  expect app.box.count(Piece { shape: :one_by_two, color: :red }) == 7
-  expect app.box.count(Piece { shape: :one_by_two, color: :orange }) == 30
+  var sitting = Sitting.open(Project {})
+  screen = sitting.press("\t12\r7{right}30{up}+++-")
+  expect sitting.app.box.count(Piece { shape: :one_by_one, color: :red }) == 12
+  expect sitting.app.box.count(Piece { shape: :one_by_two, color: :red }) == 7
+  expect sitting.app.box.count(Piece { shape: :one_by_two, color: :orange }) == 30
   expect screen.contains("orange 1x1: 2 in the box") and screen.contains("Toy box: 51 blocks")
 }
 
@@ -93,9 +71,8 @@ test "the box scrolls on a small terminal" {
 
 test "blocks are outlined, and a cell that's left over is marked" {
   box = box_of([(:red, :two_by_three, 1), (:blue, :one_by_two, 1), (:green, :one_by_two, 1)])
-  var app = App.new(model_of(["RRRBBY/RRRG/...G"]), box), session = ui.Session.new((80, 24))
-  session.advance(flash_time)  // Loose blocks show their outlines between flashes.
-  screen = render(edit session, edit app).text()
+  var sitting = Sitting.open(Project { model: model_of(["RRRBBY/RRRG/...G"]), box })
+  screen = sitting.wait(flash_time)  // Loose blocks show their outlines between flashes.
   expect screen.contains("A ┌────┐[──]Y?·")
   expect screen.contains("B └────┘┌┐·")
   expect screen.contains("C · · · └┘·")
@@ -103,32 +80,31 @@ test "blocks are outlined, and a cell that's left over is marked" {
 }
 
 test "a loose part is lit up until it's bridged" {
-  var app =
-    App.new(model_of(["RRRRBB"]), box_of([(:red, :one_by_four, 1), (:blue, :one_by_two, 2)]))
-  screen = press(edit app, up.repeat(7) + left.repeat(7))
+  box = box_of([(:red, :one_by_four, 1), (:blue, :one_by_two, 2)])
+  var sitting = Sitting.open(Project { model: model_of(["RRRRBB"]), box })
+  screen = sitting.press(up.repeat(7) + left.repeat(7))
   expect screen.contains("A [──────]><!!·")
     and screen.contains("A5: blue 1x2, which would fall off")
 
-  bridged = press(edit app, "+ {left} -{down}")
+  bridged = sitting.press("+ {left} -{down}")
   expect bridged.contains("A [──────][──]·")
     and bridged.contains("3 blocks, and it holds together!")
 }
 
 test "the plan waits for a pause in the painting" {
-  var app = App.new(box: full_box(1)), session = ui.Session.new((80, 24))
+  var sitting = Sitting.open(Project { box: full_box(1) })
   for _ in 0..4 {
-    session.send_keys(" {right}")
-    session.advance(200ms)
-    expect render(edit session, edit app).text().contains("Planning…")
+    _ = sitting.tap(" {right}")
+    expect sitting.wait(200ms).contains("Planning…")
   }
 
-  session.advance(250ms)
-  expect render(edit session, edit app).text().contains("1 block, and it holds together!")
+  expect sitting.wait(50ms).contains("1 block, and it holds together!")
 }
 
 test "the box shows what's used, and what's short" {
-  var app = App.new(model_of(["RR", "BB", "BY"]), box_of([(:red, :one_by_two, 12)]))
-  screen = press(edit app, "\t{down}")
+  box = box_of([(:red, :one_by_two, 12)])
+  var sitting = Sitting.open(Project { model: model_of(["RR", "BB", "BY"]), box })
+  screen = sitting.press("\t{down}")
   expect screen.contains("1/12") and screen.contains("red 1x2: 12 in the box, and the plan uses 1")
   expect screen.contains("Unfilled cells: 1 yellow, 3 blue")
 }
@@ -141,93 +117,91 @@ test "the slice and both side views fit on a standard terminal" {
 }
 
 test "each page can be drawn at any size" (columns: u8, rows: u8) {
-  var app = App.new(model_of(["RRB", "R"]), full_box(1))
-  for _ in Page.all { _ = press(edit app, "\t", (columns, rows / 4)) }
+  project = Project { model: model_of(["RRB", "R"]), box: full_box(1) }
+  var sitting = Sitting.open(project, (columns, rows / 4))
+  for _ in Page.all { _ = sitting.press("\t") }
 }
 
 test "the steps are turned one at a time, and stop at the ends" {
-  var app =
-    App.new(model_of(["RRRR", "BB"]), box_of([(:red, :one_by_four, 1), (:blue, :one_by_one, 2)]))
-  first = press(edit app, "\t\t{left}")
+  box = box_of([(:red, :one_by_four, 1), (:blue, :one_by_one, 2)])
+  var sitting = Sitting.open(Project { model: model_of(["RRRR", "BB"]), box })
+  first = sitting.press("\t\t{left}")
   expect first.contains("Step 1 of 2") and first.contains("1 × red 1x4") and first.contains("A1-A4")
-  last = press(edit app, "{right}  ")
+  last = sitting.press("{right}  ")
   expect last.contains("Step 2 of 2")
     and last.contains("2 × blue 1x1")
     and last.contains("A [][]o o ·")
 }
 
 test "the steps follow the latest painting, with no wait" {
-  var app = App.new(box: full_box(1)), session = ui.Session.new((80, 24))
-  session.send_keys(" + \t\t{right}\tx\t\t")
-  expect render(edit session, edit app).text().contains("Step 1 of 1")
+  var sitting = Sitting.open(Project { box: full_box(1) })
+  expect sitting.tap(" + \t\t{right}\tx\t\t").contains("Step 1 of 1")
 }
 
 test "a long list of pieces scrolls" {
-  var app = App.new(model_of(["R.O.Y.G.B.P.N.K.E.W"]), full_box(1))
-  expect not press(edit app, "\t\t").contains("Would fall off")
-  expect press(edit app, down.repeat(9)).contains("Would fall off")
+  var sitting = Sitting.open(Project { model: model_of(["R.O.Y.G.B.P.N.K.E.W"]), box: full_box(1) })
+  expect not sitting.press("\t\t").contains("Would fall off")
+  expect sitting.press(down.repeat(9)).contains("Would fall off")
 }
 
 expect screen_after("\t\t").contains("Paint something")
 
 test "the pen draws as it moves, until it's lifted or the layer changes" {
-  var app = App.new()
-  _ = press(edit app, "d{right}{right}d{down}d+{left}")
-  expect app.model.painted_cells().map(cell => cell.name()) == ["H12", "H13", "H14", "I14"]
+  var sitting = Sitting.open(Project {})
+  _ = sitting.press("d{right}{right}d{down}d+{left}")
+  expect sitting.painted() == ["H12", "H13", "H14", "I14"]
 }
 
 test "the mirror paints both sides, and one undo takes both back" {
-  var app = App.new()
-  expect press(edit app, "m{up} ").contains("mirror on")
-  expect app.model.painted_cells().map(cell => cell.name()) == ["G12", "J12"]
-  expect press(edit app, "+u").contains("Layer 1 of") and app.model == Model.new()
+  var sitting = Sitting.open(Project {})
+  expect sitting.press("m{up} ").contains("mirror on")
+  expect sitting.painted() == ["G12", "J12"]
+  expect sitting.press("+u").contains("Layer 1 of") and sitting.app.model == Model.new()
 }
 
 test "a fill and a copy can be undone and redone, until something else is painted" {
-  var app = App.new()
+  var sitting = Sitting.open(Project {})
   for (keys, painted) in [("f", 384), ("+c", 768), ("uu", 0), ("r", 384), ("xr", 383)] {
-    _ = press(edit app, keys)
-    expect app.model.painted_cells().size == painted
+    _ = sitting.press(keys)
+    expect sitting.app.model.painted_cells().size == painted
   }
 }
 
 test "n visits each problem in turn" {
-  var app = App.new(
-    model_of(["RRRR", "Y", "..B"]),
-    box_of([(:red, :one_by_four, 1), (:blue, :one_by_one, 1)]),
-  )
+  box = box_of([(:red, :one_by_four, 1), (:blue, :one_by_one, 1)])
+  var sitting = Sitting.open(Project { model: model_of(["RRRR", "Y", "..B"]), box })
   gap = "A1: yellow, and no block is left that fits"
   for status in [gap, "A3: blue 1x1, which would fall off", gap] {
-    expect press(edit app, "n").contains(status)
+    expect sitting.press("n").contains(status)
   }
 }
 
 test "nothing is painted while the help is open" {
-  var app = App.new()
-  expect press(edit app, "?f").contains("copy the layer below")
-  expect not press(edit app, " ").contains("copy the layer below") and app.model == Model.new()
+  var sitting = Sitting.open(Project {})
+  expect sitting.press("?f").contains("copy the layer below")
+  expect not sitting.press(" ").contains("copy the layer below")
+    and sitting.app.model == Model.new()
 }
 
 test "no run of keys breaks the screen, and the plan always catches up" (choices: List<u8>) {
-  var app = App.new(box: box_of([(:blue, :two_by_four, 3), (:blue, :one_by_two, 3)]))
-  var session = ui.Session.new((80, 24))
-  _ = render(edit session, edit app)
+  var sitting =
+    Sitting.open(Project { box: box_of([(:blue, :two_by_four, 3), (:blue, :one_by_two, 3)]) })
+  _ = sitting.frame()
   for choice in choices.first_items(40) {
-    events = session.active_events()
-    session.send_event(events[choice % events.size])
-    _ = render(edit session, edit app)
-    expect app.page != :steps or app.is_planned()
-    if session.has_quit() { return }
+    events = sitting.session.active_events()
+    sitting.session.send_event(events[choice % events.size])
+    _ = sitting.frame()
+    expect sitting.app.page != :steps or sitting.app.is_planned()
+    if sitting.session.has_quit() { return }
   }
 
-  session.advance(pause_before_planning)
-  _ = render(edit session, edit app)
-  expect app.is_planned()
+  _ = sitting.wait(pause)
+  expect sitting.app.is_planned()
 }
 
 test "a shortage of every color is listed in full" {
-  var app = App.new(model_of(["ROYGBPNKEW*"]))
-  expect press(edit app, "\t").contains("1 any color")
+  var sitting = Sitting.open(Project { model: model_of(["ROYGBPNKEW*"]) })
+  expect sitting.press("\t").contains("1 any color")
 }
 
 fn is_drawn_in(glyph: Glyph, color: look.Tone) -> Bool {
@@ -251,21 +225,20 @@ fn side_views_with(frame: Frame, color: look.Tone) -> List<Text> {
 
 test "a loose block keeps flashing on the Paint and Steps pages, with no key pressed" {
   (keys, side_views): (Str, List<Text>) = each(("+", ["Front", "Side"]), ("\t\t{right}", []))
-  var app = App.new(model_of(["RRRR/RRRR", "/.....B", "/.....B"]), full_box(2))
-  var session = ui.Session.new((80, 24)), flashes = List<Bool>()
-  session.send_keys(keys)
-  _ = render(edit session, edit app)
-  var waited = 0s
+  var sitting =
+    Sitting.open(Project { model: model_of(["RRRR/RRRR", "/.....B", "/.....B"]), box: full_box(2) })
+  _ = sitting.tap(keys)
+  var flashes = List<Bool>(), waited = 0s
   while waited < flash_time * 4 {
-    frame = render(edit session, edit app)
+    frame = sitting.frame()
     is_flashing = frame.text().contains("B o o o o · !!·")
     expect is_flashing or frame.text().contains("B o o o o · []·")
     expect side_views_with(frame, look.alarm) == if is_flashing { side_views } else { [] }
     flashes.push(is_flashing)
 
-    pause = session.next_timeout() else panic("nothing will draw the screen again")
-    session.advance(pause)
-    waited += pause
+    delay = sitting.session.next_timeout() else panic("nothing will draw the screen again")
+    _ = sitting.wait(delay)
+    waited += delay
   }
 
   flashes.dedup()
@@ -273,11 +246,11 @@ test "a loose block keeps flashing on the Paint and Steps pages, with no key pre
 }
 
 test "a gap shows in the slice and in both side views" {
-  var app = App.new(model_of(["", "/".repeat(15) + "Y"]), box_of([(:red, :one_by_one, 1)]))
-  var session = ui.Session.new((80, 24))
-  frame = render(edit session, edit app)
+  box = box_of([(:red, :one_by_one, 1)])
+  var sitting = Sitting.open(Project { model: model_of(["", "/".repeat(15) + "Y"]), box })
+  frame = sitting.frame()
   expect side_views_with(frame, look.of_gap(:only(:yellow))) == ["Front", "Side"]
-  expect press(edit app, "+").contains("P Y?·") and press(edit app, "\t\t").contains("P Y?·")
+  expect sitting.press("+").contains("P Y?·") and sitting.press("\t\t").contains("P Y?·")
 }
 
 // The words in the panel that's beside the slice.
@@ -293,24 +266,24 @@ test "each step on the screen has its own pieces, places and warnings" {
     (:green, :one_by_four, 1),
   ])
 
-  var app = App.new(model_of(["RR", "BB.Y.B.K", "GGGG"]), box)
+  var sitting = Sitting.open(Project { model: model_of(["RR", "BB.Y.B.K", "GGGG"]), box })
   second = "1 × yellow 1x1 A4 3 × blue 1x1 A1, A2, A6 "
     + "Hold in place until a later step joins them on: A4 Would fall off: A6 Left unfilled: A8"
-  expect instructions_in(press(edit app, "\t\t")) == "1 × red 1x2 A1-A2"
-  expect instructions_in(press(edit app, right)) == second
-  expect instructions_in(press(edit app, "\r")) == "1 × green 1x4 A1-A4"
-  expect instructions_in(press(edit app, left)) == second
+  expect instructions_in(sitting.press("\t\t")) == "1 × red 1x2 A1-A2"
+  expect instructions_in(sitting.press(right)) == second
+  expect instructions_in(sitting.press("\r")) == "1 × green 1x4 A1-A4"
+  expect instructions_in(sitting.press(left)) == second
 }
 
 // For each step, the places that it says to hold, which are the same on the screen and on paper.
 fn places_to_hold(model: Model, box: ToyBox, summary: Str) -> List<Text> {
-  var app = App.new(model, box)
-  expect press(edit app, "\t\t").contains(summary)
+  var sitting = Sitting.open(Project { model, box })
+  expect sitting.press("\t\t").contains(summary)
   note = "Hold in place until a later step joins them on: "
-  booklet(app.plan).split_text("\nSTEP ").list()[1..].map(printed => {
+  booklet(sitting.app.plan).split_text("\nSTEP ").list()[1..].map(printed => {
     places = printed.cut_text(note).1?.trim() else ""
-    expect (instructions_in(press(edit app, "")).cut_text(note).1 else "") == places
-    _ = press(edit app, right)
+    expect (instructions_in(sitting.press("")).cut_text(note).1 else "") == places
+    _ = sitting.press(right)
     "{places}"
   })
 }
@@ -338,8 +311,8 @@ test "the box's table has each count under its color, and beside its size" (
 ) {
   var box = ToyBox.new()
   for (piece, count) in counts { box.set(piece, count) }
-  var app = App.new(box: box)
-  rows = press(edit app, "\t")
+  var sitting = Sitting.open(Project { box })
+  rows = sitting.press("\t")
     .replace("│", " ")
     .lines()[2..]
     .map(line => line.words().map(word => "{word}"))
