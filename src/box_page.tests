@@ -1,13 +1,71 @@
 import ./helpers { box_of, half_whale, model_of }
 import ./project { Project }
-import ./sitting { Sitting, left, right }
-import ./toy_box { all_pieces }
+import ./sitting { Sitting, down, left, right, screen_after, up }
+import ./toy_box { Count, ToyBox, all_pieces }
 
 const backspace = "\x7f"
 
 const blue_2x4 = Piece { shape: :two_by_four, color: :blue }
 const red_2x2 = Piece { shape: :two_by_two, color: :red }
 const red_1x1 = Piece { shape: :one_by_one, color: :red }
+
+test "the box is filled in by size and color" {
+  var sitting = Sitting.open(Project {})
+  screen = sitting.press("\t12\r7{right}30{up}+++-")
+  expect sitting.app.box.count(Piece { shape: :one_by_one, color: :red }) == 12
+  expect sitting.app.box.count(Piece { shape: :one_by_two, color: :red }) == 7
+  expect sitting.app.box.count(Piece { shape: :one_by_two, color: :orange }) == 30
+  expect screen.contains("orange 1x1: 2 in the box") and screen.contains("Toy box: 51 blocks")
+}
+
+test "a count can be corrected, and stays in its range" {
+  (keys, count) = each(
+    ("12{down}{up}5", 5),
+    ("12\t\t\t5", 5),
+    ("123\x7f4", 124),
+    ("12x", 0),
+    ("-", 0),
+    ("99999+", 9999),
+  )
+  expect screen_after("\t{keys}").contains("red 1x1: {count} in the box")
+}
+
+test "the box scrolls on a small terminal" {
+  screen = screen_after("\t" + "{right}{down}".repeat(20) + "777", (30, 10))
+  expect screen.contains("white")
+    and screen.lines().any(line => line.starts_with("│2x10") and line.contains("777"))
+}
+
+test "the box shows what's used, and what's short" {
+  box = box_of([(:red, :one_by_two, 12)])
+  var sitting = Sitting.open(Project { model: model_of(["RR", "BB", "BY"]), box })
+  screen = sitting.press("\t{down}")
+  expect screen.contains("1/12") and screen.contains("red 1x2: 12 in the box, and the plan uses 1")
+  expect screen.contains("Unfilled cells: 1 yellow, 3 blue")
+}
+
+test "a shortage of every color is listed in full" {
+  var sitting = Sitting.open(Project { model: model_of(["ROYGBPNKEW*"]) })
+  expect sitting.press("\t").contains("1 any color")
+}
+
+test "the box's table has each count under its color, and beside its size" (
+  counts: [(Piece, Count)],
+) {
+  var box = ToyBox.new()
+  for (piece, count) in counts { box.set(piece, count) }
+  var sitting = Sitting.open(Project { box })
+  rows = sitting.press("\t")
+    .replace("│", " ")
+    .lines()[2..]
+    .map(line => line.words().map(word => "{word}"))
+  expect rows[0] == Color.all.map(color => "{color.name}")
+  for at, shape in Shape.all {
+    numbers = Color.all.map(color => box.count(Piece { shape, color }))
+    expect rows[1 + at]
+      == [shape.label()] + numbers.map(count => if count == 0 { "·" } else { "{count}" })
+  }
+}
 
 fn at_whales_blue_2x4() -> Sitting {
   var sitting = Sitting.open(Project.whale())

@@ -1,14 +1,101 @@
-// Types at the real screen, and does the same to a plain canvas that keeps a whole copy for each
-// undo.
 import ./booklet { booklet }
 import ./helpers { box_of, half_whale, model_of }
 import ./model { Model }
 import ./paint { Paint }
 import ./project { Project }
-import ./sitting { Sitting, left, right }
+import ./sitting { Sitting, down, left, right, screen_after, up }
 import ./space { Cell, cells_in }
 import ./steps { steps_of }
 import ./toy_box { Piece }
+
+test "space paints with the chosen color, and x erases" {
+  var sitting = Sitting.open(Project {})
+  screen = sitting.press(" {right}1 {right} x{right}A {down}")
+  expect sitting.app.model.paint_at(Cell { column: 11, row: 7, layer: 0 }) == :only(:blue)
+  expect screen.contains("· B?R?· *?·") and screen.contains("[a any color]")
+}
+
+test "the eraser is a brush too" {
+  var sitting = Sitting.open(Project {})
+  _ = sitting.press(" e ")
+  expect sitting.app.model == Model.new()
+}
+
+test "the layer below shows through" {
+  screen = screen_after(" +{right}")
+  expect screen.contains("Layer 2 of 16") and screen.contains("· o ><·")
+}
+
+test "the cursor stops at the edges" {
+  var sitting = Sitting.open(Project {})
+  _ = sitting.press("{left}{up}-".repeat(30))
+  expect sitting.app.cursor == Cell { column: 0, row: 0, layer: 0 }
+  _ = sitting.press("{right}{down}+".repeat(30))
+  expect sitting.app.cursor == Cell { column: 23, row: 15, layer: 15 }
+}
+
+test "a small terminal scrolls to keep the cursor in sight" {
+  expect screen_after(each("{left}{up}", "{right}{down}").repeat(30), (30, 12)).contains("><")
+}
+
+test "blocks are outlined, and a cell that's left over is marked" {
+  box = box_of([(:red, :two_by_three, 1), (:blue, :one_by_two, 1), (:green, :one_by_two, 1)])
+  var sitting = Sitting.open(Project { model: model_of(["RRRBBY/RRRG/...G"]), box })
+  screen = sitting.wait(600ms)  // Loose blocks show their outlines between flashes.
+  expect screen.contains("A ┌────┐[──]Y?·")
+  expect screen.contains("B └────┘┌┐·")
+  expect screen.contains("C · · · └┘·")
+  expect screen.contains("3 blocks, 2 would fall off, 1 cell unfilled")
+}
+
+test "a loose part is lit up until it's bridged" {
+  box = box_of([(:red, :one_by_four, 1), (:blue, :one_by_two, 2)])
+  var sitting = Sitting.open(Project { model: model_of(["RRRRBB"]), box })
+  screen = sitting.press(up.repeat(7) + left.repeat(7))
+  expect screen.contains("A [──────]><!!·")
+    and screen.contains("A5: blue 1x2, which would fall off")
+
+  bridged = sitting.press("+ {left} -{down}")
+  expect bridged.contains("A [──────][──]·")
+    and bridged.contains("3 blocks, and it holds together!")
+}
+
+test "the slice and both side views fit on a standard terminal" {
+  screen = screen_after(" ")
+  expect screen.contains("Front")
+    and screen.contains("Side")
+    and screen.contains("P " + "· ".repeat(24))
+}
+
+test "the pen draws as it moves, until it's lifted or the layer changes" {
+  var sitting = Sitting.open(Project {})
+  _ = sitting.press("d{right}{right}d{down}d+{left}")
+  expect sitting.painted() == ["H12", "H13", "H14", "I14"]
+}
+
+test "the mirror paints both sides, and one undo takes both back" {
+  var sitting = Sitting.open(Project {})
+  expect sitting.press("m{up} ").contains("mirror on")
+  expect sitting.painted() == ["G12", "J12"]
+  expect sitting.press("+u").contains("Layer 1 of") and sitting.app.model == Model.new()
+}
+
+test "a fill and a copy can be undone and redone, until something else is painted" {
+  var sitting = Sitting.open(Project {})
+  for (keys, painted) in [("f", 384), ("+c", 768), ("uu", 0), ("r", 384), ("xr", 383)] {
+    _ = sitting.press(keys)
+    expect sitting.app.model.painted_cells().size == painted
+  }
+}
+
+test "n visits each problem in turn" {
+  box = box_of([(:red, :one_by_four, 1), (:blue, :one_by_one, 1)])
+  var sitting = Sitting.open(Project { model: model_of(["RRRR", "Y", "..B"]), box })
+  gap = "A1: yellow, and no block is left that fits"
+  for status in [gap, "A3: blue 1x1, which would fall off", gap] {
+    expect sitting.press("n").contains(status)
+  }
+}
 
 table Command | keys: Str {
   left        | "\x1b[D"
@@ -172,6 +259,8 @@ fn Canvas.change_to(edit self, next: Map<Cell, Paint>) {
   (@painted, @future) = (next, [])
 }
 
+// Types at the real screen, and does the same to a plain canvas that keeps a whole copy for each
+// undo.
 fn expect_to_agree(commands: [Command]) {
   var sitting = Sitting.open(Project {}, (40, 10)), added = 0
   var canvas = Canvas { cursor: sitting.app.cursor, brush: sitting.app.brush }

@@ -1,11 +1,89 @@
 import extra/tui { Frame }
-import ./helpers { Small, box_of, glyphs_of, model_of, solid }
+import ./booklet { booklet }
+import ./helpers { Small, box_of, full_box, glyphs_of, model_of, solid }
 import ./model { Model }
 import ./paint { Color }
 import ./project { Project }
-import ./sitting { Sitting }
+import ./sitting { Sitting, down, left, right, screen_after }
 import ./space { Cell }
-import ./toy_box { Count, Shape }
+import ./toy_box { Count, Shape, ToyBox }
+
+test "the steps are turned one at a time, and stop at the ends" {
+  box = box_of([(:red, :one_by_four, 1), (:blue, :one_by_one, 2)])
+  var sitting = Sitting.open(Project { model: model_of(["RRRR", "BB"]), box })
+  first = sitting.press("\t\t{left}")
+  expect first.contains("Step 1 of 2") and first.contains("1 × red 1x4") and first.contains("A1-A4")
+  last = sitting.press("{right}  ")
+  expect last.contains("Step 2 of 2")
+    and last.contains("2 × blue 1x1")
+    and last.contains("A [][]o o ·")
+}
+
+test "the steps follow the latest painting, with no wait" {
+  var sitting = Sitting.open(Project { box: full_box(1) })
+  expect sitting.tap(" + \t\t{right}\tx\t\t").contains("Step 1 of 1")
+}
+
+test "a long list of pieces scrolls" {
+  var sitting = Sitting.open(Project { model: model_of(["R.O.Y.G.B.P.N.K.E.W"]), box: full_box(1) })
+  expect not sitting.press("\t\t").contains("Would fall off")
+  expect sitting.press(down.repeat(9)).contains("Would fall off")
+}
+
+expect screen_after("\t\t").contains("Paint something")
+
+// The words in the panel that's beside the slice.
+fn instructions_in(screen: Str) -> Text {
+  screen.lines().flat_map(line => (line.split_text("│").get(3) else "").words().list()).join(" ")
+}
+
+test "each step on the screen has its own pieces, places and warnings" {
+  box = box_of([
+    (:red, :one_by_two, 1),
+    (:blue, :one_by_one, 3),
+    (:yellow, :one_by_one, 1),
+    (:green, :one_by_four, 1),
+  ])
+
+  var sitting = Sitting.open(Project { model: model_of(["RR", "BB.Y.B.K", "GGGG"]), box })
+  second = "1 × yellow 1x1 A4 3 × blue 1x1 A1, A2, A6 "
+    + "Hold in place until a later step joins them on: A4 Would fall off: A6 Left unfilled: A8"
+  expect instructions_in(sitting.press("\t\t")) == "1 × red 1x2 A1-A2"
+  expect instructions_in(sitting.press(right)) == second
+  expect instructions_in(sitting.press("\r")) == "1 × green 1x4 A1-A4"
+  expect instructions_in(sitting.press(left)) == second
+}
+
+// For each step, the places that it says to hold, which are the same on the screen and on paper.
+fn places_to_hold(model: Model, box: ToyBox, summary: Str) -> List<Text> {
+  var sitting = Sitting.open(Project { model, box })
+  expect sitting.press("\t\t").contains(summary)
+  note = "Hold in place until a later step joins them on: "
+  booklet(sitting.app.plan).split_text("\nSTEP ").list()[1..].map(printed => {
+    places = printed.cut_text(note).1?.trim() else ""
+    expect (instructions_in(sitting.press("")).cut_text(note).1 else "") == places
+    _ = sitting.press(right)
+    "{places}"
+  })
+}
+
+test "a hanging part is held at each step, until one joins it on" {
+  model = model_of(["R", "R..R", "R..R", "R..R", "RRRR", "...R"])
+  box = box_of([(:red, :one_by_one, 8), (:red, :one_by_four, 1)])
+  expect places_to_hold(model, box, "9 blocks, and it holds together!")
+    == ["", "A4", "A4", "A4", "", ""]
+}
+
+test "a block needn't be held if its own step joins on the one that it stands on" {
+  model = model_of(["R", "R.BB", "RRRG"])
+  box = box_of([
+    (:red, :one_by_one, 2),
+    (:red, :one_by_three, 1),
+    (:blue, :one_by_two, 1),
+    (:green, :one_by_one, 1),
+  ])
+  expect places_to_hold(model, box, "5 blocks, and it holds together!") == ["", "A3-A4", ""]
+}
 
 const cut_off = "Picture cut off"
 
