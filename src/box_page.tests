@@ -1,9 +1,11 @@
 import ./helpers { box_of, half_whale, model_of }
+import ./keyboard {
+  backspace, box_to_paint, box_to_steps, delete, down, enter, left, next_step, paint_to_box, right,
+  space_bar, steps_to_box, steps_to_paint, up,
+}
 import ./project { Project }
-import ./sitting { Sitting, down, left, right, screen_after, up }
+import ./sitting { Sitting, screen_after }
 import ./toy_box { Count, ToyBox, all_pieces }
-
-const backspace = "\x7f"
 
 const blue_2x4 = Piece { shape: :two_by_four, color: :blue }
 const red_2x2 = Piece { shape: :two_by_two, color: :red }
@@ -11,7 +13,7 @@ const red_1x1 = Piece { shape: :one_by_one, color: :red }
 
 test "the box is filled in by size and color" {
   var sitting = Sitting.open(Project {})
-  screen = sitting.press("\t12\r7{right}30{up}+++-")
+  screen = sitting.press("{paint_to_box}12{enter}7{right}30{up}+++-")
   expect sitting.app.box.count(Piece { shape: :one_by_one, color: :red }) == 12
   expect sitting.app.box.count(Piece { shape: :one_by_two, color: :red }) == 7
   expect sitting.app.box.count(Piece { shape: :one_by_two, color: :orange }) == 30
@@ -21,17 +23,17 @@ test "the box is filled in by size and color" {
 test "a count can be corrected, and stays in its range" {
   (keys, count) = each(
     ("12{down}{up}5", 5),
-    ("12\t\t\t5", 5),
-    ("123\x7f4", 124),
+    ("12{box_to_steps}{steps_to_paint}{paint_to_box}5", 5),
+    ("123{backspace}4", 124),
     ("12x", 0),
     ("-", 0),
     ("99999+", 9999),
   )
-  expect screen_after("\t{keys}").contains("red 1x1: {count} in the box")
+  expect screen_after("{paint_to_box}{keys}").contains("red 1x1: {count} in the box")
 }
 
 test "the box scrolls on a small terminal" {
-  screen = screen_after("\t" + "{right}{down}".repeat(20) + "777", (30, 10))
+  screen = screen_after(paint_to_box + "{right}{down}".repeat(20) + "777", (30, 10))
   expect screen.contains("white")
     and screen.lines().any(line => line.starts_with("│2x10") and line.contains("777"))
 }
@@ -39,14 +41,14 @@ test "the box scrolls on a small terminal" {
 test "the box shows what's used, and what's short" {
   box = box_of([(:red, :one_by_two, 12)])
   var sitting = Sitting.open(Project { model: model_of(["RR", "BB", "BY"]), box })
-  screen = sitting.press("\t{down}")
+  screen = sitting.press("{paint_to_box}{down}")
   expect screen.contains("1/12") and screen.contains("red 1x2: 12 in the box, and the plan uses 1")
   expect screen.contains("Unfilled cells: 1 yellow, 3 blue")
 }
 
 test "a shortage of every color is listed in full" {
   var sitting = Sitting.open(Project { model: model_of(["ROYGBPNKEW*"]) })
-  expect sitting.press("\t").contains("1 any color")
+  expect sitting.press(paint_to_box).contains("1 any color")
 }
 
 test "the box's table has each count under its color, and beside its size" (
@@ -55,7 +57,7 @@ test "the box's table has each count under its color, and beside its size" (
   var box = ToyBox.new()
   for (piece, count) in counts { box.set(piece, count) }
   var sitting = Sitting.open(Project { box })
-  rows = sitting.press("\t")
+  rows = sitting.press(paint_to_box)
     .replace("│", " ")
     .lines()[2..]
     .map(line => line.words().map(word => "{word}"))
@@ -69,7 +71,7 @@ test "the box's table has each count under its color, and beside its size" (
 
 fn at_whales_blue_2x4() -> Sitting {
   var sitting = Sitting.open(Project.whale())
-  _ = sitting.press("\t")
+  _ = sitting.press(paint_to_box)
   sitting.choose(blue_2x4)
   sitting
 }
@@ -118,40 +120,41 @@ test "typing the same count again keeps what could be redone" {
 
 test "the box and the painting have separate histories" {
   var sitting = Sitting.open(Project {})
-  expect sitting.after(" \t3\t\t{right} \tu") == (red_1x1, 0)
+  _ = sitting.press("{space_bar}{paint_to_box}3{box_to_steps}{steps_to_paint}{right}{space_bar}")
+  expect sitting.after("{paint_to_box}u") == (red_1x1, 0)
   expect sitting.painted() == ["H12", "H13"]
   expect sitting.after("r") == (red_1x1, 3)
-  expect sitting.after("\tu") == (red_1x1, 3) and sitting.painted() == ["H12", "H13"]
-  expect sitting.after("\tu") == (red_1x1, 3) and sitting.painted() == ["H12"]
+  expect sitting.after("{box_to_steps}u") == (red_1x1, 3) and sitting.painted() == ["H12", "H13"]
+  expect sitting.after("{steps_to_paint}u") == (red_1x1, 3) and sitting.painted() == ["H12"]
 }
 
 test "the line of keys shows whole, and it and the help mention undo" {
   var sitting = Sitting.open(Project {})
-  keys = sitting.press("\t").lines()[23]
+  keys = sitting.press(paint_to_box).lines()[23]
   expect keys.starts_with("arrows") and keys.contains("u undo") and keys.ends_with("q quit")
   expect sitting.press("?").contains("undo or redo painting, or a count in the toy box")
 }
 
 table Command | keys: Str {
-  up          | "\x1b[A"
-  down        | "\x1b[B"
-  left        | "\x1b[D"
-  right       | "\x1b[C"
-  enter       | "\r"
+  up          | up
+  down        | down
+  left        | left
+  right       | right
+  enter       | enter
   zero        | "0"
   one         | "1"
   nines       | "9999"
-  backspace   | "\x7f"
+  backspace   | backspace
   plus        | "+"
   minus       | "-"
   clear       | "x"
-  delete      | "\x1b[3~"
+  delete      | delete
   undo        | "u"
   redo        | "r"
   help        | "?u?"
-  visit_steps | "\tuur\x1b[Z"
-  visit_paint | "\x1b[Z xuuru\t"
-  toggle_mark | "\t by\x1b[Z"
+  visit_steps | "{box_to_steps}uur{steps_to_box}"
+  visit_paint | "{box_to_paint}{space_bar}xuuru{paint_to_box}"
+  toggle_mark | "{box_to_steps}{next_step}by{steps_to_box}"
 }
 
 type Commands = List<Command> where it.size <= 60
@@ -244,7 +247,7 @@ test "the keys count just as a notebook would, and undo goes back to the start" 
   var sitting = Sitting.open(Project { model: model_of(["", "R.R"]), box }, (30, 10))
   counts = Map.of(all_pieces(), piece => (piece, Int(box.count(piece))))
   var notebook = Notebook { versions: [Version { counts, piece: red_1x1 }], chosen: red_1x1 }
-  _ = sitting.press("{right} {left}\t")
+  _ = sitting.press("{right}{space_bar}{left}{paint_to_box}")
   for command in commands { sitting.expect_to_follow(edit notebook, command) }
   if notebook.built_in is not none { sitting.expect_to_follow(edit notebook, :toggle_mark) }
   for _ in commands { sitting.expect_to_follow(edit notebook, :undo) }
@@ -253,13 +256,13 @@ test "the keys count just as a notebook would, and undo goes back to the start" 
 
 test "undo has no limit" {
   var sitting = Sitting.open(Project {}, (30, 10))
-  expect sitting.after("\t" + "+".repeat(1100)) == (red_1x1, 1100)
+  expect sitting.after(paint_to_box + "+".repeat(1100)) == (red_1x1, 1100)
   expect sitting.after("u".repeat(1100)) == (red_1x1, 0)
 }
 
 fn at_half_whales(piece: Piece) -> Sitting {
   var sitting = Sitting.open(half_whale())
-  _ = sitting.press("\t")
+  _ = sitting.press(paint_to_box)
   sitting.choose(piece)
   sitting
 }
@@ -272,7 +275,7 @@ test "the chosen piece's line says how many are built in, if any" {
 
 test "a count can't go below what's built in, and the page says why" {
   var sitting = at_half_whales(blue_2x4)
-  for (keys, count) in [("x", 0), ("\x1b[3~", 0), ("3\r", 3)] {
+  for (keys, count) in [("x", 0), (delete, 0), ("3{enter}", 3)] {
     expect sitting.press(keys).contains("4 built in, so blue 2x4 can't go down to {count}")
     expect sitting.app.project() == half_whale()
   }
@@ -290,7 +293,7 @@ test "a number can pass through lower values, which the box never has" {
   expect sitting.app.project() == half_whale() and sitting.app.is_planned()
   expect sitting.after("2") == (blue_2x4, 12)
   expect sitting.after(backspace) == (blue_2x4, 14)
-  for (keys, count) in [("2\r", 12), ("4\r", 4)] {
+  for (keys, count) in [("2{enter}", 12), ("4{enter}", 4)] {
     expect not sitting.press(keys).contains("can't go") and sitting.app.box.count(blue_2x4) == count
     sitting.choose(blue_2x4)
   }
@@ -300,7 +303,7 @@ test "a number can pass through lower values, which the box never has" {
 
 test "a number that's ended too low by turning the page says so there, and keeps redo" {
   var sitting = at_half_whales(blue_2x4)
-  (away, back) = each(("\t", "\x1b[Z"), ("\x1b[Z", "\t"))
+  (away, back) = each((box_to_steps, steps_to_box), (box_to_paint, paint_to_box))
   expect sitting.press("+u3{away}").contains("blue 2x4 can't go down to 3")
   expect sitting.after("{back}r") == (blue_2x4, 15)
 }

@@ -1,20 +1,22 @@
 // Marks steps on the real screen, and goes on to change the work.
 import ./booklet { booklet }
 import ./helpers { box_of, full_box, half_whale, model_of }
+import ./keyboard {
+  box_to_paint, box_to_steps, ctrl_c, ctrl_y, down, enter, escape, left, next_step, paint_to_box,
+  paint_to_steps, pasted, right, shift_tab, space_bar, steps_to_box, steps_to_paint, tab,
+}
 import ./planner { make_plan }
 import ./project { Project }
-import ./sitting { Sitting, left, right }
+import ./sitting { Sitting }
 import ./space { Cell }
 
-const to_steps = "\t\t"
-const back_a_page = "\x1b[Z"
 const blue_2x4 = Piece { shape: :two_by_four, color: :blue }
 const red_1x1 = Piece { shape: :one_by_one, color: :red }
 
 // On the Steps page, just after `b` on step 3.
 fn at_half_whale() -> Sitting {
   var sitting = Sitting.open(Project.whale())
-  _ = sitting.press("{to_steps}  b")
+  _ = sitting.press("{paint_to_steps}{next_step}{next_step}b")
   sitting
 }
 
@@ -35,60 +37,61 @@ test "b marks a step and those before it, and the next run starts after them" {
   expect sitting.press(left).contains("Step 2 of 11 (layer 2), built")
 
   var next_run = sitting.reopened()
-  screen = next_run.press(to_steps)
+  screen = next_run.press(paint_to_steps)
   expect screen.contains("Step 4 of 11 (layer 4)") and not screen.contains(", built")
   expect next_run.app.plan == sitting.app.plan
 }
 
 test "with every step built, a run starts at the last" {
   var sitting = at_half_whale()
-  _ = sitting.press(" ".repeat(8) + "b")
+  _ = sitting.press(next_step.repeat(8) + "b")
   var next_run = sitting.reopened()
-  expect next_run.press(to_steps).contains("Step 11 of 11 (layer 11), built")
+  expect next_run.press(paint_to_steps).contains("Step 11 of 11 (layer 11), built")
   expect next_run.press(left).contains("Step 10 of 11")
 }
 
 test "one more cell on top leaves the built steps alone, and undo brings back the whole plan" {
   var sitting = at_half_whale()
   (marked, first_steps) = (copy sitting.app.plan, sitting.first_steps())
-  _ = sitting.press("\t" + "+".repeat(11) + left.repeat(7) + "0 ")
+  _ = sitting.press(steps_to_paint + "+".repeat(11) + left.repeat(7) + "0{space_bar}")
   expect sitting.app.plan.unfilled == [Cell { column: 4, row: 7, layer: 11 }]
   expect sitting.first_steps() == first_steps
 
-  _ = sitting.press("\t")
+  _ = sitting.press(paint_to_box)
   sitting.choose(Piece { shape: :one_by_one, color: :white })
   expect sitting.press("+").contains("and it holds together!")
     and sitting.first_steps() == first_steps
 
   _ = sitting.press("u")
   expect sitting.first_steps() == first_steps
-  _ = sitting.press("{back_a_page}u")
+  _ = sitting.press("{box_to_paint}u")
   expect sitting.app.plan == marked
 }
 
 test "after a lost piece, marking more steps changes no block, in this run or the next" {
   var sitting = at_half_whale()
   first_steps = sitting.first_steps()
-  _ = sitting.press(back_a_page)
+  _ = sitting.press(steps_to_box)
   sitting.choose(blue_2x4)
   expect sitting.press("-").contains("and it holds together!")
   plan = copy sitting.app.plan
   expect sitting.first_steps() == first_steps and count_of(plan.blocks, blue_2x4) <= 13
 
-  expect sitting.press("\t   b").contains("Step 6 of 11 (layer 6), built")
+  expect sitting.press("{box_to_steps}{next_step.repeat(3)}b")
+    .contains("Step 6 of 11 (layer 6), built")
   expect sitting.app.plan == plan and sitting.reopened().app.plan == plan
 }
 
 test "the marked plan comes back when a change is put right in a later run" {
   var sitting = at_half_whale()
   marked = copy sitting.app.plan
-  _ = sitting.press(back_a_page)
+  _ = sitting.press(steps_to_box)
   sitting.choose(blue_2x4)
   _ = sitting.press("-")
 
   var next_run = sitting.reopened()
   expect next_run.app.plan == sitting.app.plan
-  _ = next_run.press("\t")
+  _ = next_run.press(paint_to_box)
   next_run.choose(blue_2x4)
   _ = next_run.press("+")
   expect next_run.app.plan == marked
@@ -99,11 +102,12 @@ test "a new layer lies across the built one" {
   var sitting = Sitting.open(Project { model, box: box_of([(:blue, :two_by_four, 4)]) })
   expect sitting.screen().contains("2 blocks, 1 would fall off")
   base = copy sitting.app.plan.blocks
-  expect sitting.press("{to_steps}b\t+c").contains("4 blocks, and it holds together!")
+  expect sitting.press("{paint_to_steps}b{steps_to_paint}+c")
+    .contains("4 blocks, and it holds together!")
   expect sitting.app.plan.blocks[..2] == base
   expect sitting.app.plan.blocks[2..].all(block => block.is_turned != base[0].is_turned)
 
-  _ = sitting.press("{to_steps}{right}b")
+  _ = sitting.press("{paint_to_steps}{right}b")
   expect booklet(sitting.app.plan, sitting.app.built).contains("nothing, since every step is built")
 }
 
@@ -111,16 +115,18 @@ test "a new layer lies across the built one" {
 fn at_built_gap() -> Sitting {
   var sitting =
     Sitting.open(Project { model: model_of(["BBB"]), box: box_of([(:blue, :one_by_two, 1)]) })
-  _ = sitting.press("{to_steps}b{back_a_page}")
+  _ = sitting.press("{paint_to_steps}b{steps_to_box}")
   sitting.choose(Piece { shape: :one_by_one, color: :blue })
-  expect sitting.press("+\t").contains("1 block, 1 cell unfilled")
+  expect sitting.press("+{box_to_steps}").contains("1 block, 1 cell unfilled")
   sitting
 }
 
 test "a built gap stays a gap until we say that we've taken the step apart" {
   var sitting = at_built_gap()
-  expect sitting.press("\tn").contains("blue, and built with a gap here")
-  expect sitting.press("{back_a_page}b").contains("Have you taken it apart, from step 1 up?")
+  expect sitting.press("{steps_to_paint}n").contains("blue, and built with a gap here")
+
+  // Shift-Tab goes round from Paint to Steps.
+  expect sitting.press("{shift_tab}b").contains("Have you taken it apart, from step 1 up?")
   screen = sitting.press(each("y", "Y"))
   expect screen.contains("2 blocks, 1 would fall off") and not screen.contains("apart")
   expect sitting.app.built == Built.nothing()
@@ -137,7 +143,7 @@ test "taking back a mistaken b changes no block, and that plan lasts as a marked
   _ = sitting.press("{right}bby")
   expect sitting.app.project() == half_whale() and sitting.app.plan == untouched
 
-  _ = sitting.press(back_a_page)
+  _ = sitting.press(steps_to_box)
   sitting.choose(blue_2x4)
   expect sitting.after("-") == (blue_2x4, 13) and sitting.app.plan != untouched
   expect sitting.after("u") == (blue_2x4, 14) and sitting.app.plan == untouched
@@ -145,7 +151,7 @@ test "taking back a mistaken b changes no block, and that plan lasts as a marked
   for height in [2, 1] {
     sitting = sitting.reopened()
     expect sitting.app.plan == untouched
-    _ = sitting.press("{to_steps}{left}by")
+    _ = sitting.press("{paint_to_steps}{left}by")
     expect sitting.app.built.height == height and sitting.app.plan == untouched
   }
 }
@@ -154,9 +160,9 @@ const may_change = "The steps may change"
 
 test "the question warns that y would move blocks, and n moves none" {
   var sitting = Sitting.open(Project.whale())
-  _ = sitting.press("\t")
+  _ = sitting.press(paint_to_box)
   sitting.choose(Piece { shape: :one_by_one, color: :black })
-  _ = sitting.press("1\t  b")
+  _ = sitting.press("1{box_to_steps}{next_step}{next_step}b")
   marked = copy sitting.app.plan
   screen = sitting.press("{right}bb")
   expect screen.contains(may_change) and not screen.contains("Picture cut off")
@@ -182,8 +188,8 @@ fn Sitting.planned_again(self) -> Plan {
 test "y plans again after a change, and once that's undone, the next y changes no block" {
   var sitting = at_half_whale()
   (change, undo) = each(
-    ("{back_a_page}+\t", "{back_a_page}u\t"),
-    ("\t{"+".repeat(10)}t{to_steps}", "\tu{to_steps}"),
+    ("{steps_to_box}+{box_to_steps}", "{steps_to_box}u{box_to_steps}"),
+    ("{steps_to_paint}{"+".repeat(10)}t{paint_to_steps}", "{steps_to_paint}u{paint_to_steps}"),
   )
   expect sitting.press("{right}b{change}").contains("and it holds together!")
   changed = copy sitting.app.plan
@@ -195,7 +201,7 @@ test "y plans again after a change, and once that's undone, the next y changes n
   expect restored == sitting.planned_again() and restored != whales_plan()
   if each(false, true) {
     sitting = sitting.reopened()
-    _ = sitting.press(to_steps)
+    _ = sitting.press(paint_to_steps)
   }
 
   _ = sitting.press("{left}by")
@@ -206,9 +212,9 @@ test "y plans again after a change, and once that's undone, the next y changes n
 test "y plans again if the marked plan has a gap" {
   model = model_of(["BB", "BBB", "BB"])
   var sitting = Sitting.open(Project { model, box: box_of([(:blue, :one_by_two, 3)]) })
-  _ = sitting.press("{to_steps}{right}b{back_a_page}")
+  _ = sitting.press("{paint_to_steps}{right}b{steps_to_box}")
   sitting.choose(Piece { shape: :one_by_one, color: :blue })
-  expect sitting.press("+\t{right}b").contains("3 blocks, 1 cell unfilled")
+  expect sitting.press("+{box_to_steps}{right}b").contains("3 blocks, 1 cell unfilled")
   expect sitting.press("{left}by").contains("4 blocks, and it holds together!")
   expect sitting.reopened().app.plan == sitting.app.plan
 }
@@ -216,15 +222,15 @@ test "y plans again if the marked plan has a gap" {
 test "y plans again if the marked plan has a loose block" {
   model = model_of(["R", "RR", "R"])
   var sitting = Sitting.open(Project { model, box: box_of([(:red, :one_by_one, 4)]) })
-  _ = sitting.press("{to_steps}{right}b{back_a_page}")
+  _ = sitting.press("{paint_to_steps}{right}b{steps_to_box}")
   sitting.choose(Piece { shape: :one_by_two, color: :red })
-  expect sitting.press("+\t{right}b").contains("4 blocks, 1 would fall off")
+  expect sitting.press("+{box_to_steps}{right}b").contains("4 blocks, 1 would fall off")
   expect sitting.press("{left}by").contains("3 blocks, and it holds together!")
 }
 
 test "y plans again if no step stays built" {
   var sitting = at_half_whale()
-  expect sitting.press("{back_a_page}+\t{right}b").contains("and it holds together!")
+  expect sitting.press("{steps_to_box}+{box_to_steps}{right}b").contains("and it holds together!")
   marked = copy sitting.app.plan
   _ = sitting.press(left.repeat(3) + "by")
   expect sitting.app.built == Built.nothing()
@@ -233,27 +239,14 @@ test "y plans again if no step stays built" {
 
 test "y plans again in an older file that has no record of the latest marking" {
   var sitting = Sitting.open(Project { ..Project.whale(), built: half_whale().built.lowered_to(3) })
-  _ = sitting.press("{to_steps}{left}by")
+  _ = sitting.press("{paint_to_steps}{left}by")
   expect sitting.app.built.height == 2 and sitting.app.plan == sitting.planned_again()
 }
 
 test "any other key only cancels the question, and u and r do nothing on Steps" {
   var sitting = at_built_gap()
   (before, project) = (sitting.screen(), sitting.app.project())
-  key = each(
-    "n",
-    "b",
-    "q",
-    "p",
-    "?",
-    "\t",
-    "\r",
-    " ",
-    "\x1b",
-    "\x03",
-    "\x19",
-    "\x1b[200~y\x1b[201~",
-  )
+  key = each("n", "b", "q", "p", "?", tab, enter, space_bar, escape, ctrl_c, ctrl_y, pasted("y"))
   expect sitting.press("b{key}") == before and sitting.press("yur") == before
   expect sitting.app.project() == project
   expect not sitting.session.has_quit() and not sitting.app.wants_printout
@@ -261,32 +254,33 @@ test "any other key only cancels the question, and u and r do nothing on Steps" 
 
 test "an undo that's refused on either page works once the mark is off" {
   var sitting = Sitting.open(Project {})
-  _ = sitting.press("1 \t2\tb")
-  expect sitting.press("\tu").contains("Layer 1 is built")
+  _ = sitting.press("1{space_bar}{paint_to_box}2{box_to_steps}b")
+  expect sitting.press("{steps_to_paint}u").contains("Layer 1 is built")
     and sitting.app.model.painted_cells().size == 1
-  expect sitting.press("\tu").contains("1 built in, so red 1x1 can't go down to 0")
+  expect sitting.press("{paint_to_box}u").contains("1 built in, so red 1x1 can't go down to 0")
   expect sitting.app.box.count(red_1x1) == 2
 
-  _ = sitting.press("\tby\tu\tu")
+  _ = sitting.press("{box_to_steps}by{steps_to_paint}u{paint_to_box}u")
   expect sitting.app.project() == Project {}
 }
 
 test "a redo that's refused on either page works once the mark is off" {
   var sitting = Sitting.open(Project {})
-  _ = sitting.press("1 xu\t2xu\tb")
+  _ = sitting.press("1{space_bar}xu{paint_to_box}2xu{box_to_steps}b")
   marked = sitting.app.project()
-  expect sitting.press("\tfr").contains("Layer 1 is built")
-  expect sitting.press("\txr").contains("can't go down to 0") and sitting.app.project() == marked
+  expect sitting.press("{steps_to_paint}fr").contains("Layer 1 is built")
+  expect sitting.press("{paint_to_box}xr").contains("can't go down to 0")
+    and sitting.app.project() == marked
 
-  _ = sitting.press("\tby\tr\tr")
+  _ = sitting.press("{box_to_steps}by{steps_to_paint}r{paint_to_box}r")
   expect sitting.app.project() == Project {}
 }
 
 test "an empty layer is built just while a step above it is" {
   var sitting = Sitting.open(Project { model: model_of(["", "R", "", "R", "R"]), box: full_box(3) })
-  _ = sitting.press("{to_steps}  b")
-  expect sitting.press("\t++ ").contains("Layer 3 is built")
-  _ = sitting.press("{to_steps}{left}by")
+  _ = sitting.press("{paint_to_steps}{next_step}{next_step}b")
+  expect sitting.press("{steps_to_paint}++{space_bar}").contains("Layer 3 is built")
+  _ = sitting.press("{paint_to_steps}{left}by")
   expect sitting.app.built.height == 2
   _ = sitting.press("{left}by")
   expect sitting.app.built == Built.nothing()
@@ -294,7 +288,7 @@ test "an empty layer is built just while a step above it is" {
 
 test "a pen that was left down can't draw on a layer that's been marked since" {
   var sitting = Sitting.open(Project {})
-  expect sitting.press("d{to_steps}b\t{right}").contains("Layer 1 is built")
+  expect sitting.press("d{paint_to_steps}b{steps_to_paint}{right}").contains("Layer 1 is built")
   expect sitting.app.model.painted_cells().size == 1
 }
 
@@ -313,25 +307,25 @@ test "the line of keys shows whole, and it and the help mention b" {
 table Move    | keys: Str {
   higher      | "+"
   lower       | "-"
-  leftward    | "\x1b[D"
-  rightward   | "\x1b[C"
-  paint       | " "
+  leftward    | left
+  rightward   | right
+  paint       | space_bar
   erase       | "x"
   copy_below  | "c"
   put_in      | "i"
   take_out    | "t"
   undo_paint  | "u"
   redo_paint  | "r"
-  one_more    | "\t+\x1b[Z"
-  one_less    | "\t-\x1b[Z"
-  type_one    | "\t1\x1b[Z"
-  other_piece | "\t\x1b[B\x1b[Z"
-  undo_count  | "\tu\x1b[Z"
-  redo_count  | "\tr\x1b[Z"
-  next_step   | "\t\t \t"
-  step_back   | "\t\t\x1b[D\t"
-  b_then_no   | "n\t"
-  b_then_yes  | "y\t"
+  one_more    | "{paint_to_box}+{box_to_paint}"
+  one_less    | "{paint_to_box}-{box_to_paint}"
+  type_one    | "{paint_to_box}1{box_to_paint}"
+  other_piece | "{paint_to_box}{down}{box_to_paint}"
+  undo_count  | "{paint_to_box}u{box_to_paint}"
+  redo_count  | "{paint_to_box}r{box_to_paint}"
+  next_step   | "{paint_to_steps}{next_step}{steps_to_paint}"
+  step_back   | "{paint_to_steps}{left}{steps_to_paint}"
+  b_then_no   | "n{steps_to_paint}"
+  b_then_yes  | "y{steps_to_paint}"
   next_run    | ""
 }
 
@@ -357,7 +351,7 @@ fn expect_marks_to_hold(moves: [Move]) {
     }
 
     is_warned =
-      move is :b_then_no | :b_then_yes and sitting.press("{to_steps}b").contains(may_change)
+      move is :b_then_no | :b_then_yes and sitting.press("{paint_to_steps}b").contains(may_change)
     _ = sitting.press(move.keys)
     (plan, height) = (sitting.app.plan, sitting.app.built.height)
     expect sitting.app.is_planned()

@@ -5,7 +5,9 @@ import tasks
 import unix { FakeTerminal }
 import extra/tui
 import ./helpers { Glyph, glyphs_of, half_whale, model_of, pixels_of }
-import ./sitting { right }
+import ./keyboard {
+  backspace, box_to_paint, ctrl_c, delete, down, left, paint_to_box, right, space_bar, tab,
+}
 import ./space { Cell }
 
 with Env = FakeEnv { vars: Map(), arguments: ["model.json"] },
@@ -27,7 +29,7 @@ test "q quits, and the terminal is put back" {
 
 test "Ctrl-C isn't a success" {
   run_as_written()
-  Stdin.after(1s, "\x03")
+  Stdin.after(1s, ctrl_c)
   expect main() == 130
 }
 
@@ -45,7 +47,7 @@ test "it says so if there's no terminal" {
 
 test "p prints the steps for what was just entered" {
   run_as_written()
-  Stdin.after(1s, " \t" + "\x1b[C".repeat(4) + "1p")
+  Stdin.after(1s, "{space_bar}{paint_to_box}{right.repeat(4)}1p")
   expect main() == 0 and Terminal.mode is :normal
   expect Stdout.out.ends_with("  H [B]\n  1 × blue 1x1 (B): H12\n")
 }
@@ -56,12 +58,12 @@ fn painted_cells_in_file() -> Size? {
 
 test "the work is saved however the program ends, and is there next time" {
   run_as_written()
-  Stdin.after(100ms, " \t7")
-  ending = each("q", "\x03", "")
+  Stdin.after(100ms, "{space_bar}{paint_to_box}7")
+  ending = each("q", ctrl_c, "")
   if ending.is_empty() { Signals.after(200ms, :hup) } else { Stdin.after(200ms, ending) }
   _ = main()
 
-  Stdin.after(1s, "+ q")
+  Stdin.after(1s, "+{space_bar}q")
   expect main() == 0 and painted_cells_in_file() == 2
   expect Fs.files["model.json"].contains(`"red 1x1": 7`)
 }
@@ -69,7 +71,7 @@ test "the work is saved however the program ends, and is there next time" {
 test "work that can't be saved is printed at the end" {
   run_as_written()
   Fs.free_bytes = 0
-  Stdin.after(1s, " ")
+  Stdin.after(1s, space_bar)
   Stdin.after(5s, "q")
   expect main() == 1
   expect Stdout.out.contains("Not saved") and Stdout.out.contains(`"...........B"`)
@@ -105,7 +107,7 @@ test "--whale starts a new file, and never replaces one" {
 
 test "just looking at a missing name leaves no file, so --whale can still start it" {
   run_as_written()
-  Stdin.after(1s, "{right}\t\t\t")
+  Stdin.after(1s, "{right}{tab.repeat(3)}")
   Stdin.after(3s, "q")
   expect main() == 0 and not Fs.files.has("model.json")
 
@@ -114,15 +116,17 @@ test "just looking at a missing name leaves no file, so --whale can still start 
   expect main() == 0 and Fs.files["model.json"] == Project.whale().to_json()
 
   Env.arguments = ["other.json"]
-  Stdin.after(10ms, " q")
+  Stdin.after(10ms, "{space_bar}q")
   expect main() == 0
   expect Fs.files["other.json"] == Project { model: model_of(["///////...........B"]) }.to_json()
 }
 
+const paint_to_blue_2x4 = paint_to_box + right.repeat(4) + down.repeat(9)
+
 test "an undone count is saved, and the next run has nothing to undo" {
   run_as_written()
   Env.arguments = ["model.json", "--whale"]
-  Stdin.after(1s, "\t" + "\x1b[C".repeat(4) + "\x1b[B".repeat(9) + "x")
+  Stdin.after(1s, "{paint_to_blue_2x4}x")
   Stdin.after(4s, "uq")
   expect run_beside(3s, () => {
     expect_in_file(`"blue 2x3": 8`)
@@ -137,7 +141,7 @@ test "an undone count is saved, and the next run has nothing to undo" {
   expect main() == 0 and Stdout.out == booklet(make_plan(whale.model, whale.box))
 
   Env.arguments = ["model.json"]
-  Stdin.after(1s, "\tuq")
+  Stdin.after(1s, "{paint_to_box}uq")
   expect main() == 0 and Fs.files["model.json"] == whale.to_json()
 }
 
@@ -173,8 +177,8 @@ test "a number that's too low never reaches the file, even if we quit there" {
   Fs.files["model.json"] = half_whale().to_json().into_bytes()
 
   // In the second case, 35 has been saved before it's cut back to 3.
-  (first_keys, last_keys) = each(("", "3"), ("35", "\x7f"))
-  Stdin.after(1s, "\t" + "\x1b[C".repeat(4) + "\x1b[B".repeat(9) + first_keys)
+  (first_keys, last_keys) = each(("", "3"), ("35", backspace))
+  Stdin.after(1s, paint_to_blue_2x4 + first_keys)
   Stdin.after(3s, last_keys)
   Stdin.after(6s, "q")
   expect run_beside(5s, () => { expect Fs.files["model.json"] == half_whale().to_json() }) == 0
@@ -185,7 +189,7 @@ test "--box-from takes the whole counts, and no marks" {
   run_as_written()
   Env.arguments = ["model.json", "--box-from", "whale.json"]
   Fs.files["whale.json"] = half_whale().to_json().into_bytes()
-  Stdin.after(1s, "\t")
+  Stdin.after(1s, paint_to_box)
   Stdin.after(2s, "q")
   expect main() == 0 and Stdout.out.contains("Toy box: 176 blocks")
   expect ProjectFile.open("model.json").project == Project { box: Project.whale().box }
@@ -210,7 +214,7 @@ test "a file whose box or painting no longer fits what's built is left alone" {
 
 test "the work is saved even if the terminal breaks" {
   run_as_written()
-  Stdin.after(100ms, " ")
+  Stdin.after(100ms, space_bar)
   Stdin.after(300ms, "q")
   _ = run_beside(200ms, () => {
     if each(true, false) { Stdout.lost = true } else { Terminal.attached = false }
@@ -233,9 +237,9 @@ fn expect_in_file(text: Str) { expect (Fs.files.get("model.json") else []).conta
 
 test "the work is saved within a second, while the painting goes on" {
   run_as_written()
-  Stdin.after(2s, "\t7\x1b[Z?")
-  Stdin.after(2100ms, " d")
-  for tenth in 22..50 { Stdin.after(100ms * tenth, "\x1b[D") }
+  Stdin.after(2s, "{paint_to_box}7{box_to_paint}?")
+  Stdin.after(2100ms, "{space_bar}d")
+  for tenth in 22..50 { Stdin.after(100ms * tenth, left) }
   Stdin.after(5s, "q")
   expect run_beside(3200ms, () => {
     expect_in_file("BBBB")
@@ -245,8 +249,8 @@ test "the work is saved within a second, while the painting goes on" {
 
 test "a file that's changed while the program runs is left alone" {
   run_as_written()
-  Stdin.after(1s, " ")
-  Stdin.after(4s, "+ ")
+  Stdin.after(1s, space_bar)
+  Stdin.after(4s, "+{space_bar}")
   Stdin.after(7s, "q")
   theirs = each("shopping list", "", `{"box": {}, "layers": [["R"]]}`)
   expect run_beside(3s, () => Fs.files["model.json"] = copy theirs.bytes) == 1
@@ -258,7 +262,7 @@ test "a file that's changed while the program runs is left alone" {
 
 test "work is saved again if its file is deleted, even with no more painting" {
   run_as_written()
-  Stdin.after(1s, " ")
+  Stdin.after(1s, space_bar)
   Stdin.after(7s, "q")
   expect run_beside(4s, () => io.remove("model.json")) == 0
   expect painted_cells_in_file() == 1
@@ -266,7 +270,7 @@ test "work is saved again if its file is deleted, even with no more painting" {
 
 test "work is printed if its file is replaced, even with no more painting" {
   run_as_written()
-  Stdin.after(1s, " ")
+  Stdin.after(1s, space_bar)
   Stdin.after(7s, "q")
   theirs = Project {}.to_json()
   expect run_beside(4s, () => io.save("model.json", theirs)) == 1
@@ -277,7 +281,7 @@ test "work is printed if its file is replaced, even with no more painting" {
 test "saving starts again once the disk has room" {
   run_as_written()
   Fs.free_bytes = 0
-  Stdin.after(1s, " ")
+  Stdin.after(1s, space_bar)
   Stdin.after(9s, "q")
   expect run_beside(4s, () => {
     Fs.free_bytes = 1_000_000
@@ -290,7 +294,7 @@ test "a file that can't be read isn't taken for a new one" {
   run_as_written()
   Fs.files["model.json"] = Project.whale().to_json().into_bytes()
   Fs.denied = ["model.json"]
-  Stdin.after(1s, " q")
+  Stdin.after(1s, "{space_bar}q")
   expect main() == 1 and Stdout.out.is_empty()
   expect Log.lines.any(line => line.contains("can't read"))
 }
@@ -378,11 +382,11 @@ test "whatever happens to the file, the work is in it, or you're told and it's p
   delay = 50ms
   var time = delay
   for event in events {
-    if event.happening is :paint { Stdin.after(time, " \x1b[C") }
+    if event.happening is :paint { Stdin.after(time, "{space_bar}{right}") }
     time += event.pause()
   }
 
-  Stdin.after(time, if is_interrupted { "\x03" } else { "q" })
+  Stdin.after(time, if is_interrupted { ctrl_c } else { "q" })
   exit_code = run_beside(delay, () => {
     for at, event in events {
       act_out(event.happening)
@@ -403,9 +407,7 @@ test "whatever happens to the file, the work is in it, or you're told and it's p
 }
 
 // None of these changes the painting or the box of an empty sculpture, on any page.
-const idle_keys = [
-  "\t", "\x1b[C", "\x1b[B", "-", "0", "x", "c", "i", "t", "m", "u", "r", "n", "b", "y",
-]
+const idle_keys = [tab, right, down, "-", "0", "x", "c", "i", "t", "m", "u", "r", "n", "b", "y"]
 
 test "nothing is written until the painting or the box changes, whatever else is pressed" (
   choices: List<u8>,
@@ -417,7 +419,7 @@ test "nothing is written until the painting or the box changes, whatever else is
   Stdin.after(2500ms, each("q", "p"))
   expect main() == 0 and Fs.changes_tried == 0 and not Stdout.out.contains("Not saved")
 
-  Stdin.after(100ms, if changes_box { "\t+q" } else { " q" })
+  Stdin.after(100ms, if changes_box { "{paint_to_box}+q" } else { "{space_bar}q" })
   expect main() == 0
     and ProjectFile.open("model.json").project is some(saved)
     and saved != Project {}
@@ -489,7 +491,7 @@ test "an unfilled cell can be seen in both views and in the slice, with any numb
   run_as_written()
   term = each(Term.all)
   (brush, letter) = each(("1", 'R'), ("5", 'B'))
-  keys = "{brush} ++{right}"
+  keys = "{brush}{space_bar}++{right}"
   outlines = outlines_in(term.screen_after(keys))
   expect outlines[0].has((12, 1)) and outlines[1].has((8, 1))
 

@@ -1,28 +1,33 @@
 import ./booklet { booklet }
 import ./helpers { box_of, half_whale, model_of }
+import ./keyboard {
+  box_to_paint, box_to_steps, down, enter, left, next_step, page_down, page_up, paint_to_box,
+  paint_to_steps, right, space_bar, steps_to_paint, up,
+}
 import ./model { Model }
 import ./paint { Paint }
 import ./project { Project }
-import ./sitting { Sitting, down, left, right, screen_after, up }
+import ./sitting { Sitting, screen_after }
 import ./space { Cell, cells_in }
 import ./steps { steps_of }
 import ./toy_box { Piece }
 
 test "space paints with the chosen color, and x erases" {
   var sitting = Sitting.open(Project {})
-  screen = sitting.press(" {right}1 {right} x{right}A {down}")
+  screen =
+    sitting.press("{space_bar}{right}1{space_bar}{right}{space_bar}x{right}A{space_bar}{down}")
   expect sitting.app.model.paint_at(Cell { column: 11, row: 7, layer: 0 }) == :only(:blue)
   expect screen.contains("· B?R?· *?·") and screen.contains("[a any color]")
 }
 
 test "the eraser is a brush too" {
   var sitting = Sitting.open(Project {})
-  _ = sitting.press(" e ")
+  _ = sitting.press("{space_bar}e{space_bar}")
   expect sitting.app.model == Model.new()
 }
 
 test "the layer below shows through" {
-  screen = screen_after(" +{right}")
+  screen = screen_after("{space_bar}+{right}")
   expect screen.contains("Layer 2 of 16") and screen.contains("· o ><·")
 }
 
@@ -55,13 +60,13 @@ test "a loose part is lit up until it's bridged" {
   expect screen.contains("A [──────]><!!·")
     and screen.contains("A5: blue 1x2, which would fall off")
 
-  bridged = sitting.press("+ {left} -{down}")
+  bridged = sitting.press("+{space_bar}{left}{space_bar}-{down}")
   expect bridged.contains("A [──────][──]·")
     and bridged.contains("3 blocks, and it holds together!")
 }
 
 test "the slice and both side views fit on a standard terminal" {
-  screen = screen_after(" ")
+  screen = screen_after(space_bar)
   expect screen.contains("Front")
     and screen.contains("Side")
     and screen.contains("P " + "· ".repeat(24))
@@ -75,7 +80,7 @@ test "the pen draws as it moves, until it's lifted or the layer changes" {
 
 test "the mirror paints both sides, and one undo takes both back" {
   var sitting = Sitting.open(Project {})
-  expect sitting.press("m{up} ").contains("mirror on")
+  expect sitting.press("m{up}{space_bar}").contains("mirror on")
   expect sitting.painted() == ["G12", "J12"]
   expect sitting.press("+u").contains("Layer 1 of") and sitting.app.model == Model.new()
 }
@@ -98,16 +103,16 @@ test "n visits each problem in turn" {
 }
 
 table Command | keys: Str {
-  left        | "\x1b[D"
-  right       | "\x1b[C"
-  back        | "\x1b[A"
-  forward     | "\x1b[B"
-  higher      | "\x1b[5~"
-  lower       | "\x1b[6~"
+  left        | left
+  right       | right
+  back        | up
+  forward     | down
+  higher      | page_up
+  lower       | page_down
   blue        | "5"
   green       | "4"
   eraser      | "e"
-  paint       | " "
+  paint       | space_bar
   erase       | "x"
   pen         | "d"
   fill        | "f"
@@ -117,9 +122,9 @@ table Command | keys: Str {
   mirror      | "m"
   undo        | "u"
   redo        | "r"
-  add_to_box  | "\t+\x1b[Z"
-  b_on_first  | "\t\t\x1b[Dby\t"
-  b_on_second | "\t\t\x1b[D\x1b[Cby\t"
+  add_to_box  | "{paint_to_box}+{box_to_paint}"
+  b_on_first  | "{paint_to_steps}{left}by{steps_to_paint}"
+  b_on_second | "{paint_to_steps}{left}{right}by{steps_to_paint}"
 }
 
 type Commands = List<Command> where it.size <= 40
@@ -306,7 +311,7 @@ test "a fill is mirrored" {
 test "no tool changes a built layer, and the page says so until the next key" {
   var sitting = Sitting.open(half_whale())
   expect sitting.press("+").contains("Layer 2 of 16, built")
-  for keys in ["x", " ", "f", "c", "i", "t", "d", "m ", "ef"] {
+  for keys in ["x", space_bar, "f", "c", "i", "t", "d", "m{space_bar}", "ef"] {
     expect sitting.tap(keys).contains("Layer 2 is built")
     expect sitting.wait(1s).contains("Layer 2 is built")
     expect not sitting.press("{left}{right}").contains("is built")
@@ -409,13 +414,14 @@ test "i lifts the pen, ignores the mirror, and leaves the cursor" {
 
 test "i and t lift the pen even if they change nothing, or are refused" {
   var sitting = Sitting.open(Project {})
-  expect sitting.press(each("dx", "d\t\tb\t", "+++++++++++++++d")).contains("pen down")
+  expect sitting.press(each("dx", "d{paint_to_steps}b{steps_to_paint}", "+".repeat(15) + "d"))
+    .contains("pen down")
   expect not sitting.press(each("i", "t")).contains("pen down")
 }
 
 test "i and t do nothing on the other pages, even in the middle of a number" {
   var sitting = Sitting.open(Project.whale())
-  for key in ["\t", "1", "i", "t", "2", "\r", "\t", "i", "t"] {
+  for key in [paint_to_box, "1", "i", "t", "2", enter, box_to_steps, "i", "t"] {
     _ = sitting.press(key)
     expect sitting.app.model == Project.whale().model
   }
@@ -428,7 +434,7 @@ fn floor_and_ceiling() -> Model { model_of(["R"] + List.filled(14, ""[..]) + ["B
 
 test "i won't push paint off the top, and says why, until t makes room" {
   var sitting = Sitting.open(Project { model: floor_and_ceiling() })
-  screen = sitting.press(" u" + "+".repeat(each(0, 7, 15)) + "i")
+  screen = sitting.press("{space_bar}u" + "+".repeat(each(0, 7, 15)) + "i")
   expect screen.contains("Layer 16 is painted, so there's no room for another layer")
   expect sitting.app.model == floor_and_ceiling()
   expect sitting.press("r").contains("H12: blue")
@@ -439,7 +445,7 @@ test "i won't push paint off the top, and says why, until t makes room" {
 
 test "on a built layer, i says so even if there's no room either" {
   var sitting = Sitting.open(Project { model: floor_and_ceiling() })
-  expect sitting.press("\t\tb\ti").contains("Layer 1 is built")
+  expect sitting.press("{paint_to_steps}b{steps_to_paint}i").contains("Layer 1 is built")
 }
 
 test "the help explains i and t, and shows whole" {
@@ -455,7 +461,7 @@ test "the help explains i and t, and shows whole" {
 // Of two layers that are alike, taking out the first changes only the second.
 test "undo and redo work if they change no built layer, even where t was pressed on one" {
   var sitting = Sitting.open(Project { model: model_of(["R", "R"]) })
-  expect sitting.press("t\t\tb\t").contains("Layer 1 of 16, built")
+  expect sitting.press("t{paint_to_steps}b{steps_to_paint}").contains("Layer 1 of 16, built")
   expect not sitting.press("u").contains("is built") and sitting.app.model == model_of(["R", "R"])
   expect not sitting.press("r").contains("is built") and sitting.app.model == model_of(["R"])
 }
@@ -463,9 +469,9 @@ test "undo and redo work if they change no built layer, even where t was pressed
 test "an undo of i or t that would move a built layer waits until the mark is off" {
   model = model_of(["R", "G", "B"])
   var sitting = Sitting.open(Project { model })
-  _ = sitting.press("+{each("i", "t")}\t\t b\t")
+  _ = sitting.press("+{each("i", "t")}{paint_to_steps}{next_step}b{steps_to_paint}")
   marked = sitting.app.project()
   expect sitting.press("u").contains("is built") and sitting.app.project() == marked
-  _ = sitting.press("\t\tby\tu")
+  _ = sitting.press("{paint_to_steps}by{steps_to_paint}u")
   expect sitting.app.model == model
 }

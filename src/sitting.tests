@@ -2,15 +2,11 @@
 import extra/term_ui as ui
 import extra/tui { Frame }
 import ./app { App }
+import ./keyboard { down, left, right, up }
 import ./paint { Color }
 import ./project { Project }
 import ./toy_box { Piece, Shape }
 import ./view
-
-pub const up = "\x1b[A"
-pub const down = "\x1b[B"
-pub const right = "\x1b[C"
-pub const left = "\x1b[D"
 
 // How long the plan may take to catch up. It's not the view's own constant, which is under test.
 pub const pause = 250ms

@@ -1,19 +1,20 @@
 import extra/tui { Frame }
 import ./booklet { booklet }
 import ./helpers { Small, box_of, full_box, glyphs_of, model_of, solid }
+import ./keyboard { down, enter, left, next_step, paint_to_steps, right, space_bar, steps_to_paint }
 import ./model { Model }
 import ./paint { Color }
 import ./project { Project }
-import ./sitting { Sitting, down, left, right, screen_after }
+import ./sitting { Sitting, screen_after }
 import ./space { Cell }
 import ./toy_box { Count, Shape, ToyBox }
 
 test "the steps are turned one at a time, and stop at the ends" {
   box = box_of([(:red, :one_by_four, 1), (:blue, :one_by_one, 2)])
   var sitting = Sitting.open(Project { model: model_of(["RRRR", "BB"]), box })
-  first = sitting.press("\t\t{left}")
+  first = sitting.press("{paint_to_steps}{left}")
   expect first.contains("Step 1 of 2") and first.contains("1 × red 1x4") and first.contains("A1-A4")
-  last = sitting.press("{right}  ")
+  last = sitting.press("{right}{space_bar}{space_bar}")
   expect last.contains("Step 2 of 2")
     and last.contains("2 × blue 1x1")
     and last.contains("A [][]o o ·")
@@ -21,16 +22,17 @@ test "the steps are turned one at a time, and stop at the ends" {
 
 test "the steps follow the latest painting, with no wait" {
   var sitting = Sitting.open(Project { box: full_box(1) })
-  expect sitting.tap(" + \t\t{right}\tx\t\t").contains("Step 1 of 1")
+  _ = sitting.tap("{space_bar}+{space_bar}{paint_to_steps}{right}")
+  expect sitting.tap("{steps_to_paint}x{paint_to_steps}").contains("Step 1 of 1")
 }
 
 test "a long list of pieces scrolls" {
   var sitting = Sitting.open(Project { model: model_of(["R.O.Y.G.B.P.N.K.E.W"]), box: full_box(1) })
-  expect not sitting.press("\t\t").contains("Would fall off")
+  expect not sitting.press(paint_to_steps).contains("Would fall off")
   expect sitting.press(down.repeat(9)).contains("Would fall off")
 }
 
-expect screen_after("\t\t").contains("Paint something")
+expect screen_after(paint_to_steps).contains("Paint something")
 
 // The words in the panel that's beside the slice.
 fn instructions_in(screen: Str) -> Text {
@@ -48,16 +50,16 @@ test "each step on the screen has its own pieces, places and warnings" {
   var sitting = Sitting.open(Project { model: model_of(["RR", "BB.Y.B.K", "GGGG"]), box })
   second = "1 × yellow 1x1 A4 3 × blue 1x1 A1, A2, A6 "
     + "Hold in place until a later step joins them on: A4 Would fall off: A6 Left unfilled: A8"
-  expect instructions_in(sitting.press("\t\t")) == "1 × red 1x2 A1-A2"
+  expect instructions_in(sitting.press(paint_to_steps)) == "1 × red 1x2 A1-A2"
   expect instructions_in(sitting.press(right)) == second
-  expect instructions_in(sitting.press("\r")) == "1 × green 1x4 A1-A4"
+  expect instructions_in(sitting.press(enter)) == "1 × green 1x4 A1-A4"
   expect instructions_in(sitting.press(left)) == second
 }
 
 // For each step, the places that it says to hold, which are the same on the screen and on paper.
 fn places_to_hold(model: Model, box: ToyBox, summary: Str) -> List<Text> {
   var sitting = Sitting.open(Project { model, box })
-  expect sitting.press("\t\t").contains(summary)
+  expect sitting.press(paint_to_steps).contains(summary)
   note = "Hold in place until a later step joins them on: "
   booklet(sitting.app.plan).split_text("\nSTEP ").list()[1..].map(printed => {
     places = printed.cut_text(note).1?.trim() else ""
@@ -89,7 +91,7 @@ const cut_off = "Picture cut off"
 
 test "the whale's third step says that it's cut off, until the window is big enough" {
   var sitting = Sitting.open(Project.whale(), (60, 16))
-  small = sitting.tap("\t\t  ")
+  small = sitting.tap("{paint_to_steps}{next_step}{next_step}")
   expect small.contains("Step 3 of") and small.contains("{cut_off}: make the window bigger")
 
   sitting.session.resize((80, 24))
@@ -108,7 +110,7 @@ test "an unfilled cell that's out of sight counts, and an empty one doesn't" {
   )
   box = box_of([(:blue, :one_by_one, 1)])
   var sitting = Sitting.open(Project { model: model_of([layer]), box }, size)
-  expect sitting.tap("\t\t").contains(cut_off) == is_cut_off
+  expect sitting.tap(paint_to_steps).contains(cut_off) == is_cut_off
 }
 
 // Counts the characters in the picture that have the color of a block or a gap.
@@ -159,10 +161,10 @@ test "a step's picture is whole, or else it says that it isn't" (
   box = box_of(Shape.all.map(shape => (Color.blue, shape, Count(99))))
   var sitting = Sitting.open(Project { model, box })
   if is_unsaved { sitting.app.save_failure = "the disk is full" }
-  _ = sitting.tap("\t\t")
+  _ = sitting.tap(paint_to_steps)
   for layer in Set.of(model.painted_cells().map(cell => cell.layer)) {
     for size in sizes { sitting.expect_whole_or_warned(layer, size) }
-    _ = sitting.tap(" ")
+    _ = sitting.tap(next_step)
   }
 }
 
@@ -176,7 +178,7 @@ test "the warning comes and goes with the last character of a step, as the windo
   )
   box = box_of([(:blue, :one_by_one, 2)])
   var sitting = Sitting.open(Project { model: model_of([layer]), box })
-  _ = sitting.tap("\t\t")
+  _ = sitting.tap(paint_to_steps)
   widths = List.filled_by(20, at => 40 + at)
   for columns in widths + widths.reversed() {
     for rows in [12, 15, 16, 17, 16, 15] { sitting.expect_whole_or_warned(0, (columns, rows)) }
@@ -186,7 +188,7 @@ test "the warning comes and goes with the last character of a step, as the windo
 test "the question and its warning leave room for the largest picture, or else it says so" {
   var sitting = Sitting.open(Project { model: solid(24, 16, 1) })
   if each(false, true) { sitting.app.save_failure = "the disk is full" }
-  _ = sitting.tap("\t\tbb")
+  _ = sitting.tap("{paint_to_steps}bb")
   for size in [(80, 24), (80, 22), (80, 21), (60, 16), (40, 12)] {
     sitting.expect_whole_or_warned(0, size)
     words = sitting.screen().replace("\n", " ").words().list().join(" ")

@@ -1,18 +1,19 @@
 // Tests what the pages share. Each page has a file for its own tests.
 import extra/tui { Frame }
 import ./helpers { Glyph, box_of, full_box, glyphs_of, model_of }
+import ./keyboard { paint_to_steps, right, shift_tab, space_bar, tab }
 import ./model { Model }
 import ./project { Project }
-import ./sitting { Sitting, pause, right, screen_after }
+import ./sitting { Sitting, pause, screen_after }
 
 test "Tab and Shift-Tab turn the pages" {
-  expect screen_after("\t\x1b[Z").contains("Layer 1 of 16")
+  expect screen_after("{tab}{shift_tab}").contains("Layer 1 of 16")
 }
 
 test "the plan waits for a pause in the painting" {
   var sitting = Sitting.open(Project { box: full_box(1) })
   for _ in 0..4 {
-    _ = sitting.tap(" {right}")
+    _ = sitting.tap("{space_bar}{right}")
     expect sitting.wait(200ms).contains("Planning…")
   }
 
@@ -22,13 +23,13 @@ test "the plan waits for a pause in the painting" {
 test "each page can be drawn at any size" (columns: u8, rows: u8) {
   project = Project { model: model_of(["RRB", "R"]), box: full_box(1) }
   var sitting = Sitting.open(project, (columns, rows / 4))
-  for _ in Page.all { _ = sitting.press("\t") }
+  for _ in Page.all { _ = sitting.press(tab) }
 }
 
 test "nothing is painted while the help is open" {
   var sitting = Sitting.open(Project {})
   expect sitting.press("?f").contains("copy the layer below")
-  expect not sitting.press(" ").contains("copy the layer below")
+  expect not sitting.press(space_bar).contains("copy the layer below")
     and sitting.app.model == Model.new()
 }
 
@@ -68,7 +69,8 @@ fn side_views_with(frame: Frame, color: look.Tone) -> List<Text> {
 }
 
 test "a loose block keeps flashing on the Paint and Steps pages, with no key pressed" {
-  (keys, side_views): (Str, List<Text>) = each(("+", ["Front", "Side"]), ("\t\t{right}", []))
+  (keys, side_views): (Str, List<Text>) =
+    each(("+", ["Front", "Side"]), ("{paint_to_steps}{right}", []))
   var sitting =
     Sitting.open(Project { model: model_of(["RRRR/RRRR", "/.....B", "/.....B"]), box: full_box(2) })
   _ = sitting.tap(keys)
@@ -94,5 +96,5 @@ test "a gap shows in the slice and in both side views" {
   var sitting = Sitting.open(Project { model: model_of(["", "/".repeat(15) + "Y"]), box })
   frame = sitting.frame()
   expect side_views_with(frame, look.of_gap(:only(:yellow))) == ["Front", "Side"]
-  expect sitting.press("+").contains("P Y?·") and sitting.press("\t\t").contains("P Y?·")
+  expect sitting.press("+").contains("P Y?·") and sitting.press(paint_to_steps).contains("P Y?·")
 }
