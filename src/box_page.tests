@@ -1,4 +1,4 @@
-import ./helpers { box_of, half_whale, model_of }
+import ./helpers { blue_2x4, box_of, half_whale, model_of, red_1x1 }
 import ./keyboard {
   backspace, box_to_paint, box_to_steps, delete, down, enter, left, next_step, paint_to_box, right,
   space_bar, steps_to_box, steps_to_paint, up,
@@ -7,14 +7,10 @@ import ./project { Project }
 import ./sitting { Sitting, screen_after }
 import ./toy_box { Count, ToyBox, all_pieces }
 
-const blue_2x4 = Piece { shape: :two_by_four, color: :blue }
-const red_2x2 = Piece { shape: :two_by_two, color: :red }
-const red_1x1 = Piece { shape: :one_by_one, color: :red }
-
 test "the box is filled in by size and color" {
   var sitting = Sitting.open(Project {})
   screen = sitting.press("{paint_to_box}12{enter}7{right}30{up}+++-")
-  expect sitting.app.box.count(Piece { shape: :one_by_one, color: :red }) == 12
+  expect sitting.app.box.count(red_1x1) == 12
   expect sitting.app.box.count(Piece { shape: :one_by_two, color: :red }) == 7
   expect sitting.app.box.count(Piece { shape: :one_by_two, color: :orange }) == 30
   expect screen.contains("orange 1x1: 2 in the box") and screen.contains("Toy box: 51 blocks")
@@ -69,15 +65,16 @@ test "the box's table has each count under its color, and beside its size" (
   }
 }
 
-fn at_whales_blue_2x4() -> Sitting {
-  var sitting = Sitting.open(Project.whale())
+// On the Toy box page, with blue 2x4 chosen.
+fn at_blue_2x4(project: Project) -> Sitting {
+  var sitting = Sitting.open(project)
   _ = sitting.press(paint_to_box)
   sitting.choose(blue_2x4)
   sitting
 }
 
 test "a typed number is one change, and the plan follows its undo" {
-  var sitting = at_whales_blue_2x4()
+  var sitting = at_blue_2x4(Project.whale())
   sound = "141 blocks, and it holds together!"
   expect not sitting.press("5").contains(sound)
   expect sitting.after("1{backspace}0") == (blue_2x4, 50)
@@ -85,16 +82,17 @@ test "a typed number is one change, and the plan follows its undo" {
   expect sitting.after("r") == (blue_2x4, 50) and sitting.app.is_planned()
 }
 
-test "each + and x is a change, and undo stops at the start" {
-  var sitting = at_whales_blue_2x4()
+test "each + and x in the box is a change, and undo stops at the start" {
+  var sitting = at_blue_2x4(Project.whale())
   expect sitting.after("++x") == (blue_2x4, 0)
   for count in [16, 15, 14, 14] { expect sitting.after("u") == (blue_2x4, count) }
   expect sitting.app.project() == Project.whale()
 }
 
 test "undo chooses the piece that it changes, and a new number clears redo" {
-  var sitting = at_whales_blue_2x4()
+  var sitting = at_blue_2x4(Project.whale())
   _ = sitting.press("x")
+  red_2x2 = Piece { shape: :two_by_two, color: :red }
   sitting.choose(red_2x2)
   expect sitting.after("9") == (red_2x2, 9)
   expect sitting.after("u") == (red_2x2, 6)
@@ -104,7 +102,7 @@ test "undo chooses the piece that it changes, and a new number clears redo" {
 }
 
 test "a key or a number that changes nothing isn't undone" {
-  var sitting = at_whales_blue_2x4()
+  var sitting = at_blue_2x4(Project.whale())
   _ = sitting.press("+")
   sitting.choose(Piece { shape: :one_by_one, color: :green })
   _ = sitting.press("-x")
@@ -114,7 +112,7 @@ test "a key or a number that changes nothing isn't undone" {
 }
 
 test "typing the same count again keeps what could be redone" {
-  var sitting = at_whales_blue_2x4()
+  var sitting = at_blue_2x4(Project.whale())
   expect sitting.after("xu14r") == (blue_2x4, 0)
 }
 
@@ -128,7 +126,7 @@ test "the box and the painting have separate histories" {
   expect sitting.after("{steps_to_paint}u") == (red_1x1, 3) and sitting.painted() == ["H12"]
 }
 
-test "the line of keys shows whole, and it and the help mention undo" {
+test "the Toy box page's line of keys shows whole, and it and the help mention undo" {
   var sitting = Sitting.open(Project {})
   keys = sitting.press(paint_to_box).lines()[23]
   expect keys.starts_with("arrows") and keys.contains("u undo") and keys.ends_with("q quit")
@@ -254,27 +252,20 @@ test "the keys count just as a notebook would, and undo goes back to the start" 
   expect sitting.app.box == box
 }
 
-test "undo has no limit" {
+test "undo in the box goes back through more than a thousand changes" {
   var sitting = Sitting.open(Project {}, (30, 10))
   expect sitting.after(paint_to_box + "+".repeat(1100)) == (red_1x1, 1100)
   expect sitting.after("u".repeat(1100)) == (red_1x1, 0)
 }
 
-fn at_half_whales(piece: Piece) -> Sitting {
-  var sitting = Sitting.open(half_whale())
-  _ = sitting.press(paint_to_box)
-  sitting.choose(piece)
-  sitting
-}
-
 test "the chosen piece's line says how many are built in, if any" {
-  var sitting = at_half_whales(blue_2x4)
+  var sitting = at_blue_2x4(half_whale())
   expect sitting.screen().contains("blue 2x4: 14 in the box, 4 built in, and the plan uses 14")
   expect not sitting.press(right).contains("built in")
 }
 
 test "a count can't go below what's built in, and the page says why" {
-  var sitting = at_half_whales(blue_2x4)
+  var sitting = at_blue_2x4(half_whale())
   for (keys, count) in [("x", 0), (delete, 0), ("3{enter}", 3)] {
     expect sitting.press(keys).contains("4 built in, so blue 2x4 can't go down to {count}")
     expect sitting.app.project() == half_whale()
@@ -286,8 +277,8 @@ test "a count can't go below what's built in, and the page says why" {
   expect sitting.after("-") == (blue_2x6, 2) and sitting.screen().contains("can't go down to 1")
 }
 
-test "a number can pass through lower values, which the box never has" {
-  var sitting = at_half_whales(blue_2x4)
+test "a typed number can pass below what's built in, though the box's count never does" {
+  var sitting = at_blue_2x4(half_whale())
   screen = sitting.press("1")
   expect screen.contains("1 is too few so far") and not screen.contains("14/14")
   expect sitting.app.project() == half_whale() and sitting.app.is_planned()
@@ -302,7 +293,7 @@ test "a number can pass through lower values, which the box never has" {
 }
 
 test "a number that's ended too low by turning the page says so there, and keeps redo" {
-  var sitting = at_half_whales(blue_2x4)
+  var sitting = at_blue_2x4(half_whale())
   (away, back) = each((box_to_steps, steps_to_box), (box_to_paint, paint_to_box))
   expect sitting.press("+u3{away}").contains("blue 2x4 can't go down to 3")
   expect sitting.after("{back}r") == (blue_2x4, 15)

@@ -1,6 +1,6 @@
 // Marks steps on the real screen, and goes on to change the work.
 import ./booklet { booklet }
-import ./helpers { box_of, full_box, half_whale, model_of }
+import ./helpers { blue_2x4, box_of, full_box, half_whale, model_of, red_1x1 }
 import ./keyboard {
   box_to_paint, box_to_steps, ctrl_c, ctrl_y, down, enter, escape, left, next_step, paint_to_box,
   paint_to_steps, pasted, right, shift_tab, space_bar, steps_to_box, steps_to_paint, tab,
@@ -10,11 +10,8 @@ import ./project { Project }
 import ./sitting { Sitting }
 import ./space { Cell }
 
-const blue_2x4 = Piece { shape: :two_by_four, color: :blue }
-const red_1x1 = Piece { shape: :one_by_one, color: :red }
-
-// On the Steps page, just after `b` on step 3.
-fn at_half_whale() -> Sitting {
+// On the whale's Steps page, just after `b` on step 3.
+fn after_marking_step_3() -> Sitting {
   var sitting = Sitting.open(Project.whale())
   _ = sitting.press("{paint_to_steps}{next_step}{next_step}b")
   sitting
@@ -28,7 +25,7 @@ fn Sitting.first_steps(self) -> List<Block> {
 }
 
 test "b marks a step and those before it, and the next run starts after them" {
-  var sitting = at_half_whale()
+  var sitting = after_marking_step_3()
   whale = Project.whale()
   expect sitting.app.project() == half_whale()
     and sitting.app.plan == make_plan(whale.model, whale.box)
@@ -43,7 +40,7 @@ test "b marks a step and those before it, and the next run starts after them" {
 }
 
 test "with every step built, a run starts at the last" {
-  var sitting = at_half_whale()
+  var sitting = after_marking_step_3()
   _ = sitting.press(next_step.repeat(8) + "b")
   var next_run = sitting.reopened()
   expect next_run.press(paint_to_steps).contains("Step 11 of 11 (layer 11), built")
@@ -51,7 +48,7 @@ test "with every step built, a run starts at the last" {
 }
 
 test "one more cell on top leaves the built steps alone, and undo brings back the whole plan" {
-  var sitting = at_half_whale()
+  var sitting = after_marking_step_3()
   (marked, first_steps) = (copy sitting.app.plan, sitting.first_steps())
   _ = sitting.press(steps_to_paint + "+".repeat(11) + left.repeat(7) + "0{space_bar}")
   expect sitting.app.plan.unfilled == [Cell { column: 4, row: 7, layer: 11 }]
@@ -69,7 +66,7 @@ test "one more cell on top leaves the built steps alone, and undo brings back th
 }
 
 test "after a lost piece, marking more steps changes no block, in this run or the next" {
-  var sitting = at_half_whale()
+  var sitting = after_marking_step_3()
   first_steps = sitting.first_steps()
   _ = sitting.press(steps_to_box)
   sitting.choose(blue_2x4)
@@ -83,7 +80,7 @@ test "after a lost piece, marking more steps changes no block, in this run or th
 }
 
 test "the marked plan comes back when a change is put right in a later run" {
-  var sitting = at_half_whale()
+  var sitting = after_marking_step_3()
   marked = copy sitting.app.plan
   _ = sitting.press(steps_to_box)
   sitting.choose(blue_2x4)
@@ -138,7 +135,7 @@ fn whales_plan() -> Plan {
 }
 
 test "taking back a mistaken b changes no block, and that plan lasts as a marked one does" {
-  var sitting = at_half_whale()
+  var sitting = after_marking_step_3()
   untouched = whales_plan()
   _ = sitting.press("{right}bby")
   expect sitting.app.project() == half_whale() and sitting.app.plan == untouched
@@ -158,7 +155,7 @@ test "taking back a mistaken b changes no block, and that plan lasts as a marked
 
 const may_change = "The steps may change"
 
-test "the question warns that y would move blocks, and n moves none" {
+test "the question warns that y would move blocks, and answering no moves none" {
   var sitting = Sitting.open(Project.whale())
   _ = sitting.press(paint_to_box)
   sitting.choose(Piece { shape: :one_by_one, color: :black })
@@ -172,7 +169,7 @@ test "the question warns that y would move blocks, and n moves none" {
 }
 
 test "the question has no warning if y keeps the plan, until no step would stay built" {
-  var sitting = at_half_whale()
+  var sitting = after_marking_step_3()
   screen = sitting.press("{right}bb")
   expect screen.contains("from step 4 up?") and not screen.contains(may_change)
   _ = sitting.press("y")
@@ -186,7 +183,7 @@ fn Sitting.planned_again(self) -> Plan {
 }
 
 test "y plans again after a change, and once that's undone, the next y changes no block" {
-  var sitting = at_half_whale()
+  var sitting = after_marking_step_3()
   (change, undo) = each(
     ("{steps_to_box}+{box_to_steps}", "{steps_to_box}u{box_to_steps}"),
     ("{steps_to_paint}{"+".repeat(10)}t{paint_to_steps}", "{steps_to_paint}u{paint_to_steps}"),
@@ -229,7 +226,7 @@ test "y plans again if the marked plan has a loose block" {
 }
 
 test "y plans again if no step stays built" {
-  var sitting = at_half_whale()
+  var sitting = after_marking_step_3()
   expect sitting.press("{steps_to_box}+{box_to_steps}{right}b").contains("and it holds together!")
   marked = copy sitting.app.plan
   _ = sitting.press(left.repeat(3) + "by")
@@ -243,7 +240,7 @@ test "y plans again in an older file that has no record of the latest marking" {
   expect sitting.app.built.height == 2 and sitting.app.plan == sitting.planned_again()
 }
 
-test "any other key only cancels the question, and u and r do nothing on Steps" {
+test "any key but y only cancels the question, and u and r do nothing on Steps" {
   var sitting = at_built_gap()
   (before, project) = (sitting.screen(), sitting.app.project())
   key = each("n", "b", "q", "p", "?", tab, enter, space_bar, escape, ctrl_c, ctrl_y, pasted("y"))
@@ -292,8 +289,8 @@ test "a pen that was left down can't draw on a layer that's been marked since" {
   expect sitting.app.model.painted_cells().size == 1
 }
 
-test "the line of keys shows whole, and it and the help mention b" {
-  var sitting = at_half_whale()
+test "the Steps page's line of keys shows whole, and it and the help mention b" {
+  var sitting = after_marking_step_3()
   keys = sitting.screen().lines()[23]
   expect keys.starts_with("left/right") and keys.contains("b built") and keys.ends_with("q quit")
   help = sitting.press("?")
@@ -378,14 +375,16 @@ fn expect_marks_to_hold(moves: [Move]) {
   }
 }
 
-test "whatever we do, built blocks stay, a mark changes no plan, and the file gives the same one" (
+test "built blocks stay, a mark changes no plan, and the file gives the same one, after any moves" (
   moves: Moves,
 ) {
   set_time_limit(120s)
   expect_marks_to_hold(moves)
 }
 
-test "that's so too if we start by marking every step" (moves: Moves) {
+test "built blocks and marked plans are kept, after any moves from a model that's all built" (
+  moves: Moves,
+) {
   set_time_limit(120s)
   expect_marks_to_hold([Move.next_step, Move.next_step, Move.b_then_no] + moves)
 }

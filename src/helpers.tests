@@ -11,6 +11,9 @@ import ./project { Project }
 import ./space { Cell, column_count, layer_count, row_count }
 import ./toy_box { Count, Piece, Shape, ToyBox, all_pieces }
 
+pub const red_1x1 = Piece { shape: :one_by_one, color: :red }
+pub const blue_2x4 = Piece { shape: :two_by_four, color: :blue }
+
 // Each layer is its rows of paint letters, with a slash between rows.
 pub fn model_of(layers: [Str]) -> Model {
   var model = Model.new()

@@ -27,7 +27,7 @@ test "q quits, and the terminal is put back" {
   expect Stdout.out.contains("Layer 2")
 }
 
-test "Ctrl-C isn't a success" {
+test "Ctrl-C ends the program with exit code 130" {
   run_as_written()
   Stdin.after(1s, ctrl_c)
   expect main() == 130
@@ -40,7 +40,7 @@ test "the terminal is put back after SIGTERM" {
   expect Terminal.mode is :normal and Signals.exit_signal == :term
 }
 
-test "it says so if there's no terminal" {
+test "without a terminal, the program says so and exits with 1" {
   Terminal.attached = false
   expect main() == 1 and Log.lines.any(line => line.contains("can't use the terminal"))
 }

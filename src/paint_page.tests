@@ -1,5 +1,5 @@
 import ./booklet { booklet }
-import ./helpers { box_of, half_whale, model_of }
+import ./helpers { box_of, half_whale, model_of, red_1x1 }
 import ./keyboard {
   box_to_paint, box_to_steps, down, enter, left, next_step, page_down, page_up, paint_to_box,
   paint_to_steps, right, space_bar, steps_to_paint, up,
@@ -10,7 +10,6 @@ import ./project { Project }
 import ./sitting { Sitting, screen_after }
 import ./space { Cell, cells_in }
 import ./steps { steps_of }
-import ./toy_box { Piece }
 
 test "space paints with the chosen color, and x erases" {
   var sitting = Sitting.open(Project {})
@@ -20,7 +19,7 @@ test "space paints with the chosen color, and x erases" {
   expect screen.contains("· B?R?· *?·") and screen.contains("[a any color]")
 }
 
-test "the eraser is a brush too" {
+test "space erases once the eraser is chosen" {
   var sitting = Sitting.open(Project {})
   _ = sitting.press("{space_bar}e{space_bar}")
   expect sitting.app.model == Model.new()
@@ -294,13 +293,17 @@ test "the keys paint just what a plain canvas would" (commands: Commands) {
   expect_to_agree(commands)
 }
 
-test "they do so too with one layer to spare at the top" (commands: Commands) {
+test "the keys paint what a plain canvas would, with one layer to spare at the top" (
+  commands: Commands,
+) {
   expect_to_agree([Command.paint] + List.filled(14, Command.put_in) + commands)
 }
 
-test "a copy ignores the mirror" { expect_to_agree([:paint, :mirror, :higher, :copy_below]) }
+test "copying a layer ignores the mirror" {
+  expect_to_agree([:paint, :mirror, :higher, :copy_below])
+}
 
-test "undo leaves the box alone, and lifts the pen" {
+test "undo on Paint leaves the box alone, and lifts the pen" {
   expect_to_agree([:pen, :add_to_box, :undo, :left, :undo, :redo])
 }
 
@@ -426,7 +429,7 @@ test "i and t do nothing on the other pages, even in the middle of a number" {
     expect sitting.app.model == Project.whale().model
   }
 
-  expect sitting.app.box.count(Piece { shape: :one_by_one, color: :red }) == 12
+  expect sitting.app.box.count(red_1x1) == 12
 }
 
 // One cell in layer 1, and one in layer 16.
@@ -443,7 +446,7 @@ test "i won't push paint off the top, and says why, until t makes room" {
   expect sitting.app.model == model_of(["", "R"])
 }
 
-test "on a built layer, i says so even if there's no room either" {
+test "i says that its layer is built, even if there's no room at the top either" {
   var sitting = Sitting.open(Project { model: floor_and_ceiling() })
   expect sitting.press("{paint_to_steps}b{steps_to_paint}i").contains("Layer 1 is built")
 }

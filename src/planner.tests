@@ -1,12 +1,12 @@
 import ./block { Block, fits_in_space }
 import ./helpers {
-  Drop, Few, Flip, Handful, Stroke, block_at, box_from, box_of, full_box, model_from, model_of,
-  plan_from, solid,
+  Drop, Few, Flip, Handful, Stroke, block_at, blue_2x4, box_from, box_of, full_box, model_from,
+  model_of, plan_from, solid,
 }
 import ./plan { count_of }
 import ./project { Project }
 import ./space { Cell, all_cells }
-import ./toy_box { Piece, all_pieces }
+import ./toy_box { all_pieces }
 
 test "a wall's joints are bridged" {
   box = box_of([(:red, :one_by_four, 20), (:red, :one_by_two, 10)])
@@ -135,7 +135,7 @@ test "the whale's plan is kept at a marking, and holds together with a piece les
   expect make_plan(whale.model, whale.box, built) == first
 
   var box = copy whale.box
-  box.set(Piece { shape: :two_by_four, color: :blue }, 13)
+  box.set(blue_2x4, 13)
   plan = make_plan(whale.model, box, built)
   expect plan.blocks[..built.blocks.size] == built.blocks and plan.is_sound()
 }

@@ -1,4 +1,4 @@
-import ./helpers { Drop, Flip, block_at, box_of, model_of, plan_from }
+import ./helpers { Drop, Flip, block_at, box_of, model_of, plan_from, red_1x1 }
 import ./paint { Paint }
 
 test "what's saved reads back the same" (cells: [(Cell, Paint)], counts: [(Piece, Count)]) {
@@ -56,7 +56,7 @@ test "marks read back the same, and so does the plan that was marked" (
   if is_lowered { project.built = built.lowered_to(built.height) }
 
   // The work has moved on since the marking.
-  project.box.set(Piece { shape: :one_by_one, color: :red }, 5000)
+  project.box.set(red_1x1, 5000)
   if not built.has(15) {
     project.model.set(Cell { column: 0, row: 0, layer: 15 }, :any_color)
   }
@@ -98,7 +98,7 @@ test "a block that's written wrongly is refused" {
   expect_refused(file_with(`{"blocks": [["` + text + `"]]}`), "can't have a block called {text}")
 }
 
-test "a marked plan has to keep the rules too" {
+test "a file whose marked plan breaks a rule is refused" {
   plan = `{"box": {"blue 1x2": 1}, "layers": [["BB"]], "unbuilt_blocks": [["blue 1x2 A1-A2"]]}`
   expect_refused(
     file_with(`{"blocks": [[]], "marked_plan": ` + "{plan}}"),

@@ -100,7 +100,7 @@ test "the whale's third step says that it's cut off, until the window is big eno
   expect sitting.screen() == small
 }
 
-test "an unfilled cell that's out of sight counts, and an empty one doesn't" {
+test "a picture is cut off if an unfilled cell is out of sight, but not for an empty one" {
   far_corners = "B" + "/".repeat(15) + ".".repeat(23) + "B"
   (layer, size, is_cut_off): (Str, (Int, Int), Bool) = each(
     (far_corners, (60, 16), true),
@@ -169,7 +169,7 @@ test "a step's picture is whole, or else it says that it isn't" (
 }
 
 // At some widths, the picture ends halfway through a cell.
-test "the warning comes and goes with the last character of a step, as the window is resized" {
+test "'Picture cut off' comes and goes with a step's last character, as the window is resized" {
   layer = each(
     "B" + ".".repeat(14) + "B",
     "B" + "/".repeat(10) + "R",
