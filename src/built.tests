@@ -1,6 +1,6 @@
 // Marks steps on the real screen, and goes on to change the work.
 import ./booklet { booklet }
-import ./helpers { blue_2x4, box_of, full_box, half_whale, model_of, red_1x1 }
+import ./helpers { block_at, blue_2x4, box_of, full_box, half_whale, model_of, red_1x1 }
 import ./keyboard {
   box_to_paint, box_to_steps, ctrl_c, ctrl_y, down, enter, escape, left, next_step, paint_to_box,
   paint_to_steps, pasted, right, shift_tab, space_bar, steps_to_box, steps_to_paint, tab,
@@ -127,6 +127,21 @@ test "a built gap stays a gap until we say that we've taken the step apart" {
   screen = sitting.press(each("y", "Y"))
   expect screen.contains("2 blocks, 1 would fall off") and not screen.contains("apart")
   expect sitting.app.built == Built.nothing()
+}
+
+test "no piece is wasted on a built gap, so the steps above it get all that they need" {
+  model = model_of(["BBB", ".BB", ".B"])
+  box = box_of([(:blue, :one_by_two, 2), (:blue, :one_by_one, 1)])
+  base = block_at((0, 0, 0), (2, 1), :blue)
+  var sitting = Sitting.open(Project { model, box, built: Built.new(1, [base]) })
+  expect sitting.screen().contains("3 blocks, 1 cell unfilled")
+  expect sitting.app.plan.blocks
+    == [base, block_at((1, 0, 1), (2, 1), :blue), block_at((1, 0, 2), (1, 1), :blue)]
+
+  second = sitting.press(paint_to_steps)
+  expect second.contains("Step 2 of 3") and second.contains("1 × blue 1x2")
+  third = sitting.press(right)
+  expect third.contains("Step 3 of 3") and third.contains("1 × blue 1x1")
 }
 
 fn whales_plan() -> Plan {

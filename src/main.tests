@@ -4,7 +4,7 @@ import system { FakeDisk, FakeEnv, FakeLog, FakeStdin, FakeStdout }
 import tasks
 import unix { FakeTerminal }
 import extra/tui
-import ./helpers { Glyph, glyphs_of, half_whale, model_of, pixels_of }
+import ./helpers { Glyph, box_of, glyphs_of, half_whale, model_of, pixels_of }
 import ./keyboard {
   backspace, box_to_paint, ctrl_c, delete, down, left, paint_to_box, right, space_bar, tab,
 }
@@ -154,6 +154,16 @@ test "--box-from brings the toy box, and not the model" {
   Stdin.after(1s, "q")
   expect main() == 0
     and ProjectFile.open("model.json").project == Project { box: Project.whale().box }
+}
+
+test "--whale with --box-from saves the whale's painting, with just the other file's box" {
+  run_as_written()
+  box = box_of([(:red, :one_by_one, 3)])
+  Fs.files["other.json"] = Project { model: model_of(["R"]), box }.to_json().into_bytes()
+  Env.arguments = ["model.json", "--whale", "--box-from", "other.json"]
+  Stdin.after(1s, "q")
+  expect main() == 0
+  expect Fs.files["model.json"] == Project { model: Project.whale().model, box }.to_json()
 }
 
 test "the half whale's steps are the whale's, and ask only for the pieces that are left" {

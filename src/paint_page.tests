@@ -1,8 +1,8 @@
 import ./booklet { booklet }
 import ./helpers { box_of, half_whale, model_of, red_1x1 }
 import ./keyboard {
-  box_to_paint, box_to_steps, down, enter, left, next_step, page_down, page_up, paint_to_box,
-  paint_to_steps, right, space_bar, steps_to_paint, up,
+  backspace, box_to_paint, box_to_steps, delete, down, enter, left, next_step, page_down, page_up,
+  paint_to_box, paint_to_steps, right, space_bar, steps_to_paint, up,
 }
 import ./model { Model }
 import ./paint { Paint }
@@ -23,6 +23,16 @@ test "space erases once the eraser is chosen" {
   var sitting = Sitting.open(Project {})
   _ = sitting.press("{space_bar}e{space_bar}")
   expect sitting.app.model == Model.new()
+}
+
+test "Backspace and Delete erase, and = goes up a layer or adds to a count, as + does" {
+  var sitting = Sitting.open(Project {})
+  _ = sitting.press("{space_bar}{right}{space_bar}{right}{space_bar}")
+  expect sitting.painted() == ["H12", "H13", "H14"]
+  _ = sitting.press("{backspace}{left}{delete}")
+  expect sitting.painted() == ["H12"]
+  expect sitting.press("=").contains("Layer 2 of 16")
+  expect sitting.after("{paint_to_box}==") == (red_1x1, 2)
 }
 
 test "the layer below shows through" {
@@ -99,6 +109,13 @@ test "n visits each problem in turn" {
   for status in [gap, "A3: blue 1x1, which would fall off", gap] {
     expect sitting.press("n").contains(status)
   }
+}
+
+test "n finds a gap that was painted too lately for the plan" {
+  var sitting = Sitting.open(Project {})
+  screen = sitting.tap("{space_bar}{right}{right}n")
+  expect sitting.app.cursor == Cell { column: 11, row: 7, layer: 0 }
+  expect screen.contains("H12: blue, and no block is left that fits")
 }
 
 table Command | keys: Str {
@@ -413,6 +430,12 @@ test "i lifts the pen, ignores the mirror, and leaves the cursor" {
   _ = sitting.press("dmi{right}")
   expect sitting.app.model.painted_cells() == [Cell { column: 11, row: 7, layer: 1 }]
   expect sitting.app.cursor == Cell { column: 12, row: 7, layer: 0 } and not sitting.app.is_pen_down
+}
+
+test "t ignores the mirror" {
+  var sitting = Sitting.open(Project { model: model_of(["B", "R", "/.G"]) })
+  expect sitting.press("mt").contains("mirror on")
+  expect sitting.app.model == model_of(["R", "/.G"])
 }
 
 test "i and t lift the pen even if they change nothing, or are refused" {

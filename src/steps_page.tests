@@ -1,7 +1,9 @@
 import extra/tui { Frame }
 import ./booklet { booklet }
 import ./helpers { Small, box_of, full_box, glyphs_of, model_of, solid }
-import ./keyboard { down, enter, left, next_step, paint_to_steps, right, space_bar, steps_to_paint }
+import ./keyboard {
+  down, enter, left, next_step, paint_to_steps, right, space_bar, steps_to_paint, up,
+}
 import ./model { Model }
 import ./paint { Color }
 import ./project { Project }
@@ -30,6 +32,14 @@ test "a long list of pieces scrolls" {
   var sitting = Sitting.open(Project { model: model_of(["R.O.Y.G.B.P.N.K.E.W"]), box: full_box(1) })
   expect not sitting.press(paint_to_steps).contains("Would fall off")
   expect sitting.press(down.repeat(9)).contains("Would fall off")
+}
+
+test "Up scrolls the list of pieces back to where it was before Down" {
+  var sitting = Sitting.open(Project.whale())
+  top = sitting.press(paint_to_steps + right.repeat(3))
+  expect top.contains("Step 4 of 11")
+  expect instructions_in(sitting.press("{down}{down}")) != instructions_in(top)
+  expect sitting.press("{up}{up}") == top
 }
 
 expect screen_after(paint_to_steps).contains("Paint something")

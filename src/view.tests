@@ -1,7 +1,10 @@
 // Tests what the pages share. Each page has a file for its own tests.
 import extra/tui { Frame }
 import ./helpers { Glyph, box_of, full_box, glyphs_of, model_of }
-import ./keyboard { paint_to_steps, right, shift_tab, space_bar, tab }
+import ./keyboard {
+  box_to_paint, enter, escape, paint_to_box, paint_to_steps, right, shift_tab, space_bar,
+  steps_to_paint, tab,
+}
 import ./model { Model }
 import ./project { Project }
 import ./sitting { Sitting, pause, screen_after }
@@ -20,6 +23,62 @@ test "the plan waits for a pause in the painting" {
   expect sitting.wait(50ms).contains("1 block, and it holds together!")
 }
 
+// Presses the key four times, 0.2 s apart. The plan has to wait for a pause after the last.
+fn Sitting.expect_plan_to_wait(edit self, key: Str) {
+  expect not @screen().contains("Planning…")
+  for _ in 0..4 {
+    expect @tap(key).contains("Planning…")
+    expect @wait(200ms).contains("Planning…")
+  }
+
+  expect @wait(49ms).contains("Planning…")
+  expect not @wait(1ms).contains("Planning…")
+}
+
+test "the plan waits for a pause in undoing, in redoing and in counting" {
+  var sitting = Sitting.open(Project {})
+  _ = sitting.press("{space_bar}{right}".repeat(4))
+  for (key, painted) in [("u", 0), ("r", 4)] {
+    sitting.expect_plan_to_wait(key)
+    expect sitting.painted().size == painted
+  }
+
+  _ = sitting.press(paint_to_box)
+  for key in ["+", "u", "r", "1"] { sitting.expect_plan_to_wait(key) }
+}
+
+test "an edit that changes nothing still puts off the plan, but one that's refused doesn't" {
+  (keys, is_put_off) = each(
+    (space_bar, true),
+    ("{paint_to_box}{right}x", true),
+    ("{paint_to_box}0", true),
+    ("r", false),
+    ("-{space_bar}", false),
+    ("{paint_to_box}u", false),
+    ("{paint_to_box}x", false),
+    ("{paint_to_box}{right}-", false),
+  )
+
+  box = box_of([(:red, :one_by_one, 1)])
+  var sitting = Sitting.open(Project { model: model_of(["R"]), box })
+  _ = sitting.tap("{paint_to_steps}b{steps_to_paint}+{space_bar}")
+  _ = sitting.wait(200ms)
+  _ = sitting.tap(keys)
+  expect sitting.wait(50ms).contains("Planning…") == is_put_off
+}
+
+test "the heading says what to do next, from a new file to its first block" {
+  var sitting = Sitting.open(Project {})
+  expect sitting.screen().lines()[0].ends_with("Press Space to paint")
+  expect sitting.press("a{space_bar}")
+    .lines()[0]
+    .ends_with("The toy box is empty. Press Tab to fill it.")
+
+  screen = sitting.press("{paint_to_box}1{box_to_paint}")
+  expect screen.lines()[0].ends_with("1 block, and it holds together!")
+  expect screen.contains("H12: red 1x1 (any color)")
+}
+
 test "each page can be drawn at any size" (columns: u8, rows: u8) {
   project = Project { model: model_of(["RRB", "R"]), box: full_box(1) }
   var sitting = Sitting.open(project, (columns, rows / 4))
@@ -31,6 +90,14 @@ test "nothing is painted while the help is open" {
   expect sitting.press("?f").contains("copy the layer below")
   expect not sitting.press(space_bar).contains("copy the layer below")
     and sitting.app.model == Model.new()
+}
+
+test "Esc, Enter, Space, ? and q each close the help, and do nothing else" {
+  var sitting = Sitting.open(Project {})
+  before = sitting.screen()
+  expect sitting.press("?").contains("esc close")
+  expect sitting.press(each(escape, enter, space_bar, "?", "q")) == before
+  expect sitting.app.project() == Project {} and not sitting.session.has_quit()
 }
 
 test "no run of keys breaks the screen, and the plan always catches up" (choices: List<u8>) {
