@@ -41,8 +41,7 @@ pub type App {
   pub is_mirrored: Bool = false,
   history: History = History.new(),
   pub readonly chosen_piece: Piece = Piece { shape: :one_by_one, color: :red },
-  // The number that's being typed for the chosen piece, which may be too low to be its count.
-  pub readonly typed: Count? = none,
+  pub readonly typed: TypedNumber? = none,
   box_history: BoxHistory = BoxHistory.new(),
   // The position of the building step that's open. One that's past the end stands for the last.
   pub step: Size,
@@ -61,7 +60,7 @@ pub type App {
   claim every piece: Piece {
     @box.count(piece) >= @built.blocks.count(block => block.piece == piece)
   }
-  claim @box_history.can_abandon(@built)
+  claim if @typed is some(typed) { typed.count_before >= @built.count(@chosen_piece) }
   // The harm: a block on the table that the steps no longer have.
   claim every method except [take_apart] {
     @built.height >= old @built.height

@@ -27,7 +27,7 @@ pub fn show(edit app: App, palette: ColorSupport) {
     built_in = app.built.count(piece)
     built = if built_in > 0 { ", {built_in} built in" } else { "" }
     ui.label("{piece.label()}: {app.box.count(piece)} in the box{built}{used}")
-    if app.typed is some(typed) and typed < built_in {
+    if app.typed?.value is some(typed) and typed < built_in {
       ui.label("{typed} is too few so far, with {built_in} built in", style: look.warning)
     }
 
@@ -74,7 +74,10 @@ fn draw_table(edit frame: Frame, app: App, palette: ColorSupport) {
 // Shows how many are used as well as how many there are, as in "3/12", where there's room.
 fn count_text(app: App, piece: Piece) -> Text {
   count = app.box.count(piece)
-  if piece == app.chosen_piece and app.typed is some(typed) and typed != count { return "{typed}" }
+  if piece == app.chosen_piece and app.typed?.value is some(typed) and typed != count {
+    return "{typed}"
+  }
+
   if count == 0 { return "·" }
   used = count_of(app.plan.blocks, piece)
   both = "{used}/{count}"
