@@ -4,16 +4,14 @@ import ./box_history { BoxHistory }
 import ./built { Built, Height, Refusal, keeps }
 import ./model { Model }
 import ./paint { Color, Paint }
+import ./paint_history { PaintHistory, is_painted_by }
 import ./plan { Plan }
 import ./planner { make_plan }
 import ./project { Project }
 import ./scene { Scene }
 import ./space { Cell, Layer }
 import ./steps { steps_of }
-import ./tools {
-  Dab, History, copy_from_below, flood, is_consistent, is_painted_by, lower_onto, mirrored,
-  raise_from,
-}
+import ./tools { Dab, copy_from_below, flood, is_consistent, lower_onto, mirrored, raise_from }
 import ./toy_box { Count, Piece, Shape, ToyBox }
 
 part app_painting, app_layers, app_counts, app_marks
@@ -39,7 +37,7 @@ pub type App {
   // While the pen is down, the cursor paints as it moves.
   pub readonly is_pen_down: Bool = false,
   pub is_mirrored: Bool = false,
-  history: History = History.new(),
+  paint_history: PaintHistory = PaintHistory.new(),
   pub readonly chosen_piece: Piece = Piece { shape: :one_by_one, color: :red },
   pub readonly typed: TypedNumber? = none,
   box_history: BoxHistory = BoxHistory.new(),

@@ -52,7 +52,7 @@ fn App.replace_count(edit self, number: Int) {
 }
 
 pub fn App.undo_count(edit self) {
-  claim @model == old @model and identical(@history, old @history)
+  claim @model == old @model and identical(@paint_history, old @paint_history)
 
   @end_number()
   reversal = @box_history.undo(@box, @built) catch e { return @refuse(e) }
@@ -60,7 +60,7 @@ pub fn App.undo_count(edit self) {
 }
 
 pub fn App.redo_count(edit self) {
-  claim @model == old @model and identical(@history, old @history)
+  claim @model == old @model and identical(@paint_history, old @paint_history)
 
   @end_number()
   reversal = @box_history.redo(@box, @built) catch e { return @refuse(e) }

@@ -50,20 +50,20 @@ fn App.record(edit self, dabs: [Dab]) {
   }
 
   claim if is_consistent(dabs) and not is_same(@model, old @model) {
-    @history.leads_back(@model, old @model, @built)
+    @paint_history.leads_back(@model, old @model, @built)
   }
 
-  @history.apply(edit @model, @built, dabs, @cursor) catch e { return @refuse(e) }
+  @paint_history.apply(edit @model, @built, dabs, @cursor) catch e { return @refuse(e) }
   @revision += 1
 }
 
 pub fn App.undo_painting(edit self) {
   claim @box == old @box and identical(@box_history, old @box_history)
   claim every before: Model {
-    if (old @history).leads_back(old @model, before, @built) { is_same(@model, before) }
+    if (old @paint_history).leads_back(old @model, before, @built) { is_same(@model, before) }
   }
 
-  place = @history.undo(edit @model, @built) catch e { return @refuse(e) }
+  place = @paint_history.undo(edit @model, @built) catch e { return @refuse(e) }
   @jump_to(place else return)
   @revision += 1
 }
@@ -71,7 +71,7 @@ pub fn App.undo_painting(edit self) {
 pub fn App.redo_painting(edit self) {
   claim @box == old @box and identical(@box_history, old @box_history)
 
-  place = @history.redo(edit @model, @built) catch e { return @refuse(e) }
+  place = @paint_history.redo(edit @model, @built) catch e { return @refuse(e) }
   @jump_to(place else return)
   @revision += 1
 }

@@ -1,12 +1,12 @@
-import ./built { Refusal }
+import ./built { Built }
 import ./helpers { model_of }
+import ./paint_history { PaintHistory }
 
 const origin = Cell { column: 0, row: 0, layer: 0 }
-const nothing_built = Built.nothing()
 
 fn after(model: Model, dabs: [Dab]) -> Model {
-  var changed = model
-  _ = apply_dabs(edit changed, nothing_built, dabs, origin)
+  var changed = model, history = PaintHistory.new()
+  history.apply(edit changed, Built.nothing(), dabs, origin)
   changed
 }
 
@@ -29,31 +29,3 @@ test "copying the layer below keeps what's outside it" {
 }
 
 expect mirrored([Dab { cell: origin, paint: none }]).map(dab => dab.cell.name()) == ["A1", "P1"]
-
-test "undo goes back through each change, and redo returns" (changes: [List<Dab>]) {
-  var model = Model.new(), history = History.new(), versions = List<Model>()
-  for dabs in changes {
-    before = copy model
-    history.apply(edit model, nothing_built, dabs + mirrored(dabs), origin)
-    if history.past.size > versions.size { versions.push(before) } else { expect model == before }
-  }
-
-  latest = copy model
-  for version in versions.reversed() {
-    expect history.undo(edit model, nothing_built) is not none and model == version
-  }
-
-  expect history.undo(edit model, nothing_built) is none
-  while history.redo(edit model, nothing_built) is not none {}
-  expect model == latest
-}
-
-test "an undo or a redo that's refused is still there when the mark is off" {
-  built = Built.new(1, [])
-  var model = Model.new(), history = History.new()
-  history.apply(edit model, nothing_built, [Dab { cell: origin, paint: :only(:red) }], origin)
-  expect history.undo(edit model, built) fails Refusal { message: "Layer 1 is built" }
-  expect history.undo(edit model, nothing_built) == origin and model == Model.new()
-  expect history.redo(edit model, built) fails Refusal { message: "Layer 1 is built" }
-  expect history.redo(edit model, nothing_built) == origin and model == model_of(["R"])
-}
