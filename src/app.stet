@@ -28,8 +28,9 @@ pub type App {
   pub readonly built: Built,
   // Planning takes too long to do at every key, so this may be for an earlier model or box.
   pub readonly plan: Plan,
-  // Goes up at each change to the model or the box.
-  pub readonly revision: Int = 0,
+  // Its only use is to restart the view's timer, so that planning waits for a pause in the editing.
+  // `edit_painting` and `set_count` raise it, even for an edit that leaves everything as it was.
+  pub readonly edit_count: Int = 0,
   pub readonly page: Page = :paint,
   pub readonly cursor: Cell = Cell { column: 11, row: 7, layer: 0 },
   // With none, the brush erases.
@@ -59,6 +60,11 @@ pub type App {
     @box.count(piece) >= @built.blocks.count(block => block.piece == piece)
   }
   claim if @typed is some(typed) { typed.count_before >= @built.count(@chosen_piece) }
+  // No command can change the painting or the box, and forget to restart the timer.
+  claim every method {
+    @edit_count > old @edit_count
+      or (@edit_count == old @edit_count and is_same(@model, old @model) and @box == old @box)
+  }
   // The harm: a block on the table that the steps no longer have.
   claim every method except [take_apart] {
     @built.height >= old @built.height

@@ -73,7 +73,7 @@ fn App.set_count(edit self, piece: Piece, count: Count) {
 
   @box.set(piece, count)
   @chosen_piece = piece
-  @revision += 1
+  @edit_count += 1
 }
 
 // The harm: a count that's lost for good. However many numbers a change goes through, one undo

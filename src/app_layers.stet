@@ -16,7 +16,7 @@ pub fn App.insert_layer(edit self) {
   // Making room wouldn't help on a built layer, so that reason comes first.
   @built.check_layer(@cursor.layer) catch e { return @refuse(e) }
   dabs = raise_from(@model, @cursor.layer) catch e { return @refuse(e) }
-  @record(dabs)
+  _ = @record(dabs)
   prove every cell: Cell {
     if cell.layer > @cursor.layer {
       @model.paint_at(cell) == (old @model).paint_at(Cell { ..cell, layer: cell.layer - 1 })
@@ -33,17 +33,12 @@ pub fn App.remove_layer(edit self) {
   }
 
   @is_pen_down = false
-  before = copy @model
-  @record(lower_onto(@model, @cursor.layer))
+  is_changed = @record(lower_onto(@model, @cursor.layer))
 
   // The layer that comes down may look much the same.
-  if @model != before {
+  if is_changed {
     @notice = "Layer {@cursor.layer + 1} taken out: u brings it back"
   }
-}
-
-spec fn is_same(a: Model, b: Model) -> Bool {
-  every cell: Cell { a.paint_at(cell) == b.paint_at(cell) }
 }
 
 spec fn is_same_below(a: Model, b: Model, layer: Int) -> Bool {

@@ -30,19 +30,20 @@ pub fn App.toggle_pen(edit self) {
   @is_pen_down = not @is_pen_down and not @built.has(@cursor.layer)
 }
 
-pub fn App.paint(edit self) { @apply([Dab { cell: @cursor, paint: @brush }]) }
+pub fn App.paint(edit self) { @record_with_mirror([Dab { cell: @cursor, paint: @brush }]) }
 
-pub fn App.erase(edit self) { @apply([Dab { cell: @cursor, paint: none }]) }
+pub fn App.erase(edit self) { @record_with_mirror([Dab { cell: @cursor, paint: none }]) }
 
-pub fn App.fill(edit self) { @apply(flood(@model, @cursor, @brush)) }
+pub fn App.fill(edit self) { @record_with_mirror(flood(@model, @cursor, @brush)) }
 
-pub fn App.copy_layer_below(edit self) { @record(copy_from_below(@model, @cursor)) }
-
-fn App.apply(edit self, dabs: [Dab]) {
-  if @is_mirrored { @record(mirrored(dabs)) } else { @record(dabs) }
+fn App.record_with_mirror(edit self, dabs: [Dab]) {
+  _ = if @is_mirrored { @record(mirrored(dabs)) } else { @record(dabs) }
 }
 
-fn App.record(edit self, dabs: [Dab]) {
+pub fn App.copy_layer_below(edit self) { _ = @record(copy_from_below(@model, @cursor)) }
+
+// Makes the dabs as one change, which can be undone. Returns whether any cell changed.
+fn App.record(edit self, dabs: [Dab]) -> Bool {
   claim if @built.has(@cursor.layer) or dabs.any(dab => @built.has(dab.cell.layer)) {
     is_same(@model, old @model)
   } else {
@@ -53,8 +54,7 @@ fn App.record(edit self, dabs: [Dab]) {
     @paint_history.leads_back(@model, old @model, @built)
   }
 
-  @paint_history.apply(edit @model, @built, dabs, @cursor) catch e { return @refuse(e) }
-  @revision += 1
+  @edit_painting(:dabs(dabs))
 }
 
 pub fn App.undo_painting(edit self) {
@@ -63,15 +63,35 @@ pub fn App.undo_painting(edit self) {
     if (old @paint_history).leads_back(old @model, before, @built) { is_same(@model, before) }
   }
 
-  place = @paint_history.undo(edit @model, @built) catch e { return @refuse(e) }
-  @jump_to(place else return)
-  @revision += 1
+  _ = @edit_painting(:undo)
 }
 
 pub fn App.redo_painting(edit self) {
   claim @box == old @box and identical(@box_history, old @box_history)
 
-  place = @paint_history.redo(edit @model, @built) catch e { return @refuse(e) }
-  @jump_to(place else return)
-  @revision += 1
+  _ = @edit_painting(:redo)
+}
+
+type PaintEdit = dabs([Dab]) | undo | redo
+
+// Every edit of the painting comes through here. Returns whether any cell changed.
+fn App.edit_painting(edit self, change: PaintEdit) -> Bool {
+  var is_changed = true
+  {
+    match change {
+      :dabs(dabs) => is_changed = @paint_history.apply(edit @model, @built, dabs, @cursor)
+      :undo => @jump_to(@paint_history.undo(edit @model, @built) else return false)
+      :redo => @jump_to(@paint_history.redo(edit @model, @built) else return false)
+    }
+  } catch e {
+    @refuse(e)
+    return false
+  }
+
+  @edit_count += 1
+  is_changed
+}
+
+spec fn is_same(a: Model, b: Model) -> Bool {
+  every cell: Cell { a.paint_at(cell) == b.paint_at(cell) }
 }

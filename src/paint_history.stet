@@ -18,14 +18,22 @@ pub spec fn PaintHistory.leads_back(self, model: Model, before: Model, built: Bu
     and every dab in last.dabs { not built.has(dab.cell.layer) }
 }
 
-// This, `undo` and `redo` fail, and change nothing, if a built layer is in the way.
-pub fn PaintHistory.apply(edit self, edit model: Model, built: Built, dabs: [Dab], cursor: Cell) {
+// Returns whether any cell changed. This, `undo` and `redo` fail, and change nothing, if a built
+// layer is in the way.
+pub fn PaintHistory.apply(
+  edit self,
+  edit model: Model,
+  built: Built,
+  dabs: [Dab],
+  cursor: Cell,
+) -> Bool {
   // A tool says that its layer is built even if it has nothing to paint there.
   built.check_layer(cursor.layer)
   reversal = apply_dabs(edit model, built, dabs, cursor)
-  if reversal.dabs.is_empty() { return }
+  if reversal.dabs.is_empty() { return false }
   @past.push(reversal)
   @future.clear()
+  true
 }
 
 // Returns where the change was made, or none if there's nothing to undo.

@@ -9,8 +9,9 @@ test "undo goes back through each change, and redo returns" (changes: [List<Dab>
   var model = Model.new(), history = PaintHistory.new(), versions = List<Model>()
   for dabs in changes {
     before = copy model
-    history.apply(edit model, nothing_built, dabs + mirrored(dabs), origin)
-    if history.past.size > versions.size { versions.push(before) } else { expect model == before }
+    is_changed = history.apply(edit model, nothing_built, dabs + mirrored(dabs), origin)
+    expect is_changed == (history.past.size > versions.size)
+    if is_changed { versions.push(before) } else { expect model == before }
   }
 
   latest = copy model
@@ -26,7 +27,12 @@ test "undo goes back through each change, and redo returns" (changes: [List<Dab>
 test "an undo or a redo that's refused is still there when the mark is off" {
   built = Built.new(1, [])
   var model = Model.new(), history = PaintHistory.new()
-  history.apply(edit model, nothing_built, [Dab { cell: origin, paint: :only(:red) }], origin)
+  expect history.apply(
+    edit model,
+    nothing_built,
+    [Dab { cell: origin, paint: :only(:red) }],
+    origin,
+  )
   expect history.undo(edit model, built) fails Refusal { message: "Layer 1 is built" }
   expect history.undo(edit model, nothing_built) == origin and model == Model.new()
   expect history.redo(edit model, built) fails Refusal { message: "Layer 1 is built" }

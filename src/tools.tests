@@ -6,7 +6,7 @@ const origin = Cell { column: 0, row: 0, layer: 0 }
 
 fn after(model: Model, dabs: [Dab]) -> Model {
   var changed = model, history = PaintHistory.new()
-  history.apply(edit changed, Built.nothing(), dabs, origin)
+  _ = history.apply(edit changed, Built.nothing(), dabs, origin)
   changed
 }
 
