@@ -13,22 +13,32 @@ pub fn App.mark_built(edit self, layer: Layer) {
   @built = Built.up_to(@plan, layer)
 }
 
-// How many layers stay built if the step for this layer is taken apart. Any empty layers under it
-// were only built because it was.
-fn App.height_below(self, layer: Layer) -> Height {
-  if steps_of(@plan).last_where(step => step.layer < layer) is some(below) {
-    below.layer + 1
+// What becomes of the marked plan when a mark comes off.
+type Unmarking =
+  // The plan stays as it is, and lasts as a marked one does.
+  | keep_plan(last_built: Layer)
+  // The freed steps are planned again. The new marked plan is for the marking's painting and box,
+  // since the next `y` compares with those too.
+  | replace_plan(last_built: Layer, marked: read Plan)
+  // No step stays built, or the file had no record of the latest marking.
+  | forget_plan(height: Height)
+
+// Decides what taking apart the step for this layer does, for both the warning and the deed.
+fn App.unmarking(self, layer: Layer) -> Unmarking {
+  // Each painted layer has a step. Any empty layers just under this one were only built because it
+  // was.
+  painted_layers = @plan.model.painted_cells().map(cell => cell.layer)
+  last_built = painted_layers.filter(each => each < layer).max() else return :forget_plan(0)
+  marked = @built.marked_plan else return :forget_plan(last_built + 1)
+  if marked.is_for(@model, @box) and @plan.is_sound() {
+    :keep_plan(last_built)
   } else {
-    0
+    :replace_plan(last_built, marked)
   }
 }
 
-// Whether `take_apart` would plan the freed steps again. It does, unless the plan is still a sound
-// one for the latest marking, and some step stays built.
-pub fn App.would_plan_again(self, layer: Layer) -> Bool {
-  marked = @built.marked_plan else return true
-  not (marked.is_for(@model, @box) and @plan.is_sound() and @height_below(layer) > 0)
-}
+// Whether `take_apart` would plan the freed steps again.
+pub fn App.would_plan_again(self, layer: Layer) -> Bool { @unmarking(layer) is not :keep_plan(_) }
 
 // Takes the marks off the step for this layer and every later one.
 pub fn App.take_apart(edit self, layer: Layer) {
@@ -50,16 +60,14 @@ pub fn App.take_apart(edit self, layer: Layer) {
   // Or that spoils one without a warning.
   claim (old self).would_plan_again(layer) or @plan == old @plan
 
-  is_kept = not @would_plan_again(layer)
-  height = @height_below(layer)
   @end_number()
-  lowered = @built.lowered_to(height)
-  @built = if height > 0 and @built.marked_plan is some(marked) {
-    // A new plan is for the marking's painting and box, since the next `y` compares with those too.
-    plan = if is_kept { @plan } else { make_plan(marked.model, marked.box, lowered) }
-    Built.up_to(plan, height - 1)
-  } else {
-    lowered
+  @built = match @unmarking(layer) {
+    :keep_plan(last_built) => Built.up_to(@plan, last_built)
+    :replace_plan(last_built, marked) => {
+      still_built = Built.new(last_built + 1, @built.blocks)
+      Built.up_to(make_plan(marked.model, marked.box, still_built), last_built)
+    }
+    :forget_plan(height) => Built.new(height, @built.blocks)
   }
 
   @plan = make_plan(@model, @box, @built)

@@ -30,7 +30,7 @@ pub spec fn keeps(plan: Plan, height: Int, blocks: [Block]) -> Bool {
 
 pub fn Built.nothing() -> Built { Built {} }
 
-// What's built, with no plan for the rest.
+// Those of the blocks that are below this height are built, and there's no plan for the rest.
 pub fn Built.new(height: Height, blocks: [Block]) -> Built {
   Built { height, blocks: blocks.filter(block => block.corner.layer < height) }
 }
@@ -44,13 +44,6 @@ pub fn Built.up_to(plan: Plan, layer: Layer) -> Built {
     blocks: plan.blocks.filter(block => block.corner.layer <= layer),
     marked_plan: plan,
   }
-}
-
-// Takes the marks off all but this many layers.
-pub fn Built.lowered_to(self, height: Height) -> Built {
-  require height <= @height
-
-  Built.new(height, @blocks)
 }
 
 pub fn Built.has(self, layer: Layer) -> Bool { layer < @height }

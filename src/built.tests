@@ -250,7 +250,8 @@ test "y plans again if no step stays built" {
 }
 
 test "y plans again in an older file that has no record of the latest marking" {
-  var sitting = Sitting.open(Project { ..Project.whale(), built: half_whale().built.lowered_to(3) })
+  built = Built.new(3, half_whale().built.blocks)
+  var sitting = Sitting.open(Project { ..Project.whale(), built })
   _ = sitting.press("{paint_to_steps}{left}by")
   expect sitting.app.built.height == 2 and sitting.app.plan == sitting.planned_again()
 }

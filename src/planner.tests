@@ -164,5 +164,5 @@ test "whatever changes above them, built layers are kept, and the rest gets any 
 test "taking every mark off gives the plan that there'd be without them" {
   (model, box) = (solid(4, 4, 2), box_of([(:red, :two_by_four, 4)]))
   built = Built.up_to(Plan.new(model, box, [block_at((0, 1, 0), (4, 2))]), 0)
-  expect make_plan(model, box, built.lowered_to(0)) == make_plan(model, box)
+  expect make_plan(model, box, Built.new(0, built.blocks)) == make_plan(model, box)
 }

@@ -39,7 +39,7 @@ test "marks read back the same, and so does the plan that was marked" (
   drops: [Drop],
   flip: Flip,
   choice: u8,
-  is_lowered: Bool,
+  has_no_marked_plan: Bool,
 ) {
   // A square block looks the same either way round, and the planner never turns one.
   plan = plan_from(
@@ -53,7 +53,7 @@ test "marks read back the same, and so does the plan that was marked" (
   if cells.is_empty() { return }
   built = Built.up_to(plan, cells[choice * cells.size / 256].layer)
   var project = Project { model: plan.model, box: plan.box, built }
-  if is_lowered { project.built = built.lowered_to(built.height) }
+  if has_no_marked_plan { project.built = Built.new(built.height, built.blocks) }
 
   // The work has moved on since the marking.
   project.box.set(red_1x1, 5000)
