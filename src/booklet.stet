@@ -55,8 +55,8 @@ pub fn places(blocks: [Block]) -> Text { blocks.map(block => block.place()).join
 
 pub fn warnings(step: Step) -> List<Text> {
   var lines = List<Text>()
-  if not step.hanging.is_empty() {
-    lines.push("Hold in place until a later step joins them on: {places(step.hanging)}")
+  if not step.to_hold.is_empty() {
+    lines.push("Hold in place until a later step joins them on: {places(step.to_hold)}")
   }
 
   if not step.loose.is_empty() { lines.push("Would fall off: {places(step.loose)}") }
@@ -113,13 +113,14 @@ fn picture(scene: Scene, layer: Layer, bounds: Bounds) -> Text {
 
 fn cell_text(scene: Scene, cell: Cell) -> Text {
   match scene.at(cell) {
-    :empty => if cell.moved(layers: -1) is some(below) and scene.at(below) is :held(_) | :loose(_) {
+    :empty => if cell.moved(layers: -1) is some(below)
+        and scene.at(below) is :attached(_) | :loose(_) {
       " o "
     } else {
       " · "
     }
     :fresh(_) | :unfilled(_) => " ? "
-    :held(block) => block_text(block, cell, is_loose: false)
+    :attached(block) => block_text(block, cell, is_loose: false)
     :loose(block) => block_text(block, cell, is_loose: true)
   }
 }

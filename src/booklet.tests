@@ -245,19 +245,19 @@ fn expect_right_warnings(build: Build) {
 
   filled = Set.of(blocks.join([]))
   in_midair = left_in_midair(blocks.filter(block => not build.warned_of.has(block)))
-  var loose = List<List<Cell>>(), hanging = List<List<Cell>>()
+  var loose = List<List<Cell>>(), to_hold = List<List<Cell>>()
   for index, block in blocks {
     is_on_table = block[0].layer == blocks[0][0].layer
     if numbers[index] != sculpture {
       loose.push(block)
     } else if in_midair.has(block)
         or (not is_on_table and not touches(block, filled, -1) and touches(block, filled, 1)) {
-      hanging.push(block)
+      to_hold.push(block)
     }
   }
 
   expect build.warned_of == loose
-  expect build.held_in_place == hanging
+  expect build.held_in_place == to_hold
 }
 
 // Of these blocks, which are in order from the bottom up, those that hold together with none in the

@@ -47,7 +47,7 @@ fn describe(app: App, spot: Spot) -> Text {
     :unfilled(paint) if app.built.has(app.cursor.layer) =>
       "{paint.name()}, and built with a gap here"
     :unfilled(paint) => "{paint.name()}, and no block is left that fits"
-    :held(block) => "{block.piece.label()}{note}"
+    :attached(block) => "{block.piece.label()}{note}"
     :loose(block) => "{block.piece.label()}{note}, which would fall off"
   }
 }

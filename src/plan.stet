@@ -105,7 +105,7 @@ pub fn Plan.in_order(model: Model, box: ToyBox, proposed: [Block]) -> Plan {
 pub fn Plan.is_for(self, model: Model, box: ToyBox) -> Bool { @model == model and @box == box }
 
 // A chain of joins leads to this block from the rest of the sculpture.
-pub spec fn Plan.holds(self, index: Int) -> Bool {
+pub spec fn Plan.is_attached(self, index: Int) -> Bool {
   @sculpture is some(group) and group.distances.get(index) is some(some(_))
 }
 
@@ -131,7 +131,7 @@ pub spec fn Plan.settles_ties(self) -> Bool {
 // Whether the block at this position in `blocks` would fall off.
 pub fn Plan.is_loose(self, index: Size) -> Bool {
   require index < @blocks.size
-  claim result == not @holds(index)
+  claim result == not @is_attached(index)
 
   group = @sculpture else panic("a plan that has blocks has a sculpture")
   not group.has(index)
@@ -139,17 +139,17 @@ pub fn Plan.is_loose(self, index: Size) -> Bool {
 
 // The block is one of the plan's, and is outside the sculpture.
 pub spec fn Plan.drops(self, block: Block) -> Bool {
-  any index in 0..@blocks.size { @blocks[index] == block and not @holds(index) }
+  any index in 0..@blocks.size { @blocks[index] == block and not @is_attached(index) }
 }
 
 pub fn Plan.loose_blocks(self) -> List<Block> {
-  claim result.is_empty() == every index in 0..@blocks.size { @holds(index) }
+  claim result.is_empty() == every index in 0..@blocks.size { @is_attached(index) }
   claim result == @blocks.filter(block => @drops(block))
 
   var loose = List<Block>()
   for index, block in @blocks {
     // No two blocks share a cell, so this block is at no other position.
-    prove @drops(block) == not @holds(index)
+    prove @drops(block) == not @is_attached(index)
     if @is_loose(index) { loose.push(block) }
   }
 
@@ -157,20 +157,20 @@ pub fn Plan.loose_blocks(self) -> List<Block> {
 }
 
 // The blocks that are the sculpture.
-pub fn Plan.held_blocks(self) -> List<Block> {
+pub fn Plan.attached_blocks(self) -> List<Block> {
   claim result == @blocks.filter(block => not @drops(block))
 
-  var held = List<Block>()
+  var attached = List<Block>()
   for index, block in @blocks {
-    if not @is_loose(index) { held.push(block) }
+    if not @is_loose(index) { attached.push(block) }
   }
 
-  held
+  attached
 }
 
 // Whether the whole model gets built, in one piece.
 pub fn Plan.is_sound(self) -> Bool {
-  claim result == (@unfilled.is_empty() and every index in 0..@blocks.size { @holds(index) })
+  claim result == (@unfilled.is_empty() and every index in 0..@blocks.size { @is_attached(index) })
 
   @unfilled.is_empty() and @loose_blocks().is_empty()
 }

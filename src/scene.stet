@@ -10,7 +10,9 @@ pub type Spot =
   // Painted since the plan was made.
   | fresh(Paint)
   | unfilled(Paint)
-  | held(Block)
+  // Part of the sculpture.
+  | attached(Block)
+  // Would fall off.
   | loose(Block)
 
 // The color to draw it in.
@@ -18,7 +20,7 @@ pub fn Spot.paint(self) -> Paint? {
   match self {
     :empty => none
     :fresh(paint) | :unfilled(paint) => paint
-    :held(block) | :loose(block) => Paint.only(block.piece.color)
+    :attached(block) | :loose(block) => Paint.only(block.piece.color)
   }
 }
 
@@ -40,7 +42,7 @@ pub fn Scene.of(plan: Plan) -> Scene {
   }
 
   for index, block in plan.blocks {
-    scene.cover(block, if plan.is_loose(index) { :loose(block) } else { :held(block) })
+    scene.cover(block, if plan.is_loose(index) { :loose(block) } else { :attached(block) })
   }
 
   scene
@@ -50,8 +52,8 @@ pub fn Scene.of(plan: Plan) -> Scene {
 spec fn shows_block(scene: Scene, plan: Plan, index: Int) -> Bool {
   plan.blocks.get(index) is some(block) and every cell: Cell {
     if block.covers(cell) {
-      if plan.holds(index) {
-        scene.at(cell) == :held(block)
+      if plan.is_attached(index) {
+        scene.at(cell) == :attached(block)
       } else {
         scene.at(cell) == :loose(block)
       }

@@ -167,6 +167,6 @@ spec fn color_of(spot: Spot) -> Tone? {
     :empty => none
     :unfilled(paint) => look.of_gap(paint)
     :fresh(paint) => look.of_paint(paint)
-    :held(block) | :loose(block) => look.of_paint(:only(block.piece.color))
+    :attached(block) | :loose(block) => look.of_paint(:only(block.piece.color))
   }
 }

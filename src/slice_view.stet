@@ -114,7 +114,7 @@ fn tile_at(scene: Scene, cell: Cell, is_lit: Bool, palette: ColorSupport) -> Til
       style: Style { ..look.white.on(look.alarm, palette), bold: true },
     }
     :loose(block) => block_tile(block, cell, look.alarm, palette)
-    :held(block) =>
+    :attached(block) =>
       block_tile(block, cell, color_of(block).toward(color_of(block).ink(), 65), palette)
   }
 }

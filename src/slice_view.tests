@@ -65,8 +65,8 @@ test "the rulers name the cursor's cell, however far the slice has scrolled" (
   expect "{glyphs[y][0].char}{glyphs[0][x].char}{glyphs[0][x + 1].char}".trim() == cursor.name()
 }
 
-// Layer 1 has a row of held blocks, one of loose blocks, one of gaps and one of fresh paint, each
-// in every color.
+// Layer 1 has a row of attached blocks, one of loose blocks, one of gaps and one of fresh paint,
+// each in every color.
 fn every_kind_of_spot() -> Scene {
   rows = "ROYGBPNKEW/ROYGBPNKEW/ROYGBPNKEW*"
   var blocks: List<Block> = [block_at((0, 0, 1), (10, 1))]

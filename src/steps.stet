@@ -12,7 +12,7 @@ pub data Step {
   // The blocks that would fall off the finished model.
   loose: List<Block>,
   // The blocks to hold in place, since only a later layer joins them on.
-  hanging: List<Block>,
+  to_hold: List<Block>,
   unfilled: List<Cell>,
 }
 
@@ -45,7 +45,7 @@ pub fn steps_of(plan: Plan) -> List<Step> {
 
   var steps = List<Step>()
   loose = plan.loose_blocks()
-  hanging = blocks_to_hold(plan)
+  to_hold = blocks_to_hold(plan)
   for layer in 0..layer_count {
     invariant every block in plan.blocks {
       steps.count(step => step.blocks.has(block)) == if block.corner.layer < layer { 1 } else { 0 }
@@ -65,7 +65,7 @@ pub fn steps_of(plan: Plan) -> List<Step> {
       layer,
       blocks,
       loose: loose.filter(block => block.corner.layer == layer),
-      hanging: hanging.filter(block => block.corner.layer == layer),
+      to_hold: to_hold.filter(block => block.corner.layer == layer),
       unfilled,
     })
   }
@@ -79,7 +79,7 @@ spec fn has_right_warnings(step: Step, plan: Plan) -> Bool {
     step.loose.has(block) == (step.blocks.has(block) and plan.drops(block))
   })
     and (every block: Block {
-      step.hanging.has(block) == (step.blocks.has(block) and needs_holding(block, plan))
+      step.to_hold.has(block) == (step.blocks.has(block) and needs_holding(block, plan))
     })
     and every cell: Cell {
       step.unfilled.has(cell) == (cell.layer == step.layer and plan.unfilled.has(cell))
@@ -89,24 +89,24 @@ spec fn has_right_warnings(step: Step, plan: Plan) -> Bool {
 spec fn needs_holding(block: Block, plan: Plan) -> Bool {
   plan.blocks.has(block)
     and not plan.drops(block)
-    and (hangs(block, plan.blocks) or is_in_midair(block, plan.held_blocks()))
+    and (hangs(block, plan.blocks) or is_in_midair(block, plan.attached_blocks()))
 }
 
 fn blocks_to_hold(plan: Plan) -> List<Block> {
   claim every block: Block { result.has(block) == needs_holding(block, plan) }
 
-  held = plan.held_blocks()
-  lowest = held.map(block => block.corner.layer).min() else return []
+  sculpture = plan.attached_blocks()
+  lowest = sculpture.map(block => block.corner.layer).min() else return []
 
   // Above the sculpture's lowest layer, every block that hangs is in midair too.
-  prove every block in held {
-    if block.corner.layer > lowest and hangs(block, plan.blocks) { is_in_midair(block, held) }
+  prove every block in sculpture {
+    if block.corner.layer > lowest and hangs(block, plan.blocks) { is_in_midair(block, sculpture) }
   } by {
-    if block.corner.layer > lowest and hangs(block, plan.blocks) { floats_alone(block, held) }
+    if block.corner.layer > lowest and hangs(block, plan.blocks) { floats_alone(block, sculpture) }
   }
 
-  held.filter(block => block.corner.layer == lowest and is_hanging(block, plan.blocks))
-    + left_in_midair(held)
+  sculpture.filter(block => block.corner.layer == lowest and is_hanging(block, plan.blocks))
+    + left_in_midair(sculpture)
 }
 
 // The block is off the table, with a block directly over it and none directly under it.
