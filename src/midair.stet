@@ -97,17 +97,3 @@ spec fn has_every_floating_part(blocks: [Block], sculpture: [Block], top: Int) -
     }
   }
 }
-
-// A block above the lowest layer that stands on nothing is a floating part by itself.
-pub proof fn floats_alone(block: Block, sculpture: [Block]) {
-  require sculpture.has(block)
-    and any other in sculpture { other.corner.layer < block.corner.layer }
-  require every other in sculpture {
-    other.corner.layer > block.corner.layer or not other.is_joined_to(block)
-  }
-
-  claim is_in_midair(block, sculpture)
-
-  part: List<Block> = [block]
-  prove part.has(block) and floats(part, sculpture, block.corner.layer)
-}

@@ -1,7 +1,7 @@
 // Splits a plan into building steps, one for each layer.
 import ./block { Block }
 import ./built { Built }
-import ./midair { floats_alone, is_in_midair, left_in_midair }
+import ./midair { is_in_midair, left_in_midair }
 import ./plan { Plan, count_of }
 import ./space { Cell, Layer, layer_count }
 import ./toy_box { Piece }
@@ -86,49 +86,49 @@ spec fn has_right_warnings(step: Step, plan: Plan) -> Bool {
     }
 }
 
+// A block of the sculpture has to be held if it's in midair when its step is done, or if it's in a
+// raised base. The first is about the layers above the sculpture's lowest, and the second about
+// that layer itself.
 spec fn needs_holding(block: Block, plan: Plan) -> Bool {
   plan.blocks.has(block)
     and not plan.drops(block)
-    and (hangs(block, plan.blocks) or is_in_midair(block, plan.attached_blocks()))
+    and (is_in_midair(block, plan.attached_blocks())
+      or is_in_raised_base(block, plan.attached_blocks(), plan.blocks))
+}
+
+// The block is in the sculpture's lowest layer, a loose block lies lower still, and a later step
+// puts a block on it.
+spec fn is_in_raised_base(block: Block, sculpture: [Block], all_blocks: [Block]) -> Bool {
+  sculpture.has(block)
+    and (every other in sculpture { other.corner.layer >= block.corner.layer })
+    and (any other in all_blocks { other.corner.layer < block.corner.layer })
+    and any other in all_blocks {
+      other.corner.layer == block.corner.layer + 1 and other.is_joined_to(block)
+    }
 }
 
 fn blocks_to_hold(plan: Plan) -> List<Block> {
   claim every block: Block { result.has(block) == needs_holding(block, plan) }
 
   sculpture = plan.attached_blocks()
-  lowest = sculpture.map(block => block.corner.layer).min() else return []
+  raised_base(sculpture, plan.blocks) + left_in_midair(sculpture)
+}
 
-  // Above the sculpture's lowest layer, every block that hangs is in midair too.
-  prove every block in sculpture {
-    if block.corner.layer > lowest and hangs(block, plan.blocks) { is_in_midair(block, sculpture) }
-  } by {
-    if block.corner.layer > lowest and hangs(block, plan.blocks) { floats_alone(block, sculpture) }
+// The sculpture's lowest layer normally stands on the table, and then this is empty. It's only off
+// the table if a loose block lies lower than the whole sculpture. Even then, a sculpture of one
+// block isn't held, since no later step would join it on.
+fn raised_base(sculpture: [Block], all_blocks: [Block]) -> List<Block> {
+  claim every block: Block {
+    result.has(block) == is_in_raised_base(block, sculpture, all_blocks)
   }
 
-  sculpture.filter(block => block.corner.layer == lowest and is_hanging(block, plan.blocks))
-    + left_in_midair(sculpture)
-}
+  lowest = sculpture.map(block => block.corner.layer).min() else return []
+  if all_blocks.all(block => block.corner.layer >= lowest) { return [] }
 
-// The block is off the table, with a block directly over it and none directly under it.
-spec fn hangs(block: Block, blocks: [Block]) -> Bool {
-  (any other in blocks { other.corner.layer < block.corner.layer })
-    and (any other in blocks { rests_on(other, block) })
-    and every other in blocks { not rests_on(block, other) }
-}
-
-spec fn rests_on(upper: Block, lower: Block) -> Bool {
-  upper.corner.layer == lower.corner.layer + 1 and upper.is_joined_to(lower)
-}
-
-// The lowest blocks rest on the table, and a sculpture of one block has nothing to hang from.
-fn is_hanging(block: Block, blocks: [Block]) -> Bool {
-  claim result == hangs(block, blocks)
-
-  blocks.any(other => other.corner.layer < block.corner.layer)
-    and not blocks.any(
-      other => other.corner.layer < block.corner.layer and other.is_joined_to(block)
-    )
-    and blocks.any(other => other.corner.layer > block.corner.layer and other.is_joined_to(block))
+  above = all_blocks.filter(block => block.corner.layer == lowest + 1)
+  sculpture.filter(
+    block => block.corner.layer == lowest and above.any(other => other.is_joined_to(block))
+  )
 }
 
 pub data Need { piece: Piece, count: Size }

@@ -97,6 +97,14 @@ test "a block needn't be held if its own step joins on the one that it stands on
   expect places_to_hold(model, box, "5 blocks, and it holds together!") == ["", "A3-A4", ""]
 }
 
+test "the sculpture's lowest layer is held only if a loose block lies lower still" {
+  box = box_of([(:red, :one_by_two, 2), (:blue, :one_by_one, 1)])
+  expect places_to_hold(model_of(["", "RR", "RR"]), box, "2 blocks, and it holds together!")
+    == ["", ""]
+  expect places_to_hold(model_of(["...B", "RR", "RR"]), box, "3 blocks, 1 would fall off")
+    == ["", "A1-A2", ""]
+}
+
 const cut_off = "Picture cut off"
 
 test "the whale's third step says that it's cut off, until the window is big enough" {
