@@ -10,9 +10,10 @@ import terminal
 import extra/term_ui as ui
 import ./app { App }
 import ./booklet { booklet }
+import ./failure { Failure }
 import ./planner { make_plan }
 import ./project { Project }
-import ./project_file { Failure, ProjectFile }
+import ./project_file { Contents, ProjectFile, read_contents }
 import ./view
 
 // Paint a model in slices, and have it built from the blocks in your toy box.
@@ -24,6 +25,8 @@ data Options {
 }
 
 Options is cli.Cli { file as "FILE", box_from as "--box-from OTHER" }
+
+fn Options.starts_new_file(self) -> Bool { @whale or @box_from is not none }
 
 // How long the program has to finish after a signal such as SIGTERM.
 const time_to_stop = 5s
@@ -69,24 +72,22 @@ fn missing(path: Path) -> Failure {
 }
 
 // What's in the file, or else what the options say to start with.
-fn starting_project(options: Options, edit file: ProjectFile) -> Project {
+fn starting_project(options: Options, found: Contents?) -> Project {
   path = options.file.path()
-  is_new = options.whale or options.box_from is not none
-  if file.project is some(saved) {
-    if is_new {
+  if found is some(contents) {
+    if options.starts_new_file() {
       fail Failure {
         message: "{path.display()} already exists, and --whale and --box-from start a new file",
       }
     }
 
-    return saved
+    return contents.project
   }
 
-  if options.steps and not is_new { fail missing(path) }
-  if not is_new { return file.start_empty() }
+  if options.steps and not options.starts_new_file() { fail missing(path) }
   var project = if options.whale { Project.whale() } else { Project {} }
   if options.box_from is some(other) {
-    project.box = ProjectFile.open(other.path()).project?.box else fail missing(other.path())
+    project.box = read_contents(other.path())?.project.box else fail missing(other.path())
   }
 
   project
@@ -97,11 +98,17 @@ fn run(options: Options) -> u8 {
   claim after ui.run(_, _, _) returned _ { ProjectFile.save called }
 
   path = options.file.path()
-  var file = ProjectFile.open(path)
-  project = starting_project(options, edit file)
+  found = read_contents(path)
+  project = starting_project(options, found)
   if options.steps {
     print(booklet(make_plan(project.model, project.box, project.built), project.built))
     return 0
+  }
+
+  file = if options.starts_new_file() {
+    ProjectFile.to_create()
+  } else {
+    ProjectFile.looking_at(project, found)
   }
 
   var state = State { app: App.new(project.model, project.box, project.built), file }

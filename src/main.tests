@@ -52,9 +52,9 @@ test "p prints the steps for what was just entered" {
   expect Stdout.out.ends_with("  H [B]\n  1 × blue 1x1 (B): H12\n")
 }
 
-fn painted_cells_in_file() -> Size? {
-  ProjectFile.open("model.json").project?.model.painted_cells().size
-}
+fn project_in_file() -> Project? { read_contents("model.json")?.project }
+
+fn painted_cells_in_file() -> Size? { project_in_file()?.model.painted_cells().size }
 
 test "the work is saved however the program ends, and is there next time" {
   run_as_written()
@@ -152,8 +152,7 @@ test "--box-from brings the toy box, and not the model" {
 
   Fs.files["whale.json"] = Project.whale().to_json().into_bytes()
   Stdin.after(1s, "q")
-  expect main() == 0
-    and ProjectFile.open("model.json").project == Project { box: Project.whale().box }
+  expect main() == 0 and project_in_file() == Project { box: Project.whale().box }
 }
 
 test "--whale with --box-from saves the whale's painting, with just the other file's box" {
@@ -202,7 +201,7 @@ test "--box-from takes the whole counts, and no marks" {
   Stdin.after(1s, paint_to_box)
   Stdin.after(2s, "q")
   expect main() == 0 and Stdout.out.contains("Toy box: 176 blocks")
-  expect ProjectFile.open("model.json").project == Project { box: Project.whale().box }
+  expect project_in_file() == Project { box: Project.whale().box }
 }
 
 test "a file whose box or painting no longer fits what's built is left alone" {
@@ -430,9 +429,7 @@ test "nothing is written until the painting or the box changes, whatever else is
   expect main() == 0 and Fs.changes_tried == 0 and not Stdout.out.contains("Not saved")
 
   Stdin.after(100ms, if changes_box { "{paint_to_box}+q" } else { "{space_bar}q" })
-  expect main() == 0
-    and ProjectFile.open("model.json").project is some(saved)
-    and saved != Project {}
+  expect main() == 0 and project_in_file() is some(saved) and saved != Project {}
 }
 
 table Term   | term: Str        | colorterm: Str? {

@@ -1,24 +1,15 @@
 // Keeps a project in a file, without ever writing over what somebody else has put there.
 import io
+import ./failure { Failure }
 import ./project { Project }
 
-pub type ProjectFile {
-  // What the file held when it was opened or saved, or none if it was missing or the save failed.
-  // After `start_empty`, a missing file counts as holding an empty project.
-  pub readonly project: Project?,
-  // The contents that are known to be ours. A save that fails may still have happened, so there can
-  // be several.
-  known_contents: List<List<u8>>,
-  // Until it has saved, a run is only looking at the file, and has no work of its own to lose.
-  has_saved: Bool = false,
-}
+// What a file had in it when it was read.
+pub type Contents { pub readonly project: Project, bytes: List<u8> }
 
-// A message for the user.
-pub data Failure { message: Text }
-
-pub fn ProjectFile.open(path: Path) -> ProjectFile {
+// Returns none if there's no such file.
+pub fn read_contents(path: Path) -> Contents? {
   bytes = io.read(path) catch e {
-    if e.reason is :missing { return ProjectFile { project: none, known_contents: [] } }
+    if e.reason is :missing { return none }
     fail Failure { message: "can't read {e}" }
   }
 
@@ -26,31 +17,44 @@ pub fn ProjectFile.open(path: Path) -> ProjectFile {
     fail Failure { message: "{path.display()} isn't a sculpture: {e.reason}" }
   }
 
-  ProjectFile { project, known_contents: [bytes] }
+  Contents { project, bytes }
 }
 
-// Lets a missing file stand for an empty project, so that it isn't made until there's more to save.
-pub fn ProjectFile.start_empty(edit self) -> Project {
-  require @project is none
+// How this run's work stands.
+type Status =
+  // The run has only looked at the project that it started with, so it has nothing to lose.
+  | only_looked(Project)
+  // There's work that may not be in the file, since it's new or its last save failed.
+  | unsaved
+  | saved(Project)
 
-  @project = Project {}
-  Project {}
+pub type ProjectFile {
+  status: Status,
+  // The contents that are known to be ours. A save that fails may still have happened, so there can
+  // be several.
+  known_contents: List<List<u8>>,
+}
+
+// Nothing is written until the project differs from `start`, even if no file was found.
+pub fn ProjectFile.looking_at(start: Project, found: Contents?) -> ProjectFile {
+  ProjectFile {
+    status: :only_looked(start),
+    known_contents: if found is some(contents) { [contents.bytes] } else { [] },
+  }
+}
+
+// The first save makes the file, even if nothing has changed by then.
+pub fn ProjectFile.to_create() -> ProjectFile {
+  ProjectFile { status: :unsaved, known_contents: [] }
 }
 
 type ChangedElsewhere {}
 
-// The file may have been deleted or replaced since the last save. If it can't be read, saving it
-// again will say why.
-fn ProjectFile.is_intact(self, path: Path) -> Bool {
-  contents = io.read(path) catch _ { return false }
-  @known_contents.has(contents)
-}
-
 // Makes sure that this run's work is in the file. It only writes if it has to.
 pub fn ProjectFile.save(edit self, path: Path, project: Project) {
-  if @project == project and (not @has_saved or @is_intact(path)) { return }
+  if not @needs_writing(path, project) { return }
   bytes = project.to_json().into_bytes()
-  @project = none
+  @status = :unsaved
   _ = @known_contents.push_unique(bytes)
   io.update(path, found => {
     if found is some(contents) and not @known_contents.has(copy contents) {
@@ -67,5 +71,20 @@ pub fn ProjectFile.save(edit self, path: Path, project: Project) {
     }
   }
 
-  self = ProjectFile { project, known_contents: [bytes], has_saved: true }
+  self = ProjectFile { status: :saved(project), known_contents: [bytes] }
+}
+
+fn ProjectFile.needs_writing(self, path: Path, project: Project) -> Bool {
+  match @status {
+    :only_looked(start) => project != start
+    :unsaved => true
+    :saved(last) => project != last or not @is_intact(path)
+  }
+}
+
+// The file may have been deleted or replaced since the last save. If it can't be read, saving it
+// again will say why.
+fn ProjectFile.is_intact(self, path: Path) -> Bool {
+  contents = io.read(path) catch _ { return false }
+  @known_contents.has(contents)
 }

@@ -11,10 +11,16 @@ fn tries_to_save(edit file: ProjectFile, picture: Str) -> Bool {
   true
 }
 
-fn saved() -> Project? { ProjectFile.open("model.json").project }
+fn saved() -> Project? { read_contents("model.json")?.project }
+
+// The file, as a run that starts now would have it.
+fn opened() -> ProjectFile {
+  found = read_contents("model.json")
+  ProjectFile.looking_at(found?.project else Project {}, found)
+}
 
 test "a power cut leaves the old work or the new" {
-  var file = ProjectFile.open("model.json")
+  var file = opened()
   expect tries_to_save(edit file, "R")
   Disk.power_loss_after = each(0..10)
   is_saved = tries_to_save(edit file, "BB")
@@ -23,7 +29,7 @@ test "a power cut leaves the old work or the new" {
 }
 
 test "saving carries on after a failure at any point" {
-  var file = ProjectFile.open("model.json")
+  var file = opened()
   Fs.failing_changes = [each(0..8)]
   _ = tries_to_save(edit file, "R")
   Fs.failing_changes = []
@@ -33,7 +39,7 @@ test "saving carries on after a failure at any point" {
 test "of two copies that save at once, one is told that it can't" {
   run_as_written()
   if each(false, true) { io.save("model.json", painted("G").to_json()) }
-  file = ProjectFile.open("model.json")
+  file = opened()
   results = tasks.map(["R", "B"], picture => {
     var own = copy file
     tries_to_save(edit own, picture)
@@ -44,9 +50,9 @@ test "of two copies that save at once, one is told that it can't" {
 }
 
 test "the disk is left alone if the work is there already, or the run has only looked" {
-  var painter = ProjectFile.open("model.json")
+  var painter = opened()
   expect tries_to_save(edit painter, "R")
-  var looker = ProjectFile.open("model.json")
+  var looker = opened()
   changes = Fs.changes_tried
   expect tries_to_save(edit painter, "R")
   _ = Fs.files.swap_remove("model.json")
