@@ -8,24 +8,25 @@ import ./paint { Paint }
 // since the nearest to a paint may also be the nearest to the backdrop, or to another paint.
 pub data Tone { red: u8, green: u8, blue: u8, of_256: u8, of_16: Basic }
 
-// The 16 colors, in the order of their numbers.
-pub type Basic =
-  | black
-  | dark_red
-  | dark_green
-  | dark_yellow
-  | dark_blue
-  | dark_magenta
-  | dark_cyan
-  | light_gray
-  | dark_gray
-  | red
-  | green
-  | yellow
-  | blue
-  | magenta
-  | cyan
-  | white
+// The 16 colors, in the order of their numbers. Text on one is black or else white.
+pub table Basic | has_black_ink: Bool {
+  black         | false
+  dark_red      | false
+  dark_green    | false
+  dark_yellow   | true
+  dark_blue     | false
+  dark_magenta  | false
+  dark_cyan     | false
+  light_gray    | true
+  dark_gray     | false
+  red           | false
+  green         | false
+  yellow        | true
+  blue          | false
+  magenta       | true
+  cyan          | true
+  white         | true
+}
 
 pub fn Tone.new(red: u8, green: u8, blue: u8, of_256: u8, of_16: Basic) -> Tone {
   Tone { red, green, blue, of_256, of_16 }
@@ -43,61 +44,79 @@ pub const good = Style { color: :green, bold: true }
 pub const warning = Style { color: :yellow, bold: true }
 pub const selected = Style { reverse: true, bold: true }
 
-pub table of_paint(paint: Paint) -> Tone {
-  :only(:red)    => Tone(214, 44, 40, 160, :red)
-  :only(:orange) => Tone(245, 134, 36, 208, :dark_yellow)
-  :only(:yellow) => Tone(250, 212, 44, 220, :yellow)
-  :only(:green)  => Tone(48, 166, 76, 71, :dark_green)
-  :only(:blue)   => Tone(36, 116, 226, 32, :blue)
-  :only(:pink)   => Tone(246, 174, 196, 218, :magenta)
-  :only(:brown)  => Tone(134, 86, 50, 95, :dark_red)
-  :only(:black)  => Tone(12, 12, 14, 232, :dark_gray)
-  :only(:gray)   => Tone(150, 154, 158, 247, :light_gray)
-  :only(:white)  => Tone(244, 244, 240, 255, :white)
-  :any_color     => Tone(110, 200, 190, 79, :cyan)
+// All the colors of one paint. `gap_of_256` is for an unfilled cell, on a terminal with 256 colors.
+type PaintColors { tone: Tone, gap_of_256: u8 }
+
+table colors_of(paint: Paint) -> PaintColors {
+  :only(:red)    => PaintColors { tone: Tone(214, 44, 40, 160, :red), gap_of_256: 88 }
+  :only(:orange) => PaintColors { tone: Tone(245, 134, 36, 208, :dark_yellow), gap_of_256: 130 }
+  :only(:yellow) => PaintColors { tone: Tone(250, 212, 44, 220, :yellow), gap_of_256: 100 }
+  :only(:green)  => PaintColors { tone: Tone(48, 166, 76, 71, :dark_green), gap_of_256: 29 }
+  :only(:blue)   => PaintColors { tone: Tone(36, 116, 226, 32, :blue), gap_of_256: 24 }
+  :only(:pink)   => PaintColors { tone: Tone(246, 174, 196, 218, :magenta), gap_of_256: 132 }
+  :only(:brown)  => PaintColors { tone: Tone(134, 86, 50, 95, :dark_red), gap_of_256: 52 }
+  :only(:black)  => PaintColors { tone: Tone(12, 12, 14, 232, :dark_gray), gap_of_256: 234 }
+  :only(:gray)   => PaintColors { tone: Tone(150, 154, 158, 247, :light_gray), gap_of_256: 243 }
+  :only(:white)  => PaintColors { tone: Tone(244, 244, 240, 255, :white), gap_of_256: 103 }
+  :any_color     => PaintColors { tone: Tone(110, 200, 190, 79, :cyan), gap_of_256: 66 }
 }
 
-table faded_of_256(paint: Paint) -> u8 {
-  :only(:red)    => 88
-  :only(:orange) => 130
-  :only(:yellow) => 100
-  :only(:green)  => 29
-  :only(:blue)   => 24
-  :only(:pink)   => 132
-  :only(:brown)  => 52
-  :only(:black)  => 234
-  :only(:gray)   => 243
-  :only(:white)  => 103
-  :any_color     => 66
-}
-
-// An unfilled cell is a faded version of its paint, except with 16 colors, where none is to spare.
-pub fn of_gap(paint: Paint) -> Tone {
-  tone = of_paint(paint)
-  Tone { ..backdrop.toward(tone, 45), of_256: faded_of_256(paint), of_16: tone.of_16 }
-}
-
-// How a side view marks the cursor's layer, on what's seen there or on empty space.
-pub fn in_cursor_layer(seen: Tone?) -> Tone {
-  if seen is some(tone) { return tone.toward(white, 14) }
-  Tone { ..backdrop.toward(white, 14), of_256: 240, of_16: :dark_blue }
-}
-
-// The same for the cursor itself.
-pub fn at_cursor(seen: Tone?) -> Tone {
-  if seen is some(tone) {
-    return Tone { ..tone.toward(tone.ink(), 70), of_256: 46, of_16: :green }
-  }
-
-  Tone { ..backdrop.toward(white, 70), of_256: 251, of_16: :dark_cyan }
-}
+pub fn of_paint(paint: Paint) -> Tone { colors_of(paint).tone }
 
 type Percent = Int where 0 <= it <= 100
 
-// Only true color can be mixed. Other terminals get the tone that has the larger share.
+// How far true color is mixed toward another tone. These don't change what a terminal with fewer
+// colors shows, which each function below chooses for itself.
+const gap_share: Percent = 45           // from the backdrop to the paint
+const ring_share: Percent = 70          // from the backdrop to the paint
+const outline_share: Percent = 65       // from a block's color to its ink
+const cursor_share: Percent = 70        // from what's seen to its ink
+const cursor_layer_share: Percent = 14  // from what's seen to white
+const far_side_share: Percent = 50      // from what's seen to black
+
+// An unfilled cell is a faded version of its paint, except with 16 colors, where none is to spare.
+pub fn of_gap(paint: Paint) -> Tone {
+  PaintColors { tone, gap_of_256 } = colors_of(paint)
+  Tone { ..backdrop.toward(tone, gap_share), of_256: gap_of_256, of_16: tone.of_16 }
+}
+
+// The `o` that shows the paint in the layer below. With fewer colors, it's the paint's own color.
+pub fn of_ring(paint: Paint) -> Tone {
+  tone = of_paint(paint)
+  Tone { ..backdrop.toward(tone, ring_share), of_256: tone.of_256, of_16: tone.of_16 }
+}
+
+// The outline on a block of this color. With fewer colors, it's plain black or white.
+pub fn outline_on(tone: Tone) -> Tone {
+  ink = tone.ink()
+  Tone { ..tone.toward(ink, outline_share), of_256: ink.of_256, of_16: ink.of_16 }
+}
+
+// In a side view that's `full_depth` deep, what's farther away is darker, but only in true color.
+pub fn at_depth(tone: Tone, depth: Size, full_depth: Size) -> Tone {
+  tone.toward(black, far_side_share * depth / full_depth)
+}
+
+// How a side view marks the cursor's layer, on what's seen there or on empty space. With fewer
+// colors, only empty space changes.
+pub fn in_cursor_layer(seen: Tone?) -> Tone {
+  if seen is some(tone) { return tone.toward(white, cursor_layer_share) }
+  Tone { ..backdrop.toward(white, cursor_layer_share), of_256: 240, of_16: :dark_blue }
+}
+
+// The same for the cursor itself. With fewer colors, it's bright green over any part of the model.
+pub fn at_cursor(seen: Tone?) -> Tone {
+  if seen is some(tone) {
+    return Tone { ..tone.toward(tone.ink(), cursor_share), of_256: 46, of_16: :green }
+  }
+
+  Tone { ..backdrop.toward(white, cursor_share), of_256: 251, of_16: :dark_cyan }
+}
+
+// Only true color can be mixed. Other terminals keep this tone, whatever the share.
 pub fn Tone.toward(self, other: Tone, share: Percent) -> Tone {
   Tone {
-    ..if share > 50 { other } else { self },
+    ..self,
     red: mix(@red, other.red, share),
     green: mix(@green, other.green, share),
     blue: mix(@blue, other.blue, share),
@@ -109,10 +128,9 @@ fn mix(from: Int, to: Int, share: Percent) -> u8 { u8(from + (to - from) * share
 // Black or white, whichever is easier to read on this color.
 pub fn Tone.ink(self) -> Tone {
   brightness = (3 * Int(@red) + 6 * Int(@green) + Int(@blue)) / 10
-  is_basic_light = @of_16 is :dark_yellow | :light_gray | :yellow | :magenta | :cyan | :white
   Tone {
     ..if brightness > 128 { black } else { white },
-    of_16: if is_basic_light { :black } else { :white },
+    of_16: if @of_16.has_black_ink { :black } else { :white },
   }
 }
 

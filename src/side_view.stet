@@ -110,7 +110,7 @@ fn color_seen(side: Side, scene: Scene, across: Int, layer: Layer, is_lit: Bool)
     if is_lit and spot is :loose(_) { return look.alarm }
     if nearest is none and spot.paint() is some(paint) {
       color = if spot is :unfilled(_) { look.of_gap(paint) } else { look.of_paint(paint) }
-      nearest = color.toward(look.black, 50 * depth / side.depth)
+      nearest = look.at_depth(color, depth, side.depth)
     }
   }
 
@@ -148,8 +148,8 @@ spec fn shows_nearest(
     any cell: Cell {
       is_in_sight(side, cell, across, layer, reach)
         and is_clear(side, scene, across, layer, distance(side, cell))
-        and color_of(scene.at(cell)) is some(own)
-        and color == own.toward(look.black, 50 * distance(side, cell) / side.depth)
+        and tone_up_close(scene.at(cell)) is some(own)
+        and color == darkened(own, distance(side, cell), side)
     }
   } else {
     is_clear(side, scene, across, layer, reach)
@@ -162,11 +162,17 @@ spec fn is_clear(side: Side, scene: Scene, across: Int, layer: Layer, reach: Int
   }
 }
 
-spec fn color_of(spot: Spot) -> Tone? {
+// What a spot looks like with no distance to darken it.
+spec fn tone_up_close(spot: Spot) -> Tone? {
   match spot {
     :empty => none
     :unfilled(paint) => look.of_gap(paint)
     :fresh(paint) => look.of_paint(paint)
     :attached(block) | :loose(block) => look.of_paint(:only(block.piece.color))
   }
+}
+
+// The far side of the space is halfway to black. This doesn't use `look.at_depth`, which it checks.
+spec fn darkened(tone: Tone, cells_away: Int, side: Side) -> Tone {
+  tone.toward(look.black, 50 * cells_away / side.depth)
 }

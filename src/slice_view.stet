@@ -3,7 +3,7 @@
 import colors { ColorSupport }
 import extra/tui { Frame, Style }
 import ./block { Block }
-import ./look { Tone }
+import ./look
 import ./outline { edges_at }
 import ./scene { Scene }
 import ./space { Cell, cells_in, column_count, row_count, row_letter }
@@ -113,24 +113,22 @@ fn tile_at(scene: Scene, cell: Cell, is_lit: Bool, palette: ColorSupport) -> Til
       text: "!!",
       style: Style { ..look.white.on(look.alarm, palette), bold: true },
     }
-    :loose(block) => block_tile(block, cell, look.alarm, palette)
-    :attached(block) =>
-      block_tile(block, cell, color_of(block).toward(color_of(block).ink(), 65), palette)
+    :loose(block) => block_tile(block, cell, is_loose: true, palette: palette)
+    :attached(block) => block_tile(block, cell, is_loose: false, palette: palette)
   }
 }
 
-fn color_of(block: Block) -> Tone { look.of_paint(:only(block.piece.color)) }
-
-fn block_tile(block: Block, cell: Cell, line_color: Tone, palette: ColorSupport) -> Tile {
+fn block_tile(block: Block, cell: Cell, is_loose: Bool, palette: ColorSupport) -> Tile {
   edges = edges_at(block, cell)
-  Tile { text: "{edges.left}{edges.right}", style: line_color.on(color_of(block), palette) }
+  color = look.of_paint(:only(block.piece.color))
+  line_color = if is_loose { look.alarm } else { look.outline_on(color) }
+  Tile { text: "{edges.left}{edges.right}", style: line_color.on(color, palette) }
 }
 
 // The layer below shows through, as a guide to paint over.
 fn empty_tile(scene: Scene, cell: Cell, palette: ColorSupport) -> Tile {
   if cell.moved(layers: -1) is some(below) and scene.at(below).paint() is some(paint) {
-    color = look.of_paint(paint)
-    return Tile { text: "o ", style: look.backdrop.toward(color, 70).on(look.backdrop, palette) }
+    return Tile { text: "o ", style: look.of_ring(paint).on(look.backdrop, palette) }
   }
 
   Tile { text: "· ", style: look.grid_dot.on(look.backdrop, palette) }

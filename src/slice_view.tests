@@ -7,7 +7,7 @@ import ./paint { Color }
 import ./plan { Plan }
 
 // The text and the background that a cell should have, going by the plan and not by the scene.
-fn expected_tile(plan: Plan, cell: Cell, is_lit: Bool) -> (Text, Tone) {
+fn expected_tile(plan: Plan, cell: Cell, is_lit: Bool) -> (Text, look.Tone) {
   if plan.blocks.find_where(block => block.covers(cell)) is some(index) {
     if is_lit and plan.is_loose(index) { return ("!!", look.alarm) }
     (left, _, right) = outline_at(plan.blocks[index].cells(), cell)
