@@ -76,11 +76,8 @@ pub type App {
     }
   }
 
-pub fn App.new(
-  model: Model = Model.new(),
-  box: ToyBox = ToyBox.new(),
-  built: Built = Built.nothing(),
-) -> App {
+pub fn App.new(project: Project) -> App {
+  Project { model, box, built } = project
   plan = make_plan(model, box, built)
   App { model, box, built, plan, step: steps_of(plan).count(step => built.has(step.layer)) }
 }

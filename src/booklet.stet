@@ -15,7 +15,7 @@ const legend = """
   unfilled, and ! marks a block that would fall off.
   """
 
-pub fn booklet(plan: Plan, built: Built = Built.nothing()) -> Text {
+pub fn booklet(plan: Plan, built: Built) -> Text {
   bounds = Bounds.around(plan.model.painted_cells()) else return "Nothing has been painted yet.\n"
   var text = "BUILDING STEPS\n{plan.summary()}\n\nTake these out of the box:\n"
   steps = steps_of(plan)

@@ -1,10 +1,9 @@
 import ./helpers {
   Drop, Few, Flip, Handful, Small, Stroke, block_at, box_from, box_of, full_box, model_from,
-  model_of, outline_at, plan_from,
+  model_of, outline_at, plan_from, unbuilt_booklet, unbuilt_plan,
 }
 import ./model { Model }
 import ./paint { Color }
-import ./planner { make_plan }
 import ./project { Project }
 import ./toy_box { ToyBox, all_pieces }
 
@@ -18,7 +17,7 @@ test "the steps show each layer, its pieces and its problems" {
     (:white, :one_by_one, 1),
   ])
 
-  expect booklet(make_plan(model, box)) == """
+  expect unbuilt_booklet(unbuilt_plan(model, box)) == """
     BUILDING STEPS
     6 blocks, 1 would fall off, 1 cell unfilled
 
@@ -62,19 +61,20 @@ test "the steps show each layer, its pieces and its problems" {
     """
 }
 
-expect booklet(make_plan(Model.new(), full_box(1))) == "Nothing has been painted yet.\n"
+expect unbuilt_booklet(unbuilt_plan(Model.new(), full_box(1))) == "Nothing has been painted yet.\n"
 
-expect booklet(make_plan(model_of(["R"]), ToyBox.new()))
+expect unbuilt_booklet(unbuilt_plan(model_of(["R"]), ToyBox.new()))
   .contains("nothing, since no block in it fits")
 
 test "a long list of places is wrapped to fit the paper" {
-  text = booklet(make_plan(model_of(["R".repeat(24)]), box_of([(:red, :one_by_one, 24)])))
+  text =
+    unbuilt_booklet(unbuilt_plan(model_of(["R".repeat(24)]), box_of([(:red, :one_by_one, 24)])))
   expect text.lines().all(line => line.char_count() <= page_width) and text.contains("A23, A24\n")
 }
 
 test "nobody is told to hold a block that no later step joins on" {
   // The blue block is the whole sculpture, though it's painted above the red one.
-  text = booklet(make_plan(model_of(["R", "", "BBBB"]), full_box(1)))
+  text = unbuilt_booklet(unbuilt_plan(model_of(["R", "", "BBBB"]), full_box(1)))
   expect text.ends_with("1 × blue 1x4 (B): A1-A4\n")
 }
 
@@ -313,12 +313,12 @@ test "following the printed steps builds the model from the box" (
   handfuls: [Handful],
 ) {
   (model, box) = (model_from(strokes), box_from(handfuls))
-  expect_to_build(booklet(make_plan(model, box)), model, box)
+  expect_to_build(unbuilt_booklet(unbuilt_plan(model, box)), model, box)
 }
 
 test "the steps are right for any plan, in any corner of the space" (drops: [Drop], flip: Flip) {
   plan = plan_from(drops, flip)
-  expect_to_build(booklet(plan), plan.model, plan.box)
+  expect_to_build(unbuilt_booklet(plan), plan.model, plan.box)
 }
 
 // A short red block, to go under a roof that stands on one tower.
@@ -343,12 +343,12 @@ test "the steps are right for a tall, crowded plan, whose parts hang from later 
     blocks.push(block)
   }
 
-  expect_to_build(booklet(Plan.in_order(model, full_box(99), blocks)), model, full_box(99))
+  expect_to_build(unbuilt_booklet(Plan.in_order(model, full_box(99), blocks)), model, full_box(99))
 }
 
 test "following the printed steps builds the whale" {
   whale = Project.whale()
-  expect_to_build(booklet(make_plan(whale.model, whale.box)), whale.model, whale.box)
+  expect_to_build(unbuilt_booklet(unbuilt_plan(whale.model, whale.box)), whale.model, whale.box)
 }
 
 test "built steps are still given, and only the others need pieces" (
@@ -364,6 +364,6 @@ test "built steps are still given, and only the others need pieces" (
 }
 
 test "if every piece is built in, an unbuilt step says that nothing fits" {
-  plan = make_plan(model_of(["R", "B"]), box_of([(:red, :one_by_one, 1)]))
+  plan = unbuilt_plan(model_of(["R", "B"]), box_of([(:red, :one_by_one, 1)]))
   expect booklet(plan, Built.up_to(plan, 0)).contains("nothing, since no block in it fits")
 }

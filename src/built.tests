@@ -1,6 +1,8 @@
 // Marks steps on the real screen, and goes on to change the work.
 import ./booklet { booklet }
-import ./helpers { block_at, blue_2x4, box_of, full_box, half_whale, model_of, red_1x1 }
+import ./helpers {
+  block_at, blue_2x4, box_of, full_box, half_whale, model_of, red_1x1, unbuilt_plan,
+}
 import ./keyboard {
   box_to_paint, box_to_steps, ctrl_c, ctrl_y, down, enter, escape, left, next_step, paint_to_box,
   paint_to_steps, pasted, right, shift_tab, space_bar, steps_to_box, steps_to_paint, tab,
@@ -28,7 +30,7 @@ test "b marks a step and those before it, and the next run starts after them" {
   var sitting = after_marking_step_3()
   whale = Project.whale()
   expect sitting.app.project() == half_whale()
-    and sitting.app.plan == make_plan(whale.model, whale.box)
+    and sitting.app.plan == unbuilt_plan(whale.model, whale.box)
   expect sitting.app.built.blocks.size == 57
   expect sitting.screen().contains("Step 3 of 11 (layer 3), built")
   expect sitting.press(left).contains("Step 2 of 11 (layer 2), built")
@@ -146,7 +148,7 @@ test "no piece is wasted on a built gap, so the steps above it get all that they
 
 fn whales_plan() -> Plan {
   whale = Project.whale()
-  make_plan(whale.model, whale.box)
+  unbuilt_plan(whale.model, whale.box)
 }
 
 test "taking back a mistaken b changes no block, and that plan lasts as a marked one does" {
@@ -246,7 +248,7 @@ test "y plans again if no step stays built" {
   marked = copy sitting.app.plan
   _ = sitting.press(left.repeat(3) + "by")
   expect sitting.app.built == Built.nothing()
-  expect sitting.app.plan == make_plan(marked.model, marked.box) and sitting.app.plan != marked
+  expect sitting.app.plan == unbuilt_plan(marked.model, marked.box) and sitting.app.plan != marked
 }
 
 test "y plans again in an older file that has no record of the latest marking" {
@@ -382,7 +384,7 @@ fn expect_marks_to_hold(moves: [Move]) {
     }
 
     if move is :next_run { expect plan == before and height == old_height }
-    if height == 0 { expect plan == make_plan(plan.model, plan.box) }
+    if height == 0 { expect plan == unbuilt_plan(plan.model, plan.box) }
     if is_as_marked and lasting is some(kept) {
       expect plan == kept
     } else {

@@ -2,6 +2,7 @@
 import colors { ColorSupport }
 import extra/tui { Frame, Style }
 import ./block { Block, columns_of, fits_in_space, rows_of }
+import ./booklet { booklet }
 import ./built { Built }
 import ./model { Model }
 import ./paint { Color, Paint, all_paints }
@@ -62,10 +63,15 @@ pub fn solid(columns: Size, rows: Size, layers: Size, letter: Str = "R") -> Mode
   model_of(List.filled(layers, picture[..]))
 }
 
+// The plan, and the printed steps, with nothing built.
+pub fn unbuilt_plan(model: Model, box: ToyBox) -> Plan { make_plan(model, box, Built.nothing()) }
+
+pub fn unbuilt_booklet(plan: Plan) -> Text { booklet(plan, Built.nothing()) }
+
 // The whale, with its first three steps built.
 pub fn half_whale() -> Project {
   whale = Project.whale()
-  Project { ..whale, built: Built.up_to(make_plan(whale.model, whale.box), 2) }
+  Project { ..whale, built: Built.up_to(unbuilt_plan(whale.model, whale.box), 2) }
 }
 
 // A stroke of paint, and some pieces, for generated tests. They're drawn from a small corner of the

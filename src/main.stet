@@ -111,7 +111,7 @@ fn run(options: Options) -> u8 {
     ProjectFile.looking_at(project, found)
   }
 
-  var state = State { app: App.new(project.model, project.box, project.built), file }
+  var state = State { app: App.new(project), file }
   ending = run_on_screen(path, edit state)
 
   // The work is saved however the program ended.

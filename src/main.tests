@@ -4,7 +4,9 @@ import system { FakeDisk, FakeEnv, FakeLog, FakeStdin, FakeStdout }
 import tasks
 import unix { FakeTerminal }
 import extra/tui
-import ./helpers { Glyph, box_of, glyphs_of, half_whale, model_of, pixels_of }
+import ./helpers {
+  Glyph, box_of, glyphs_of, half_whale, model_of, pixels_of, unbuilt_booklet, unbuilt_plan,
+}
 import ./keyboard {
   backspace, box_to_paint, ctrl_c, delete, down, left, paint_to_box, right, space_bar, tab,
 }
@@ -138,7 +140,7 @@ test "an undone count is saved, and the next run has nothing to undo" {
   whale = Project.whale()
   Env.arguments = ["model.json", "--steps"]
   Stdout.out.clear()
-  expect main() == 0 and Stdout.out == booklet(make_plan(whale.model, whale.box))
+  expect main() == 0 and Stdout.out == unbuilt_booklet(unbuilt_plan(whale.model, whale.box))
 
   Env.arguments = ["model.json"]
   Stdin.after(1s, "{paint_to_box}uq")
@@ -176,7 +178,8 @@ test "the half whale's steps are the whale's, and ask only for the pieces that a
   expect list.contains("10 × blue 2x4") and not list.contains("blue 2x6")
 
   whale = Project.whale()
-  expect booklet(make_plan(whale.model, whale.box)).ends_with(steps.replace(", built", ""))
+  expect unbuilt_booklet(unbuilt_plan(whale.model, whale.box))
+    .ends_with(steps.replace(", built", ""))
   expect steps.lines().filter(line => line.contains("built")).map(line => copy line)
     == [1, 2, 3].map(step => "STEP {step} OF 11 (layer {step}), built")
 }

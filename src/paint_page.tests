@@ -1,5 +1,4 @@
-import ./booklet { booklet }
-import ./helpers { box_of, half_whale, model_of, red_1x1 }
+import ./helpers { box_of, half_whale, model_of, red_1x1, unbuilt_booklet }
 import ./keyboard {
   backspace, box_to_paint, box_to_steps, delete, down, enter, left, next_step, page_down, page_up,
   paint_to_box, paint_to_steps, right, space_bar, steps_to_paint, up,
@@ -371,7 +370,7 @@ test "i lifts the roof, c fills the space, and two undos take both back" {
 test "i raises the whole whale, and t brings back its printed steps" {
   whale = Project.whale()
   var sitting = Sitting.open(whale)
-  printed = booklet(sitting.app.plan)
+  printed = unbuilt_booklet(sitting.app.plan)
   _ = sitting.press("i")
   expect steps_of(sitting.app.plan).map(step => step.layer + 1) == List.filled_by(11, at => at + 2)
   for layer in 0..11 {
@@ -381,7 +380,7 @@ test "i raises the whole whale, and t brings back its printed steps" {
   }
 
   _ = sitting.press("t")
-  expect booklet(sitting.app.plan) == printed
+  expect unbuilt_booklet(sitting.app.plan) == printed
 }
 
 test "t makes the whale shorter, and that can be undone, redone and saved" {

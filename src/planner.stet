@@ -12,7 +12,7 @@ import ./workbench { Workbench }
 
 // The same arguments always give the same plan, so a build can be finished another day. The built
 // blocks have to fit the model and the box.
-pub fn make_plan(model: Model, box: ToyBox, built: Built = Built.nothing()) -> Plan {
+pub fn make_plan(model: Model, box: ToyBox, built: Built) -> Plan {
   claim result.model == model and result.box == box
 
   // A tie for the most studs goes to the group that starts lowest, and then farthest back and left.

@@ -1,7 +1,7 @@
 import ./block { Block, fits_in_space }
 import ./helpers {
   Drop, Few, Flip, Handful, Stroke, block_at, blue_2x4, box_from, box_of, full_box, model_from,
-  model_of, plan_from, solid,
+  model_of, plan_from, solid, unbuilt_plan,
 }
 import ./plan { count_of }
 import ./project { Project }
@@ -10,11 +10,11 @@ import ./toy_box { all_pieces }
 
 test "a wall's joints are bridged" {
   box = box_of([(:red, :one_by_four, 20), (:red, :one_by_two, 10)])
-  expect make_plan(solid(12, 1, 4), box).is_sound()
+  expect unbuilt_plan(solid(12, 1, 4), box).is_sound()
 }
 
 test "a ledge is held by blocks that reach over the body" {
-  expect make_plan(model_of(["..RR../..RR..", "RRRRRR/RRRRRR"]), full_box(9)).is_sound()
+  expect unbuilt_plan(model_of(["..RR../..RR..", "RRRRRR/RRRRRR"]), full_box(9)).is_sound()
 }
 
 test "a box with no piece to spare is enough" {
@@ -23,12 +23,12 @@ test "a box with no piece to spare is enough" {
     (solid(6, 6, 2), box_of([(:red, :one_by_two, 36)])),
     (solid(12, 1, 4), box_of([(:red, :one_by_four, 10), (:red, :one_by_two, 4)])),
   )
-  expect make_plan(model, box).is_sound()
+  expect unbuilt_plan(model, box).is_sound()
 }
 
 test "the only long piece is saved for the ledge that needs it" {
   box = box_of([(:red, :one_by_four, 1), (:red, :one_by_two, 4)])
-  expect make_plan(model_of(["RRRR", ".RRRR", "....RRRR"]), box).is_sound()
+  expect unbuilt_plan(model_of(["RRRR", ".RRRR", "....RRRR"]), box).is_sound()
 }
 
 test "a hollow ball holds together" {
@@ -44,38 +44,40 @@ test "a hollow ball holds together" {
     (:red, :two_by_two, 99),
     (:red, :two_by_four, 99),
   ])
-  expect make_plan(ball, box).is_sound()
+  expect unbuilt_plan(ball, box).is_sound()
 }
 
 test "the whale holds together, and its plan is the same each time" {
   whale = Project.whale()
-  plan = make_plan(whale.model, whale.box)
-  expect plan.is_sound() and plan.blocks == make_plan(whale.model, whale.box).blocks
+  plan = unbuilt_plan(whale.model, whale.box)
+  expect plan.is_sound() and plan.blocks == unbuilt_plan(whale.model, whale.box).blocks
 }
 
 test "an empty box leaves every cell unfilled" {
-  plan = make_plan(solid(3, 2, 2), ToyBox.new())
+  plan = unbuilt_plan(solid(3, 2, 2), ToyBox.new())
   expect plan.blocks.is_empty() and plan.unfilled.size == 12
 }
 
-test "an empty model needs nothing" { expect make_plan(Model.new(), full_box(1)).blocks.is_empty() }
+test "an empty model needs nothing" {
+  expect unbuilt_plan(Model.new(), full_box(1)).blocks.is_empty()
+}
 
 test "a part in midair is filled, and loose" {
-  plan = make_plan(model_of(["RRRR", "", "BB"]), full_box(1))
+  plan = unbuilt_plan(model_of(["RRRR", "", "BB"]), full_box(1))
   expect plan.unfilled.is_empty()
     and plan.loose_blocks().map(block => block.piece.label()) == ["blue 1x2"]
 }
 
 test "'any color' doesn't take the piece that a colored cell needs" {
   box = box_of([(:red, :one_by_two, 1), (:blue, :one_by_two, 1)])
-  expect make_plan(model_of(["**", each("RR", "BB")]), box).is_sound()
+  expect unbuilt_plan(model_of(["**", each("RR", "BB")]), box).is_sound()
 }
 
 test "no piece is left in the box if it would fit in a gap" (
   strokes: [Stroke],
   handfuls: [Handful],
 ) {
-  plan = make_plan(model_from(strokes), box_from(handfuls))
+  plan = unbuilt_plan(model_from(strokes), box_from(handfuls))
   expect_no_piece_fits(plan, Set.of(plan.unfilled))
 }
 
@@ -102,14 +104,14 @@ test "the planner keeps to the rules with every color, and at the edges of the s
   known = plan_from(drops, flip)
   var box = ToyBox.new()
   for block in known.blocks { box.set(block.piece, box.count(block.piece) + 1) }
-  expect make_plan(known.model, box).blocks.is_empty() == known.blocks.is_empty()
+  expect unbuilt_plan(known.model, box).blocks.is_empty() == known.blocks.is_empty()
 }
 
 test "a tie goes to the group that starts lowest, and then farthest back and left" {
   // The blue group always wins. In the last case it also ends higher than the red one.
   layers: List<Str> =
     each(["/..BB", "RR"], ["...BB/RR"], ["BB.RR"], ["", "...B/RR.B"], ["...B", "RRRB", "...B"])
-  loose = make_plan(model_of(layers), full_box(9)).loose_blocks()
+  loose = unbuilt_plan(model_of(layers), full_box(9)).loose_blocks()
   expect loose.map(block => block.piece.color) == [:red]
 }
 
@@ -122,7 +124,7 @@ test "new blocks lie across the built joints, whichever way those run" {
 }
 
 test "a gap in a built layer stays a gap, and the piece that turns up goes higher" {
-  built = Built.up_to(make_plan(model_of(["RRR"]), box_of([(:red, :one_by_two, 1)])), 0)
+  built = Built.up_to(unbuilt_plan(model_of(["RRR"]), box_of([(:red, :one_by_two, 1)])), 0)
   box = box_of([(:red, :one_by_two, 1), (:red, :one_by_one, 9)])
   plan = make_plan(model_of(["RRR", ".R"]), box, built)
   expect plan.unfilled.map(cell => cell.layer) == [0] and plan.blocks.size == 2
@@ -130,7 +132,7 @@ test "a gap in a built layer stays a gap, and the piece that turns up goes highe
 
 test "the whale's plan is kept at a marking, and holds together with a piece less" {
   whale = Project.whale()
-  first = make_plan(whale.model, whale.box)
+  first = unbuilt_plan(whale.model, whale.box)
   built = Built.up_to(first, each(0, 2, 4))
   expect make_plan(whale.model, whale.box, built) == first
 
@@ -147,7 +149,7 @@ test "whatever changes above them, built layers are kept, and the rest gets any 
   later_strokes: [Stroke],
   spares: [Handful],
 ) {
-  first = make_plan(model_from(strokes), box_from(handfuls))
+  first = unbuilt_plan(model_from(strokes), box_from(handfuls))
   built = Built.up_to(first, last_built)
   var model = model_from(later_strokes), box = box_from(spares)
   for cell in all_cells().filter(cell => cell.layer <= last_built) {
@@ -164,5 +166,5 @@ test "whatever changes above them, built layers are kept, and the rest gets any 
 test "taking every mark off gives the plan that there'd be without them" {
   (model, box) = (solid(4, 4, 2), box_of([(:red, :two_by_four, 4)]))
   built = Built.up_to(Plan.new(model, box, [block_at((0, 1, 0), (4, 2))]), 0)
-  expect make_plan(model, box, Built.new(0, built.blocks)) == make_plan(model, box)
+  expect make_plan(model, box, Built.new(0, built.blocks)) == unbuilt_plan(model, box)
 }

@@ -1,14 +1,13 @@
 import ./helpers {
   Drop, Flip, box_of, color_palettes, full_box, glyphs_of, glyphs_shown, model_of, pixels_of,
-  plan_from,
+  plan_from, unbuilt_plan,
 }
 import ./model { Model }
 import ./paint { Paint, all_paints }
-import ./planner { make_plan }
 
 fn picture(side: Side, layers: [Str], size: (Int, Int) = (25, 8)) -> Frame {
   var frame = Frame.new(size)
-  scene = Scene.of(make_plan(model_of(layers), full_box(9)))
+  scene = Scene.of(unbuilt_plan(model_of(layers), full_box(9)))
   draw(
     edit frame,
     side,
@@ -35,7 +34,7 @@ test "the picture doubles where there's room" {
 }
 
 test "the nearest block is seen, unless a loose one flashes through it" {
-  scene = Scene.of(make_plan(model_of(["B/./R/R"]), full_box(1)))
+  scene = Scene.of(unbuilt_plan(model_of(["B/./R/R"]), full_box(1)))
   expect color_seen(:front, scene, 0, 0, is_lit: false) is some(color) and color.red > color.blue
   expect color_seen(:front, scene, 0, 0, is_lit: true) == look.alarm
 }
@@ -44,8 +43,8 @@ test "an unfilled cell is seen from both sides, and can't be taken for a block o
   side = each(Side.all)
   for paint in all_paints() {
     model = model_of(["{paint.letter()}"])
-    gap = color_seen(side, Scene.of(make_plan(model, box_of([]))), 0, 0, is_lit: true)
-    block = color_seen(side, Scene.of(make_plan(model, full_box(1))), 0, 0, is_lit: true)
+    gap = color_seen(side, Scene.of(unbuilt_plan(model, box_of([]))), 0, 0, is_lit: true)
+    block = color_seen(side, Scene.of(unbuilt_plan(model, full_box(1))), 0, 0, is_lit: true)
     expect gap is not none and block is not none
     expect Set.of([gap, block, look.alarm, look.backdrop]).size == 4
   }
@@ -111,13 +110,13 @@ fn pixels_shown(
 test "no block, gap or flash has a color that empty space has, wherever the cursor is" {
   (palette, side) = (each(color_palettes), each(Side.all))
   (box, is_lit) = each((box_of([]), false), (full_box(99), false), (full_box(99), true))
-  nothing = Scene.of(make_plan(Model.new(), box))
+  nothing = Scene.of(unbuilt_plan(Model.new(), box))
   empty_colors = Set.of(pixels_shown(side, nothing, side.cell(0, 0, 0), is_lit, palette).join([]))
 
   // There isn't room for all of the paints at once.
   for paints in all_paints().chunks(6) {
     model = at_every_depth(side, paints)
-    scene = Scene.of(make_plan(model, box))
+    scene = Scene.of(unbuilt_plan(model, box))
     cells = model.painted_cells()
     for cursor in cells {
       pixels = pixels_shown(side, scene, cursor, is_lit, palette)

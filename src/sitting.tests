@@ -15,11 +15,13 @@ pub const pause = 250ms
 pub data Sitting { app: App, session: ui.Session }
 
 pub fn Sitting.open(project: Project, size: (Int, Int) = (80, 24)) -> Sitting {
-  Sitting { app: App.new(project.model, project.box, project.built), session: ui.Session.new(size) }
+  Sitting { app: App.new(project), session: ui.Session.new(size) }
 }
 
 pub fn Sitting.frame(edit self) -> Frame {
-  @session.render((edit provider) => with ui.View = edit provider { view.show(edit @app) })
+  @session.render((edit provider) => with ui.View = edit provider {
+    view.show(edit @app, :true_color)
+  })
 }
 
 pub fn Sitting.screen(edit self) -> Text { @frame().text() }

@@ -1,6 +1,5 @@
 import extra/tui { Frame }
-import ./booklet { booklet }
-import ./helpers { Small, box_of, full_box, glyphs_of, model_of, solid }
+import ./helpers { Small, box_of, full_box, glyphs_of, model_of, solid, unbuilt_booklet }
 import ./keyboard {
   down, enter, left, next_step, paint_to_steps, right, space_bar, steps_to_paint, up,
 }
@@ -71,7 +70,7 @@ fn places_to_hold(model: Model, box: ToyBox, summary: Str) -> List<Text> {
   var sitting = Sitting.open(Project { model, box })
   expect sitting.press(paint_to_steps).contains(summary)
   note = "Hold in place until a later step joins them on: "
-  booklet(sitting.app.plan).split_text("\nSTEP ").list()[1..].map(printed => {
+  unbuilt_booklet(sitting.app.plan).split_text("\nSTEP ").list()[1..].map(printed => {
     places = printed.cut_text(note).1?.trim() else ""
     expect (instructions_in(sitting.press("")).cut_text(note).1 else "") == places
     _ = sitting.press(right)

@@ -14,7 +14,7 @@ const flash_time = 600ms
 
 // This runs again after every key or timer, so change the state only inside a handler, such as
 // `if ui.is_pressed(…)` or `if ui.every(…)`.
-pub fn show(edit app: App, palette: ColorSupport = :true_color) {
+pub fn show(edit app: App, palette: ColorSupport) {
   // The count is in the timer's name, so the timer starts again at each edit.
   if not app.is_planned() and ui.after("plan {app.edit_count}", pause_before_planning) {
     app.update_plan()
