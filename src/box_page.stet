@@ -8,7 +8,7 @@ import ./keys { is_plus, is_typed, line_of_keys }
 import ./look
 import ./paint { Color, all_paints }
 import ./plan { count_of }
-import ./slice_view { first_in_sight }
+import ./scrolling { first_in_sight }
 import ./toy_box { Piece, Shape }
 
 const heading_width = 5

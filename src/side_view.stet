@@ -4,7 +4,7 @@ import colors { ColorSupport }
 import extra/tui { Frame, Style }
 import ./look { Tone }
 import ./scene { Scene, Spot }
-import ./slice_view { first_in_sight }
+import ./scrolling { first_in_sight }
 import ./space { Cell, Layer, column_count, layer_count, row_count }
 
 // `width` is how many cells there are across the picture, and `depth` how many lie behind each

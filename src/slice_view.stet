@@ -6,6 +6,7 @@ import ./block { Block }
 import ./look
 import ./outline { edges_at }
 import ./scene { Scene }
+import ./scrolling { first_in_sight }
 import ./space { Cell, cells_in, column_count, row_count, row_letter }
 
 const cell_width = 2
@@ -64,11 +65,6 @@ fn Window.around(cursor: Cell, frame: Frame) -> Window {
     ),
     first_row: first_in_sight(cursor.row, row_count, frame.rows - 1),
   }
-}
-
-// On a small terminal, a view scrolls to keep the cursor near its middle.
-pub fn first_in_sight(cursor: Int, count: Int, room: Int) -> Int {
-  max(0, min(cursor - room / 2, count - room))
 }
 
 fn Window.x(self, column: Int) -> Int { ruler_width + cell_width * (column - @first_column) }
