@@ -25,6 +25,11 @@ pub fn BoxHistory.record(edit self, piece: Piece, before: Count, after: Count) {
 pub fn BoxHistory.undo(edit self, box: ToyBox, built: Built) -> Reversal? {
   claim if fails { identical(self, old self) }
 
+  // Whatever has been marked since the change, only too low a count is refused.
+  claim if (old @past).last() is some(last) and last.count >= built.count(last.piece) {
+    succeeds and result == last
+  }
+
   move_last(edit @past, edit @future, box, built)
 }
 
