@@ -54,6 +54,38 @@ test "p prints the steps for what was just entered" {
   expect Stdout.out.ends_with("  H [B]\n  1 × blue 1x1 (B): H12\n")
 }
 
+test "the README's first model gives the steps that it shows" {
+  run_as_written()
+  Stdin.after(1s, space_bar + "{right}{space_bar}".repeat(3))
+  Stdin.after(2s, "+1" + "{left}{space_bar}".repeat(2))
+  Stdin.after(3s, "{paint_to_box}{down}1{right.repeat(4)}2p")
+  expect main() == 0 and painted_cells_in_file() == 6
+  steps = """
+    BUILDING STEPS
+    3 blocks, and it holds together!
+
+    Take these out of the box:
+      1 × red 1x2 (R)
+      2 × blue 1x2 (B)
+
+    Each picture is seen from above, with the front at the bottom. A letter is a
+    block's color, o is a block in the layer below, ? is a cell that's left
+    unfilled, and ! marks a block that would fall off.
+
+    STEP 1 OF 2 (layer 1)
+        12 13 14 15
+      H [B───][B───]
+      2 × blue 1x2 (B): H12-H13, H14-H15
+
+    STEP 2 OF 2 (layer 2)
+        12 13 14 15
+      H  o [R───] o
+      1 × red 1x2 (R): H13-H14
+
+    """
+  expect Stdout.out.ends_with(steps)
+}
+
 fn project_in_file() -> Project? { read_contents("model.json")?.project }
 
 fn painted_cells_in_file() -> Size? { project_in_file()?.model.painted_cells().size }
