@@ -115,6 +115,11 @@ pub fn undo_takes_back_any_change(
 
   if moves_on { app.choose_piece(shapes: 1) }
   app.undo_count()
+
+  // Taking these one at a time makes the proof quicker and steadier.
+  prove app.box_history.has_same_past(before.box_history) by { cases is_typed }
+  prove app.chosen_piece == before.chosen_piece by { cases is_typed }
+  prove app.box.count(before.chosen_piece) == before.chosen_count() by { cases is_typed }
   proof_only(
     app.chosen_piece == before.chosen_piece
       and app.box_history.has_same_past(before.box_history)

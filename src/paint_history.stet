@@ -69,6 +69,8 @@ fn apply_dabs(edit model: Model, built: Built, dabs: [Dab], cursor: Cell) -> Rev
   var replaced = List<Dab>()
   for at, dab in dabs {
     invariant is_painted_by(model, old model, dabs[..at])
+
+    // What has been replaced so far would take back what has been painted so far.
     invariant if is_consistent(dabs) { takes_back(replaced, model, old model) }
 
     before = model.paint_at(dab.cell)
